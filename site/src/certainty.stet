@@ -1,0 +1,109 @@
+// The proof that a verdict means what it says, for any truck and any call.
+import ./call { Call }
+import ./questions { Fact, Question, Situation }
+import ./roadside { can_help, mends_it }
+import ./truck { Truck }
+import ./verdict { Verdict, judge, judge_limit }
+
+// A truck is certain just when it can help whatever the unknown answers turn out to be, and it's
+// ruled out just when it can't help whatever they turn out to be.
+pub proof fn verdicts_are_exact(truck: Truck, call: Call) {
+  claim (judge(truck, call) == :will_work) == every found: Situation {
+    if call.could_be(found) { can_help(truck, found) }
+  }
+
+  claim (judge(truck, call) == :ruled_out) == every found: Situation {
+    if call.could_be(found) { not can_help(truck, found) }
+  }
+
+  prove every found: Situation {
+    if call.could_be(found) { foretells(judge(truck, call), can_help(truck, found)) }
+  } by {
+    a_verdict_comes_true(truck, call, found)
+  }
+
+  the_extremes_decide(truck, call, true)
+  the_extremes_decide(truck, call, false)
+}
+
+// What a caller most needs to be true of a truck that's shown as certain.
+pub proof fn a_certain_truck_does_no_harm(truck: Truck, call: Call, found: Situation) {
+  require judge(truck, call) == :will_work and call.could_be(found)
+
+  claim if found.ceiling.inches is some(inches) { truck.inches_tall < inches }
+  claim mends_it(truck, found) or found.riders.count <= truck.seats
+  claim mends_it(truck, found) or found.vehicle.pounds <= truck.max_pounds
+
+  a_verdict_comes_true(truck, call, found)
+}
+
+pub spec fn foretells(verdict: Verdict, works: Bool) -> Bool {
+  verdict != if works { :ruled_out } else { :will_work }
+}
+
+proof fn a_verdict_comes_true(truck: Truck, call: Call, found: Situation) {
+  claim if call.could_be(found) { foretells(judge(truck, call), can_help(truck, found)) }
+
+  limits_match_the_roadside(truck, found)
+  if call.could_be(found) {
+    prove every question: Question {
+      foretells(judge_limit(truck, call, question), truck.accepts(found.fact(question)))
+    }
+  }
+}
+
+pub proof fn limits_match_the_roadside(truck: Truck, found: Situation) {
+  spec reaches = truck.accepts(found.fact(:ceiling)) and truck.accepts(found.fact(:ground))
+  spec fixes = truck.accepts(found.fact(:trouble))
+  spec tows = truck.accepts(found.fact(:vehicle))
+    and truck.accepts(found.fact(:riders))
+    and truck.accepts(found.fact(:wheels))
+    and truck.accepts(found.fact(:drive))
+
+  claim can_help(truck, found) == (reaches and (fixes or tows))
+}
+
+// A maybe works if every unknown goes its way, and fails if every one goes against it.
+proof fn the_extremes_decide(truck: Truck, call: Call, is_lucky: Bool) {
+  spec found = extreme(truck, call, is_lucky)
+
+  claim call.could_be(found)
+  claim can_help(truck, found) == outcome(judge(truck, call), is_lucky)
+
+  limits_match_the_roadside(truck, found)
+}
+
+spec fn outcome(verdict: Verdict, is_lucky: Bool) -> Bool {
+  verdict == :will_work or (verdict == :might_work and is_lucky)
+}
+
+// The best or the worst situation for this truck, among those that the call allows.
+spec fn extreme(truck: Truck, call: Call, is_lucky: Bool) -> Situation {
+  claim every question: Question {
+    result.fact(question) == extreme_fact(truck, call, question, is_lucky)
+  }
+
+  Situation {
+    trouble: if extreme_fact(truck, call, :trouble, is_lucky) is :trouble(it) { it } else { :fuel },
+    vehicle: if extreme_fact(truck, call, :vehicle, is_lucky) is :vehicle(it) { it } else { :car },
+    ceiling: if extreme_fact(truck, call, :ceiling, is_lucky) is :ceiling(it) {
+      it
+    } else {
+      :open_sky
+    },
+    ground: if extreme_fact(truck, call, :ground, is_lucky) is :ground(it) { it } else { :mud },
+    wheels: if extreme_fact(truck, call, :wheels, is_lucky) is :wheels(it) { it } else { :stuck },
+    drive: if extreme_fact(truck, call, :drive, is_lucky) is :drive(it) { it } else { :rear },
+    riders: if extreme_fact(truck, call, :riders, is_lucky) is :riders(it) { it } else { :one },
+  }
+}
+
+spec fn extreme_fact(truck: Truck, call: Call, question: Question, is_lucky: Bool) -> Fact {
+  opaque
+
+  claim result.question() == question and call.allows(result)
+  claim truck.accepts(result) == outcome(judge_limit(truck, call, question), is_lucky)
+
+  facts = question.facts()
+  call.fact(question) else facts.first_where(fact => truck.accepts(fact) == is_lucky) else facts[0]
+}
