@@ -1,12 +1,9 @@
 import ./fleet
+import ./helpers { knowing, named, on_the_street }
 
-fn verdict_on(name: Str, facts: [Fact]) -> Verdict {
-  truck = fleet.trucks.first_where(truck => truck.name == name) else panic("no such truck")
-  judge(truck, Call.of(facts.map(fact => call.Answer.known(fact))))
-}
+fn verdict_on(name: Str, facts: [Fact]) -> Verdict { judge(named(name), knowing(facts)) }
 
-const on_the_street: List<Fact> = [:ceiling(:open_sky), :ground(:pavement)]
-
+// The claim that an excluded truck always has an answer to blame rests on this.
 test "before any answer, every truck might work" {
   expect fleet.trucks.all(truck => judge(truck, Call()) == :might_work)
 }

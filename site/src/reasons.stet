@@ -1,0 +1,73 @@
+// Why a truck got its verdict.
+import ./call { Call }
+import ./certainty
+import ./questions { Fact, Question, Situation }
+import ./roadside { can_help }
+import ./truck { Truck }
+import ./verdict { Stage, Verdict, judge, judge_job, judge_limit, judge_stage, stage_of }
+
+// Whether the truck could pass this stage on any call at all. A van can never tow, for instance.
+pub fn is_equipped(truck: Truck, stage: Stage) -> Bool {
+  judge_stage(truck, Call(), stage) != :ruled_out
+}
+
+// Whether this question's verdict is `verdict`, and carries all the way up to the truck's own.
+fn leads_to(truck: Truck, call: Call, question: Question, verdict: Verdict) -> Bool {
+  stage = stage_of(question)
+  judge_limit(truck, call, question) == verdict
+    and judge_stage(truck, call, stage) == verdict
+    and (stage == :reach or judge_job(truck, call) == verdict)
+    and judge(truck, call) == verdict
+}
+
+// The answers that rule the truck out. A van isn't faulted for its seats, since it never tows.
+pub fn objections(truck: Truck, call: Call) -> List<Fact> {
+  claim every fact in result {
+    call.fact(fact.question()) == fact and not truck.accepts(fact)
+  }
+
+  claim if judge(truck, Call()) != :ruled_out {
+    result.is_empty() == (judge(truck, call) != :ruled_out)
+  }
+
+  Question.all.filter_map(question => objection(truck, call, question))
+}
+
+fn objection(truck: Truck, call: Call, question: Question) -> Fact? {
+  is_to_blame =
+    leads_to(truck, call, question, :ruled_out) and is_equipped(truck, stage_of(question))
+  if is_to_blame { call.fact(question) } else { none }
+}
+
+// The answers that are blamed would rule the truck out whatever else the caller had said.
+pub proof fn objections_are_enough(truck: Truck, call: Call, found: Situation) {
+  require judge(truck, call) == :ruled_out
+  require every fact in objections(truck, call) { found.fact(fact.question()) == fact }
+
+  claim not can_help(truck, found)
+
+  certainty.limits_match_the_roadside(truck, found)
+  prove every question: Question {
+    if objection(truck, call, question) is some(fact) { objections(truck, call).has(fact) }
+  }
+
+  prove every question: Question {
+    if leads_to(truck, call, question, :ruled_out) and is_equipped(truck, stage_of(question)) {
+      not truck.accepts(found.fact(question))
+    }
+  }
+
+  prove every question: Question {
+    if judge_limit(truck, Call(), question) == :ruled_out {
+      not truck.accepts(found.fact(question))
+    }
+  }
+}
+
+// The unknowns that keep the truck a maybe.
+pub fn doubts(truck: Truck, call: Call) -> List<Question> {
+  claim every question in result { call.fact(question) is none }
+  claim result.is_empty() == (judge(truck, call) != :might_work)
+
+  Question.all.filter(question => leads_to(truck, call, question, :might_work))
+}
