@@ -1,0 +1,34 @@
+import ./fleet
+import ./helpers { knowing, named, on_the_street }
+
+test "on a new call, the ground settles the most, a little ahead of the ceiling" {
+  settled = Question.all.map(
+    question => question.facts().map(fact => settled_by(fleet.trucks, Call(), fact))
+  )
+  expect settled[Int(Question.ceiling)] == [0, 1, 5, 7, 10]
+  expect settled[Int(Question.ground)] == [0, 8, 12]
+  expect next_question(fleet.trucks, Call()) == some(:ground)
+}
+
+test "a question with many choices doesn't win by their total" {
+  // The drive rules Limbo out on 2 choices of 3, and the vehicle on 3 of 4, but riders on 4 of 6.
+  expect next_question([named("Limbo")], knowing(on_the_street)) == some(:vehicle)
+}
+
+test "a question that got “not sure” isn't suggested again, but can be revisited" {
+  call = Call.of([:not_sure(:ground), :not_sure(:drive)])
+  expect next_question(fleet.trucks, call) == some(:ceiling)
+  expect question_to_revisit(fleet.trucks, call) == some(:ground)
+}
+
+test "a question that only helps together with another is still suggested" {
+  trucks = [named("Captain Hook")]
+  call = knowing(on_the_street + [Fact.vehicle(:car), Fact.riders(:one)]).after(:not_sure(:trouble))
+  expect worth(trucks, call, :wheels) == 0 and worth(trucks, call, :drive) == 0
+  expect next_question(trucks, call) == some(:wheels)
+}
+
+test "nothing is suggested once no maybes are left" {
+  expect next_question(fleet.trucks, knowing([:ground(:mud), :ceiling(:six_feet)])) is none
+  expect next_question([], Call()) is none
+}
