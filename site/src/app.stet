@@ -1,13 +1,24 @@
-import ./art/side_view { Portrait }
-import ./rules/fleet
+import icons { Icon }
+import ./desk
+import ./views/catalog { Catalog }
+import ./views/facets { Facets }
 
 view Page() {
-  <main>
-    <h1>"Which Truck to Send"</h1>
-    <ul class="trucks">
-      for truck in fleet.trucks {
-        <li><Portrait truck={truck}/><h3>{truck.name}</h3></li>
-      }
-    </ul>
+  <TopBar/>
+  <main class="desk">
+    <Facets/>
+    <div class="fleet"><Catalog/></div>
   </main>
+}
+
+view TopBar() {
+  <header class="top-bar">
+    <h1>"Which Truck to Send"</h1>
+    <p class="wide-only">
+      "Someone's stranded. Ask what they know, and watch the fleet sort itself."
+    </p>
+    <button class="end" disabled={desk.current.given().is_empty()} on.click={desk.start_new_call()}>
+      <Icon name={icons.phone}/>"New call"
+    </button>
+  </header>
 }

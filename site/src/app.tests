@@ -1,6 +1,58 @@
 import test_tabs { css, open_tab }
+import ./reading { certain, excluded, group_sizes, maybes, pick, reasons_on }
 
-test "the whole fleet is drawn" with test_tabs {
+with test_tabs
+
+test "a new call draws the whole fleet, all as maybes" {
   tab = open_tab("/")
-  expect tab.count(css(".side-view")) == 14
+  expect tab.count(css(".truck .side-view")) == 14
+  expect group_sizes(tab) == ["0", "14", "0"]
+  expect tab.is_disabled("New call")
+}
+
+test "a family in a parking garage leaves one truck, and the rest say why not" {
+  tab = open_tab("/")
+  pick(tab, ["Breakdown or crash", "8 ft garage", "Pavement", "4 riders"])
+  expect certain(tab).is_empty() and maybes(tab) == ["Mother Goose"]
+  expect reasons_on(tab, 10) == ["Depends on vehicle."]
+  expect reasons_on(tab, 12) == ["8 ft garage: Stands 8 ft 6 in tall.", "4 riders: Seats 2 riders."]
+  expect reasons_on(tab, 1) == ["Breakdown or crash: Fixes only a dead battery or a lockout."]
+
+  tab.click("Car")
+  expect certain(tab) == ["Mother Goose"] and group_sizes(tab) == ["1", "0", "13"]
+  expect reasons_on(tab, 10) == ["Tows it to a shop."]
+}
+
+test "a certain truck becomes a maybe again on “not sure”, or when the answer is cleared" {
+  tab = open_tab("/")
+  pick(tab, ["Dead battery", "Pavement"])
+  expect certain(tab) == ["Zip"]
+  tab.click("Ground: Not sure")
+  expect certain(tab).is_empty() and reasons_on(tab, 1) == ["Depends on ground."]
+  pick(tab, ["Pavement", "Clear trouble"])
+  expect certain(tab).is_empty() and not tab.is_checked("Dead battery")
+  tab.click("New call")
+  expect group_sizes(tab) == ["0", "14", "0"] and not tab.is_checked("Pavement")
+}
+
+test "each choice gives exactly the cards that its counts promise, even if it's picked twice" {
+  set_time_limit(120s)
+  tab = open_tab("/")
+  start: List<Text> = ["Out of gas", "Car", "8 ft garage", "Pavement", "Wheels roll", "1 rider"]
+  pick(tab, start)
+  for (name, size) in [
+    ("trouble", 7), ("vehicle", 5), ("ceiling", 6), ("ground", 4), ("wheels", 3), ("drive", 4),
+    ("riders", 7),
+  ] {
+    expect tab.count(css("#facet-{name} .choice")) == size
+    for press in 0..size * 2 {
+      id = "counts-{name}-{press / 2}"
+      promised = tab.texts(css("#{id} b"))
+      tab.click(css("[aria-describedby={id}]"))
+      expect promised == [certain(tab), maybes(tab), excluded(tab)].map(names => "{names.size}")
+      expect promised == group_sizes(tab)
+    }
+
+    pick(tab, start)
+  }
 }

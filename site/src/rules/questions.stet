@@ -5,10 +5,10 @@ pub table Question | topic: Str      | wording: Str {
   trouble          | "Trouble"       | "What's wrong with it?"
   vehicle          | "Vehicle"       | "What are you driving?"
   ceiling          | "Ceiling"       | "How low is the ceiling?"
-  ground           | "Ground"        | "What is it standing on?"
+  ground           | "Ground"        | "What is it parked on?"
   wheels           | "Rolling"       | "Do the wheels roll?"
   drive            | "Driven wheels" | "Which wheels are driven?"
-  riders           | "Riders"        | "If we tow it, how many need a lift?"
+  riders           | "Riders"        | "If we tow, who needs a lift?"
 }
 
 // A label also names the answer that ruled a truck out, so it has to make sense by itself.

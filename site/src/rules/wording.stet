@@ -1,0 +1,68 @@
+// The rules, put into words. A limit is worded from `accepts`, so that the two can't disagree.
+import ./call { Call }
+import ./questions { Question, Trouble, Vehicle }
+import ./truck { Truck }
+import ./verdict { judge_stage }
+
+pub fn feet_and_inches(inches: Int) -> Text {
+  if inches % 12 == 0 { "{inches / 12} ft" } else { "{inches / 12} ft {inches % 12} in" }
+}
+
+// Joins words as in "a, b or c".
+pub fn listing(items: [Text], conjunction: Str) -> Text {
+  if items.size < 2 { return items.join("") }
+  "{items[..items.size - 1].join(", ")} {conjunction} {items[items.size - 1]}"
+}
+
+table trouble_noun(trouble: Trouble) -> Text {
+  :battery   => "a dead battery"
+  :lockout   => "a lockout"
+  :fuel      => "an empty tank"
+  :flat      => "a flat with a spare"
+  :no_spare  => "a flat with no spare"
+  :breakdown => "a breakdown"
+}
+
+table vehicle_noun(vehicle: Vehicle) -> Text {
+  :motorcycle => "a motorcycle"
+  :car        => "a car"
+  :suv        => "an SUV"
+  :motorhome  => "a motorhome"
+}
+
+// The truck's limit on one question.
+pub fn limit(truck: Truck, question: Question) -> Text {
+  match question {
+    :trouble => repairs(truck)
+    :vehicle => loads(truck)
+    :ceiling => "Stands {feet_and_inches(truck.inches_tall)} tall."
+    :ground if truck.accepts(:ground(:mud)) => "Drives on any ground."
+    :ground if truck.accepts(:ground(:gravel)) => "Needs pavement, gravel or dirt."
+    :ground => "Needs pavement."
+    :wheels if truck.accepts(:wheels(:stuck)) => "Copes with stuck wheels."
+    :wheels => "Needs wheels that roll."
+    :drive if truck.accepts(:drive(:all_wheel)) => "Is safe for any driven wheels."
+    :drive if truck.accepts(:drive(:rear)) => "Tows only front- or rear-wheel drive."
+    :drive => "Tows only front-wheel drive."
+    :riders => "Seats {truck.seats.with_noun("rider", "riders")}."
+  }
+}
+
+fn repairs(truck: Truck) -> Text {
+  fixed = Trouble.all.filter(trouble => truck.accepts(:trouble(trouble))).map(trouble_noun)
+  if fixed.is_empty() { "Makes no repairs." } else { "Fixes only {listing(fixed, "or")}." }
+}
+
+fn loads(truck: Truck) -> Text {
+  towed = Vehicle.all.filter(vehicle => truck.accepts(:vehicle(vehicle))).map(vehicle_noun)
+  if towed.is_empty() { "Doesn't tow." } else { "Tows only {listing(towed, "or")}." }
+}
+
+// What a truck that will work is going to do.
+pub fn plan(truck: Truck, call: Call) -> Text {
+  match judge_stage(truck, call, :fix) {
+    :will_work => "Fixes it on the spot"
+    :might_work => "Fixes it or tows it"
+    :ruled_out => "Tows it to a shop"
+  }
+}
