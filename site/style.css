@@ -2,6 +2,7 @@
 @import "./styles/art.css";
 @import "./styles/frame.css";
 @import "./styles/facets.css";
+@import "./styles/stage.css";
 @import "./styles/catalog.css";
 
 @palette { color: #2f55c8 }

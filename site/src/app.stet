@@ -2,10 +2,12 @@ import icons { Icon }
 import ./desk
 import ./views/catalog { Catalog }
 import ./views/facets { Facets }
+import ./views/prompt { Prompt }
 
 view Page() {
   <TopBar/>
   <main class="desk">
+    <div class="stage"><Prompt/></div>
     <Facets/>
     <div class="fleet"><Catalog/></div>
   </main>

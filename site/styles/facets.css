@@ -39,6 +39,8 @@
 .facet legend ~ * { clear: both }
 .facet .corner { position: absolute; top: 0.55rem; right: 0.6rem; min-height: 0; font-size: 0.78rem }
 
+.flag { padding: 0 0.45rem; border-radius: 1rem; color: var(--navy); background: var(--hazard); font-weight: 700 }
+
 .choice {
   display: flex;
   align-items: center;

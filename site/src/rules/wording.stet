@@ -1,8 +1,9 @@
 // The rules, put into words. A limit is worded from `accepts`, so that the two can't disagree.
 import ./call { Call }
 import ./questions { Question, Trouble, Vehicle }
+import ./suggestion { settled_by }
 import ./truck { Truck }
-import ./verdict { judge_stage }
+import ./verdict { judge, judge_stage }
 
 pub fn feet_and_inches(inches: Int) -> Text {
   if inches % 12 == 0 { "{inches / 12} ft" } else { "{inches / 12} ft {inches % 12} in" }
@@ -65,4 +66,30 @@ pub fn plan(truck: Truck, call: Call) -> Text {
     :might_work => "Fixes it or tows it"
     :ruled_out => "Tows it to a shop"
   }
+}
+
+// What asking this question would achieve.
+pub fn payoff(trucks: [Truck], call: Call, question: Question) -> Text {
+  maybes = trucks.count(truck => judge(truck, call) == :might_work).with_noun("maybe", "maybes")
+  settled = question.facts().map(fact => settled_by(trucks, call, fact)).sorted()
+  (fewest, most) = (settled[0], settled[settled.size - 1])
+  if most == 0 {
+    return "Settles no maybe by itself, but can with another answer."
+  }
+
+  if fewest == most { return "Settles {most} of {maybes}, if the caller knows." }
+
+  average = F64(settled.sum()) / F64(settled.size)
+  "Settles {fewest} to {most} of {maybes}, or {average.to_fixed(1)} on average."
+}
+
+// How to help a caller who doesn't know.
+pub table tip(question: Question) -> Str {
+  :trouble => "Clicks and dim lights usually mean the battery. A spare often hides under the trunk's floor."
+  :vehicle => "A minivan counts as an SUV, and a box truck as a motorhome."
+  :ceiling => "The height is posted over the entrance. Between two choices, pick the lower."
+  :ground  => "Go by the worst stretch between the road and the vehicle."
+  :wheels  => "If it won't shift into neutral, or a wheel is bent or flat, they won't roll."
+  :drive   => "Have them look on the back for a badge such as AWD or 4×4, or in the manual."
+  :riders  => "Count the driver and every child. Each one needs a seat belt."
 }

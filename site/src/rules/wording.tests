@@ -1,4 +1,4 @@
-import ./helpers { named }
+import ./helpers { knowing, named }
 
 expect feet_and_inches(96) == "8 ft"
 expect listing([], "or") == "" and listing(["a"], "or") == "a"
@@ -14,4 +14,10 @@ test "a wrecker's limits are spelled out" {
     "Tows only front- or rear-wheel drive.",
     "Seats 2 riders.",
   ]
+}
+
+test "a payoff says when a question is sure to settle something, or sure not to" {
+  (zip, call) = ([named("Zip")], knowing([:trouble(:battery)]))
+  expect payoff(zip, call, :ground) == "Settles 1 of 1 maybe, if the caller knows."
+  expect payoff([named("Captain Hook")], Call(), :drive).starts_with("Settles no maybe by itself")
 }

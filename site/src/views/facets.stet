@@ -16,9 +16,13 @@ pub view Facets() {
 }
 
 view Facet(question: Question) {
-  <fieldset id="facet-{question.name}" class="facet" tabindex="-1">
+  is_suggested = desk.suggested == question
+
+  <fieldset id="facet-{question.name}" class="facet" class.suggested={is_suggested} tabindex="-1">
     <legend><QuestionIcon question={question}/>{question.wording}</legend>
-    if desk.current.answer(question) is not none {
+    if is_suggested {
+      <span class="corner flag">"Ask next"</span>
+    } else if desk.current.answer(question) is not none {
       <button
         class="link corner"
         aria-label="Clear {question.topic.lower_ascii()}"

@@ -1,0 +1,39 @@
+import test_tabs { css, open_tab }
+import ../reading { group_sizes, pick }
+
+with test_tabs
+
+test "the most useful question is asked, and highlighted among the facets" {
+  tab = open_tab("/")
+  expect tab.texts(css(".prompt h2")) == ["“What is it parked on?”"]
+  expect tab.texts(css(".suggested legend")) == ["What is it parked on?"]
+  expect tab.texts(css(".payoff")) == ["Settles 0 to 12 of 14 maybes, or 6.7 on average."]
+  expect tab.texts(css("#reply-counts-1 b")) == ["0", "6", "8"]
+
+  tab.click("Answer: Gravel or dirt")
+  expect group_sizes(tab) == ["0", "6", "8"] and tab.is_checked("Gravel or dirt")
+  expect tab.texts(css(".suggested legend")) == ["How low is the ceiling?"]
+  expect tab.texts(css(".payoff")) == ["Settles 0 to 6 of 6 maybes, or 2.8 on average."]
+}
+
+test "a double click answers only one question" {
+  tab = open_tab("/")
+  tab.double_click("Answer: Pavement")
+  expect tab.count(css(".choice input:checked")) == 1
+}
+
+test "a caller who's sure of nothing is asked each question once, and then helped to check" {
+  tab = open_tab("/")
+  for _ in 0..7 { tab.press_in("Answer: Not sure", "enter") }
+  expect group_sizes(tab) == ["0", "14", "0"] and tab.count(css(".suggested")) == 0
+  expect tab.is_visible("They weren't sure. Help them check")
+  expect tab.texts(css(".prompt h2")) == ["“What is it parked on?”"]
+}
+
+test "the asking stops when no maybes are left" {
+  tab = open_tab("/")
+  pick(tab, ["Motorhome", "Mud, sand or snow", "Open sky", "Locked out"])
+  expect tab.texts(css(".prompt h2")) == ["1 truck will work."]
+  tab.click("Breakdown or crash")
+  expect tab.texts(css(".prompt h2")) == ["No truck can do this one."]
+}
