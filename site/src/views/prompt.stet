@@ -38,12 +38,11 @@ view Asking(question: Question, lead: Str) {
 }
 
 view Reply(answer: Answer, counts_id: HtmlName) {
-  // The next question's buttons appear under the pointer, so a double click mustn't answer it too.
   <button
     aria-label="Answer: {answer.label()}"
     aria-describedby={counts_id}
     disabled={desk.current.answer(answer.question()) == answer}
-    on.click={if event.click_count <= 1 { desk.record(answer) }}
+    on.click={desk.record(answer)}
   >
     {answer.label()}
     <Counts answer={answer} id={counts_id}/>
