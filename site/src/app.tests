@@ -56,3 +56,16 @@ test "each choice gives exactly the cards that its counts promise, even if it's 
     pick(tab, start)
   }
 }
+
+test "Back undoes an answer or a new call, and a reload loses nothing" {
+  tab = open_tab("/")
+  pick(tab, ["6 ft basement", "Rolling: Not sure", "Motorcycle"])
+  expect maybes(tab) == ["Zip", "Jimmy", "Sidekick"]
+  tab.back()
+  tab.reload()
+  expect maybes(tab) == ["Zip", "Jimmy", "Sidekick", "Limbo"]
+  tab.click("New call")
+  tab.back()
+  expect tab.is_checked("Rolling: Not sure") and not tab.is_checked("Motorcycle")
+  expect maybes(open_tab(tab.address(), browser: "colleague")) == maybes(tab)
+}

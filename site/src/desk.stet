@@ -1,14 +1,19 @@
-// The dispatcher's desk, which has all of the page's state.
+// The dispatcher's desk. Its state is kept in the address, so Back undoes an answer, a reload loses
+// nothing, and a link hands the call to someone else.
+import router
 import ./rules/call { Answer, Call }
 import ./rules/fleet
+import ./rules/link
 import ./rules/questions { Question }
 import ./rules/suggestion
 
-pub var current = Call()
+pub live current = link.read(router.query("call") else "")
 pub live suggested = suggestion.next_question(fleet.trucks, @current)
 
-pub fn record(answer: Answer) { @current = @current.after(answer) }
+fn address_of(call: Call) -> Href { "?call={link.write(call)}" }
 
-pub fn clear(question: Question) { @current = @current.without(question) }
+pub fn record(answer: Answer) { router.step(address_of(@current.after(answer))) }
 
-pub fn start_new_call() { @current = Call() }
+pub fn clear(question: Question) { router.step(address_of(@current.without(question))) }
+
+pub fn start_new_call() { router.step(address_of(Call())) }
