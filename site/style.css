@@ -1,5 +1,6 @@
 @import "stet/look";
 @import "./styles/art.css";
+@import "./styles/scene.css";
 @import "./styles/frame.css";
 @import "./styles/facets.css";
 @import "./styles/stage.css";

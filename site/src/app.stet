@@ -2,12 +2,13 @@ import icons { Icon }
 import ./desk
 import ./views/catalog { Catalog }
 import ./views/facets { Facets }
+import ./views/overview { Overview }
 import ./views/prompt { Prompt }
 
 view Page() {
   <TopBar/>
   <main class="desk">
-    <div class="stage"><Prompt/></div>
+    <div class="stage"><Overview/><Prompt/></div>
     <Facets/>
     <div class="fleet"><Catalog/></div>
   </main>

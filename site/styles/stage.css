@@ -1,17 +1,37 @@
-/* The question to ask next. */
+/* The picture of the call, and the question to ask next. */
 .stage {
   grid-area: stage;
   display: grid;
-  grid-template-columns: minmax(0, 1fr) minmax(0, 31rem);
+  grid-template-columns: minmax(0, 1fr) minmax(0, 26rem);
   gap: 0.75rem;
   padding: 1.25rem 1.25rem 0;
+}
+
+.overview {
+  display: flex;
+  flex-direction: column;
+  overflow: hidden;
+  border: 1px solid var(--edge);
+  border-radius: 14px;
+}
+
+.overview figcaption {
+  display: flex;
+  align-items: center;
+  justify-content: space-between;
+  gap: 0.75rem;
+  min-height: 3.6rem;
+  padding: 0.4rem 0.9rem;
+  color: var(--tone, inherit);
+  background: var(--wash, var(--panel));
+  font-size: 0.92rem;
 }
 
 .prompt {
   display: flex;
   flex-direction: column;
   gap: 0.35rem;
-  min-height: 19.5rem;
+  min-height: 20.5rem;
   padding: 0.85rem 1rem;
   border: 2px solid var(--edge);
   border-radius: 14px;
@@ -35,5 +55,20 @@
   text-transform: uppercase;
 }
 
-.replies { display: grid; grid-template-columns: repeat(auto-fit, minmax(13.5rem, 1fr)); gap: 0.3rem; margin-block: 0.25rem }
-.replies button { gap: 0.2rem; padding-inline: 0.55rem 0.35rem; font-size: 0.84rem; white-space: nowrap }
+.replies { display: flex; flex: 1; flex-wrap: wrap; gap: 0.3rem; margin-block: 0.2rem }
+.replies .counts { margin: 0 }
+
+.replies button {
+  flex: 1 1 30%;
+  flex-direction: column;
+  gap: 0.15rem;
+  height: auto;
+  padding: 0.25rem 0.1rem;
+  border: 1px solid color-mix(in srgb, var(--hazard) 55%, transparent);
+  background: var(--panel);
+  font-size: 0.82rem;
+  line-height: 1.2;
+  white-space: normal;
+}
+
+.replies button:enabled:hover { border-color: var(--primary); box-shadow: 0 0 0 1px var(--primary) }
