@@ -5,6 +5,7 @@
 @import "./styles/facets.css";
 @import "./styles/stage.css";
 @import "./styles/catalog.css";
+@import "./styles/details.css";
 
 @palette { color: #2f55c8 }
 

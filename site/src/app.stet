@@ -1,6 +1,8 @@
 import icons { Icon }
+import widgets/toasts
 import ./desk
 import ./views/catalog { Catalog }
+import ./views/details { Details }
 import ./views/facets { Facets }
 import ./views/overview { Overview }
 import ./views/prompt { Prompt }
@@ -12,6 +14,8 @@ view Page() {
     <Facets/>
     <div class="fleet"><Catalog/></div>
   </main>
+  if desk.opened is some(truck) { <Details truck={truck}/> }
+  <toasts.ToastList/>
 }
 
 view TopBar() {

@@ -6,9 +6,16 @@ import ./rules/fleet
 import ./rules/link
 import ./rules/questions { Question }
 import ./rules/suggestion
+import ./rules/truck { Truck }
 
 pub live current = link.read(router.query("call") else "")
+pub live opened = truck_in_address("truck")
 pub live suggested = suggestion.next_question(fleet.trucks, @current)
+
+fn truck_in_address(parameter: Str) -> Truck? {
+  text = try router.query(parameter)
+  fleet.numbered(try text.to_int())
+}
 
 fn address_of(call: Call) -> Href { "?call={link.write(call)}" }
 
@@ -17,3 +24,9 @@ pub fn record(answer: Answer) { router.step(address_of(@current.after(answer))) 
 pub fn clear(question: Question) { router.step(address_of(@current.without(question))) }
 
 pub fn start_new_call() { router.step(address_of(Call())) }
+
+pub fn open_truck(truck: Truck) {
+  router.step(router.with_current_query("?truck={truck.number}"))
+}
+
+pub fn close_truck() { router.return_to(address_of(@current)) }

@@ -27,6 +27,18 @@
 .truck h3 { margin-top: 0.55rem; font-size: 1.05rem; font-weight: 800 }
 .truck .role { margin-bottom: 0.4rem; font-size: 0.78rem }
 
+/* The name is the button, and it's stretched over the whole card. */
+.truck h3 button { position: static; background: none; font: inherit; outline: none; scale: none; translate: none; transform: none }
+.truck h3 button::after { content: ""; position: absolute; inset: 0; z-index: 1; cursor: pointer }
+.truck:is(:hover, :has(:focus-visible)) { outline: 2px solid var(--primary) }
+
+@media (prefers-reduced-motion: no-preference) {
+  .truck { animation: appear 0.3s ease-out }
+  .truck:hover .side-view > g > .wheel { animation: roll 1.6s linear infinite }
+}
+
+@keyframes appear { from { opacity: 0.2 } }
+
 .backdrop {
   padding-top: 0.4rem;
   border-bottom: 7px solid light-dark(#8d97ad, #66718c);

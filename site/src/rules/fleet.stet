@@ -146,7 +146,7 @@ pub const trucks: List<Truck> = [
     max_pounds: 7_500,
     minutes_away: 23,
     gear: [:deck, :bike_cradle, :knobby_tires],
-    lore: "Kind to any gearbox, as long as the wheels roll. Too tall for a parking garage.",
+    lore: "Kind to any transmission, as long as the wheels roll. Too tall for a parking garage.",
   },
   Truck {
     number: 13,

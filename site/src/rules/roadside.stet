@@ -33,10 +33,14 @@ spec fn hauls_it(truck: Truck, found: Situation) -> Bool {
   slides_aboard = truck.has(:deck) and truck.has(:skates)
   drags_tires = found.wheels == :stuck and not truck.has(:dollies) and not slides_aboard
 
-  not (is_overloaded or falls_over or leaves_someone or drags_tires or spins_gearbox(truck, found))
+  not (is_overloaded
+    or falls_over
+    or leaves_someone
+    or drags_tires
+    or spins_transmission(truck, found))
 }
 
-spec fn spins_gearbox(truck: Truck, found: Situation) -> Bool {
+spec fn spins_transmission(truck: Truck, found: Situation) -> Bool {
   lifts_both_ends = truck.has(:deck) or truck.has(:dollies)
   lifts_driven_end = (truck.has(:wheel_lift) and found.drive != :all_wheel)
     or (truck.has(:nose_lift) and found.drive == :front)

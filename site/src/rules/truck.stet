@@ -98,7 +98,7 @@ fn Truck.drives_on(self, ground: Ground) -> Bool {
   ground == :pavement or @has(:four_wheel_drive) or (ground == :gravel and @has(:knobby_tires))
 }
 
-// Driven wheels that trail on the road turn the gearbox, and wreck it.
+// Driven wheels that trail on the road turn the transmission, and wreck it.
 fn Truck.protects(self, drive: Drive) -> Bool {
   if @has(:deck) or @has(:dollies) or @has(:shaft_tools) { return true }
 

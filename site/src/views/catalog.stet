@@ -41,7 +41,11 @@ view Group(verdict: Verdict) {
 view Card(truck: Truck) {
   <li class="truck" id="truck-{truck.number}">
     <div class="backdrop" style.color={truck.paint.color}><Portrait truck={truck}/></div>
-    <h3>{truck.name}</h3>
+    <h3>
+      <button class="plain" aria-haspopup="dialog" on.click={desk.open_truck(truck)}>
+        {truck.name}
+      </button>
+    </h3>
     <p class="role muted">"{truck.role} · {truck.minutes_away} min"</p>
     <Reasons truck={truck}/>
   </li>

@@ -22,6 +22,9 @@ pub view Overview() {
           "Each answer fills in the picture."
         }
       </p>
+      if @best is some(truck) {
+        <button aria-label="Open {truck.name}" on.click={desk.open_truck(truck)}>"Open"</button>
+      }
     </figcaption>
   </figure>
 }

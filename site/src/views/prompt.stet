@@ -6,6 +6,7 @@ import ../rules/lineup
 import ../rules/questions { Question }
 import ../rules/suggestion
 import ../rules/wording
+import ./details { Script }
 import ./marks { Counts, QuestionIcon }
 
 pub view Prompt() {
@@ -50,12 +51,13 @@ view Reply(answer: Answer, counts_id: HtmlName) {
 }
 
 view Finished() {
-  certain = lineup.group(fleet.trucks, desk.current, :will_work).size
+  certain = lineup.group(fleet.trucks, desk.current, :will_work)
 
   <p class="eyebrow">"Nothing more to ask"</p>
-  if certain > 0 {
-    <h2>"{certain.with_noun("truck", "trucks")} will work."</h2>
+  if certain.first() is some(best) {
+    <h2>"{certain.size.with_noun("truck", "trucks")} will work."</h2>
     <p>"No maybes are left, so no other question would change that."</p>
+    <Script truck={best}/>
   } else {
     <h2>"No truck can do this one."</h2>
     <p>

@@ -1,0 +1,21 @@
+import ./helpers { named }
+import ./link
+
+fn said_of(name: Str, call: Str) -> Text { sentence(named(name), link.read(call)) }
+
+test "a certain truck is promised, for the job that it will really do" {
+  expect said_of("Zip", "battery.pavement")
+    == "I'm sending Zip, our coral scooter, which will be there in about 9 minutes to give you a jump start."
+  expect said_of("Waffle", "car.open_sky.pavement.riders-3")
+    .ends_with("to carry it to a shop, with seats for the three of you.")
+  expect said_of("Dolly", "car.open_sky.pavement.riders-0").ends_with("to tow it to a shop.")
+  expect said_of("Sidekick", "motorcycle.pavement.riders-1")
+    .ends_with("to fix it or else carry it to a shop, with a seat for you in the cab.")
+}
+
+test "any other truck isn't promised" {
+  expect said_of("Zip", "")
+    == "I may be able to send Zip, our coral scooter, but first I need to know what's wrong and what it's parked on."
+  expect said_of("Pancake", "six_feet.riders-4")
+    == "I can't send Pancake, our orange flatbed, because it's too tall for your ceiling and its cab can't seat everyone."
+}
