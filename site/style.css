@@ -6,11 +6,13 @@
 @import "./styles/stage.css";
 @import "./styles/catalog.css";
 @import "./styles/details.css";
+@import "./styles/narrow.css";
 
 @palette { color: #2f55c8 }
 
 :root {
   --radius: 10px;
+  --gutter: 1.25rem;
   --font-heading: ui-rounded, "Nunito", "Trebuchet MS", system-ui, sans-serif;
   --paper: light-dark(#fbf6ea, #141a2b);
   --panel: light-dark(#ffffff, #1e263c);

@@ -21,9 +21,7 @@ view Page() {
 view TopBar() {
   <header class="top-bar">
     <h1>"Which Truck to Send"</h1>
-    <p class="wide-only">
-      "Someone's stranded. Ask what they know, and watch the fleet sort itself."
-    </p>
+    <p>"Someone's stranded. Ask what they know, and watch the fleet sort itself."</p>
     <button class="end" disabled={desk.current.given().is_empty()} on.click={desk.start_new_call()}>
       <Icon name={icons.phone}/>"New call"
     </button>

@@ -1,4 +1,4 @@
-import test_tabs { css, open_tab }
+import test_tabs { css, open_tab, wait }
 import ./reading { certain, excluded, group_sizes, maybes, pick, reasons_on }
 
 with test_tabs
@@ -68,4 +68,18 @@ test "Back undoes an answer or a new call, and a reload loses nothing" {
   tab.back()
   expect tab.is_checked("Rolling: Not sure") and not tab.is_checked("Motorcycle")
   expect maybes(open_tab(tab.address(), browser: "colleague")) == maybes(tab)
+}
+
+test "on a phone, the page fits and the questions are in a sheet" {
+  tab = open_tab("/")
+  tab.resize(360, 740)
+  expect not tab.overflows_horizontally(css("html")) and not tab.is_visible(css(".facets"))
+  tab.click("All questions (0 of 7 answered)")
+  wait(1s)
+  pick(tab, ["Motorcycle", "6 ft basement", "Show the trucks"])
+  expect maybes(tab) == ["Zip", "Jimmy", "Sidekick"]
+  expect tab.is_visible("All questions (2 of 7 answered)")
+  wait(1s)
+  tab.click("Sidekick")
+  expect not tab.overflows_horizontally(css(".details"))
 }

@@ -1,6 +1,7 @@
 /* The column of questions. */
+.desk > .facets { grid-area: facets }
+
 .facets {
-  grid-area: facets;
   position: sticky;
   top: 0;
   height: 100dvh;

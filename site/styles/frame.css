@@ -6,7 +6,7 @@ h1, h2, h3, p, figure { margin: 0 }
   display: flex;
   align-items: center;
   gap: 0.75rem;
-  padding: 0.7rem 1.25rem calc(0.7rem + 6px);
+  padding: 0.7rem var(--gutter) calc(0.7rem + 6px);
   color: white;
   background:
     repeating-linear-gradient(-45deg, var(--hazard) 0 12px, var(--navy) 12px 24px) bottom / 100% 6px no-repeat,
@@ -22,7 +22,7 @@ h1, h2, h3, p, figure { margin: 0 }
   grid-template: "facets stage" auto "facets fleet" 1fr / 21rem minmax(0, 1fr);
 }
 
-.fleet { grid-area: fleet; padding: 0 1.25rem 3rem }
+.fleet { grid-area: fleet; padding: 0 var(--gutter) 3rem }
 
 .pill {
   display: inline-flex;

@@ -4,7 +4,7 @@
   display: grid;
   grid-template-columns: minmax(0, 1fr) minmax(0, 26rem);
   gap: 0.75rem;
-  padding: 1.25rem 1.25rem 0;
+  padding: var(--gutter) var(--gutter) 0;
 }
 
 .overview {

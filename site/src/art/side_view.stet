@@ -7,8 +7,8 @@ import ./parts { Cab, Wheel }
 // A truck by itself. A small one is enlarged a little, but still looks small beside the others.
 pub view Portrait(truck: Truck) {
   (back, nose) = (-overhang(truck), Frame.of(truck).nose() + 4)
-  width = (nose - back) * 3 / 4 + 100
-  height = width / 2
+  height = (nose - back) * 3 / 8 + 50
+  width = height * 2
 
   <svg
     class="art portrait"

@@ -1,10 +1,35 @@
 // Every question, with its choices and their counts.
+import widgets/dialog
 import ../desk
 import ../rules/call { Answer, answers_to }
 import ../rules/questions { Question }
 import ./marks { Counts, CountsKey, QuestionIcon }
 
+// The style sheet shows the column on a wide screen, and the button on a narrow one.
 pub view Facets() {
+  var is_in_sheet = false
+
+  <button class="all-questions primary" on.click={@is_in_sheet = true}>
+    "All questions ({desk.current.given().size} of {Question.all.size} answered)"
+  </button>
+  if @is_in_sheet {
+    <dialog.Sheet
+      side={:bottom}
+      class="facet-sheet"
+      aria-label="All questions"
+      on.close={@is_in_sheet = false}
+    >
+      <FacetList/>
+      <footer>
+        <button class="primary" on.click={@is_in_sheet = false}>"Show the trucks"</button>
+      </footer>
+    </dialog.Sheet>
+  } else {
+    <FacetList/>
+  }
+}
+
+view FacetList() {
   <aside class="facets" aria-label="The caller's answers">
     <header>
       <h2>"The caller's answers"</h2>

@@ -7,7 +7,7 @@ import ../rules/questions { Question }
 import ../rules/suggestion
 import ../rules/wording
 import ./details { Script }
-import ./marks { Counts, QuestionIcon }
+import ./marks { Counts, CountsKey, QuestionIcon }
 
 pub view Prompt() {
   <section
@@ -35,6 +35,7 @@ view Asking(question: Question, lead: Str) {
       <Reply answer={answer} counts_id="reply-counts-{i}"/>
     }
   </div>
+  <CountsKey/>
   <p class="tip muted">{wording.tip(question)}</p>
 }
 
