@@ -5,7 +5,9 @@ import ../rules/fleet
 import ../rules/lineup
 import ../rules/questions { Question }
 import ../rules/suggestion
+import ../rules/truck { Truck }
 import ../rules/wording
+import ../rules/workarounds
 import ./details { Script }
 import ./marks { Counts, CountsKey, QuestionIcon }
 
@@ -18,10 +20,12 @@ pub view Prompt() {
   >
     if desk.suggested is some(question) {
       <Asking key={question} question={question} lead="Ask next"/>
+    } else if lineup.best(fleet.trucks, desk.current) is some(best) {
+      <Ready best={best}/>
     } else if suggestion.question_to_revisit(fleet.trucks, desk.current) is some(question) {
       <Asking key={question} question={question} lead="They weren't sure. Help them check"/>
     } else {
-      <Finished/>
+      <DeadEnd/>
     }
   </section>
 }
@@ -51,18 +55,39 @@ view Reply(answer: Answer, counts_id: HtmlName) {
   </button>
 }
 
-view Finished() {
-  certain = lineup.group(fleet.trucks, desk.current, :will_work)
+view Ready(best: Truck) {
+  certain = lineup.group(fleet.trucks, desk.current, :will_work).size
 
   <p class="eyebrow">"Nothing more to ask"</p>
-  if certain.first() is some(best) {
-    <h2>"{certain.size.with_noun("truck", "trucks")} will work."</h2>
+  <h2>"{certain.with_noun("truck", "trucks")} will work."</h2>
+  if lineup.group(fleet.trucks, desk.current, :might_work).is_empty() {
     <p>"No maybes are left, so no other question would change that."</p>
-    <Script truck={best}/>
   } else {
-    <h2>"No truck can do this one."</h2>
-    <p>
-      "See whether an answer can be changed. A taxi could take the riders, or a car that rolls could be pushed out to the street. The counts beside the answers show what would help."
-    </p>
+    <p>"The remaining maybes hang on what the caller isn't sure of."</p>
+  }
+  <Script truck={best}/>
+}
+
+view DeadEnd() {
+  live ways = workarounds.ways_out(fleet.trucks, desk.current)
+
+  <p class="eyebrow">"Nothing more to ask"</p>
+  <h2>"No truck can do this one."</h2>
+  if @ways.is_empty() {
+    <p>"Check the answers with the caller. If they're right, pass the call to another company."</p>
+  } else {
+    <p>"But the situation could be changed:"</p>
+    <div class="replies">
+      for way in @ways {
+        <button
+          aria-label={way.label}
+          aria-describedby="way-{way.name}"
+          on.click={desk.record(:known(way.fact))}
+        >
+          {way.label}
+          <Counts answer={:known(way.fact)} id="way-{way.name}"/>
+        </button>
+      }
+    </div>
   }
 }

@@ -37,3 +37,17 @@ test "the asking stops when no maybes are left" {
   tab.click("Breakdown or crash")
   expect tab.texts(css(".prompt h2")) == ["No truck can do this one."]
 }
+
+test "once a truck is certain, a caller who isn't sure is left in peace" {
+  tab = open_tab("/?call=breakdown.car.open_sky.pavement.riders-2.unsure-wheels.unsure-drive")
+  expect group_sizes(tab) == ["3", "3", "8"]
+    and tab.texts(css(".prompt h2")) == ["3 trucks will work."]
+  expect tab.has_text(css(".prompt q"), "I'm sending Mother Goose")
+}
+
+test "a taxi gets a large party out of a dead end" {
+  tab = open_tab("/?call=breakdown.suv.seven_feet.pavement.riders-5")
+  expect tab.texts(css(".replies b")) == ["1", "0", "13"]
+  tab.click("Call a taxi for the riders")
+  expect group_sizes(tab) == ["1", "0", "13"] and tab.is_checked("No riders")
+}
