@@ -6,6 +6,7 @@
 @import "./styles/stage.css";
 @import "./styles/catalog.css";
 @import "./styles/details.css";
+@import "./styles/training.css";
 @import "./styles/narrow.css";
 
 @palette { color: #2f55c8 }

@@ -6,15 +6,20 @@ import ./views/details { Details }
 import ./views/facets { Facets }
 import ./views/overview { Overview }
 import ./views/prompt { Prompt }
+import ./views/training { Banner, Debrief }
 
 view Page() {
   <TopBar/>
   <main class="desk">
-    <div class="stage"><Overview/><Prompt/></div>
+    <div class="stage"><Banner/><Overview/><Prompt/></div>
     <Facets/>
     <div class="fleet"><Catalog/></div>
   </main>
-  if desk.opened is some(truck) { <Details truck={truck}/> }
+  if desk.caller is some(caller) and desk.sent is some(truck) {
+    <Debrief caller={caller} truck={truck}/>
+  } else if desk.opened is some(truck) {
+    <Details truck={truck}/>
+  }
   <toasts.ToastList/>
 }
 
@@ -22,8 +27,15 @@ view TopBar() {
   <header class="top-bar">
     <h1>"Which Truck to Send"</h1>
     <p>"Someone's stranded. Ask what they know, and watch the fleet sort itself."</p>
-    <button class="end" disabled={desk.current.given().is_empty()} on.click={desk.start_new_call()}>
-      <Icon name={icons.phone}/>"New call"
-    </button>
+    if desk.caller is none {
+      <button class="end" on.click={desk.next_practice()}>
+        <Icon name={icons.graduation_cap}/>"Practice"
+      </button>
+      <button disabled={desk.current.given().is_empty()} on.click={desk.start_new_call()}>
+        <Icon name={icons.phone}/>"New call"
+      </button>
+    } else {
+      <button class="end" on.click={desk.start_new_call()}>"Leave practice"</button>
+    }
   </header>
 }

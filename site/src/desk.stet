@@ -2,6 +2,7 @@
 // nothing, and a link hands the call to someone else.
 import router
 import ./rules/call { Answer, Call }
+import ./rules/callers
 import ./rules/fleet
 import ./rules/link
 import ./rules/questions { Question }
@@ -12,21 +13,46 @@ pub live current = link.read(router.query("call") else "")
 pub live opened = truck_in_address("truck")
 pub live suggested = suggestion.next_question(fleet.trucks, @current)
 
-fn truck_in_address(parameter: Str) -> Truck? {
-  text = try router.query(parameter)
-  fleet.numbered(try text.to_int())
+pub live practice_number = practice_in_address()
+pub live caller = @practice_number.map(number => callers.all[number - 1])
+pub live sent = truck_in_address("sent")
+
+fn number_in_address(parameter: Str) -> Int? { (try router.query(parameter)).to_int() }
+
+fn truck_in_address(parameter: Str) -> Truck? { fleet.numbered(try number_in_address(parameter)) }
+
+fn practice_in_address() -> Int? {
+  number = try number_in_address("practice")
+  if 1 <= number <= callers.all.size { number } else { none }
 }
 
-fn address_of(call: Call) -> Href { "?call={link.write(call)}" }
+fn address_of(call: Call) -> Href {
+  match @practice_number {
+    some(number) => "?practice={number}&call={link.write(call)}"
+    none => "?call={link.write(call)}"
+  }
+}
 
 pub fn record(answer: Answer) { router.step(address_of(@current.after(answer))) }
 
 pub fn clear(question: Question) { router.step(address_of(@current.without(question))) }
 
-pub fn start_new_call() { router.step(address_of(Call())) }
+pub fn start_new_call() { router.push("?call=") }
 
 pub fn open_truck(truck: Truck) {
   router.step(router.with_current_query("?truck={truck.number}"))
 }
 
 pub fn close_truck() { router.return_to(address_of(@current)) }
+
+// After the last practice call comes an ordinary one.
+pub fn next_practice() {
+  next = (@practice_number else 0) + 1
+  if next > callers.all.size { start_new_call() } else { router.push("?practice={next}&call=") }
+}
+
+// The debrief takes the opened truck's place in the history, so closing it returns to the call.
+pub fn send(truck: Truck) {
+  number = @practice_number else return
+  router.replace("?practice={number}&call={link.write(@current)}&sent={truck.number}")
+}

@@ -86,7 +86,7 @@ pub const all: List<Caller> = [
     },
     unsure_of: [],
     replies: Replies {
-      trouble: "The screen says “Motor fault, do not drive.” It's fully charged.",
+      trouble: "The screen says ‘Motor fault, do not drive.’ It's fully charged.",
       vehicle: "An electric sedan.",
       ceiling: "The bar at the entrance said 7 ft 6.",
       ground: "Asphalt.",

@@ -1,6 +1,7 @@
 // The trucks as cards, in their three groups.
 import ../art/side_view { Portrait }
 import ../desk
+import ../rules/call { Call }
 import ../rules/fleet
 import ../rules/lineup
 import ../rules/reasons { doubts, objections }
@@ -47,20 +48,20 @@ view Card(truck: Truck) {
       </button>
     </h3>
     <p class="role muted">"{truck.role} · {truck.minutes_away} min"</p>
-    <Reasons truck={truck}/>
+    <Reasons truck={truck} call={desk.current}/>
   </li>
 }
 
-pub view Reasons(truck: Truck) {
+pub view Reasons(truck: Truck, call: Call) {
   <div class="reasons">
-    match judge(truck, desk.current) {
-      :will_work => <p><b>"{wording.plan(truck, desk.current)}."</b></p>
+    match judge(truck, call) {
+      :will_work => <p><b>"{wording.plan(truck, call)}."</b></p>
       :might_work => {
-        topics = doubts(truck, desk.current).map(question => question.topic.lower_ascii())
+        topics = doubts(truck, call).map(question => question.topic.lower_ascii())
         <p>"Depends on "<b>{wording.listing(topics, "and")}</b>"."</p>
       }
       :ruled_out => {
-        for fact in objections(truck, desk.current) key fact.question() {
+        for fact in objections(truck, call) key fact.question() {
           <p><b>"{fact.label()}: "</b>{wording.limit(truck, fact.question())}</p>
         }
       }

@@ -29,9 +29,12 @@ pub view Details(truck: Truck) {
       </button>
     </header>
     <p class="muted">"{truck.role}, {truck.minutes_away} min away. {truck.lore}"</p>
-    <Scene call={desk.current} truck={truck}/>
-    <Reasons truck={truck}/>
+    <Scene call={desk.current} truck={copy truck}/>
+    <Reasons truck={truck} call={desk.current}/>
     <Script truck={truck}/>
+    if desk.caller is not none {
+      <button class="primary" on.click={desk.send(truck)}>"Send {truck.name}"</button>
+    }
     <div class="specs">
       <section>
         <h3>"Limits"</h3>

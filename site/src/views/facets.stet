@@ -4,6 +4,7 @@ import ../desk
 import ../rules/call { Answer, answers_to }
 import ../rules/questions { Question }
 import ./marks { Counts, CountsKey, QuestionIcon }
+import ./training { AskCaller }
 
 // The style sheet shows the column on a wide screen, and the button on a narrow one.
 pub view Facets() {
@@ -56,6 +57,7 @@ view Facet(question: Question) {
         "Clear"
       </button>
     }
+    <AskCaller question={question}/>
     for i, answer in answers_to(question) key i {
       <Choice answer={answer} counts_id="counts-{question.name}-{i}"/>
     }

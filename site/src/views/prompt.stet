@@ -10,6 +10,7 @@ import ../rules/wording
 import ../rules/workarounds
 import ./details { Script }
 import ./marks { Counts, CountsKey, QuestionIcon }
+import ./training { CallerSays }
 
 pub view Prompt() {
   <section
@@ -34,6 +35,7 @@ view Asking(question: Question, lead: Str) {
   <p class="eyebrow"><QuestionIcon question={question}/>{lead}</p>
   <h2>"“{question.wording}”"</h2>
   <p class="payoff">{wording.payoff(fleet.trucks, desk.current, question)}</p>
+  <CallerSays question={question}/>
   <div class="replies">
     for i, answer in answers_to(question) key i {
       <Reply answer={answer} counts_id="reply-counts-{i}"/>

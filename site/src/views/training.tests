@@ -1,0 +1,56 @@
+import test_tabs { css, open_tab, role, wait }
+import ../reading { group_sizes, pick }
+
+with test_tabs
+
+// A person pauses between presses, so the page doesn't take any two for a double click.
+fn press_slowly(tab: test_tabs.BrowserTab, labels: [Text]) {
+  for label in labels {
+    tab.click(label)
+    wait(1s)
+  }
+}
+
+test "a trainee hears a caller out, sends the right truck and takes the next call" {
+  tab = open_tab("/?call=mud")
+  tab.click("Practice")
+  expect tab.texts(css(".prompt .caller-says")) == ["Marta: Concrete."]
+  expect not tab.is_visible("Me, my husband and the twins.")
+  tab.click(css("#facet-riders summary"))
+  expect tab.is_visible("Me, my husband and the twins.")
+
+  pick(tab, ["Pavement", "8 ft garage", "Car", "4 riders"])
+  press_slowly(tab, ["Open Mother Goose", "Send Mother Goose"])
+  expect tab.texts(css("dialog h2")) == ["Good call!"] and tab.count(css(".slip")) == 0
+
+  tab.click("Next caller")
+  expect tab.has_text(css(".banner"), "Practice call 2 of 6")
+    and group_sizes(tab) == ["0", "14", "0"]
+  expect not tab.is_visible(role(:dialog)) and tab.count(css(".ask[open]")) == 0
+}
+
+test "a misheard ceiling wastes a trip, and the call can be tried again" {
+  tab = open_tab("/?practice=4&call=car.eight_feet.pavement.riders-1")
+  press_slowly(tab, ["Mother Goose", "Send Mother Goose"])
+  expect tab.texts(css("dialog h2")) == ["A wasted trip."]
+  expect tab.texts(css("dialog .sign")) == ["Clearance 7 ft"]
+  expect tab.texts(css("dialog .reasons p")) == ["7 ft garage: Stands 7 ft 10 in tall."]
+  expect tab.is_visible("You picked “8 ft garage”, but that means “7 ft garage”.")
+
+  tab.click("Back to this call")
+  expect not tab.is_visible(role(:dialog)) and tab.is_checked("8 ft garage")
+  expect tab.has_text(css(".banner"), "Priya")
+}
+
+test "a guess that works is called luck, and the last call ends the practice" {
+  tab = open_tab("/?practice=6")
+  press_slowly(tab, ["Donut", "Send Donut"])
+  expect tab.texts(css("dialog h2")) == ["You got lucky."]
+  press_slowly(tab, ["Finish practice", "Donut"])
+  expect not tab.is_visible(css(".banner")) and not tab.is_visible("Send Donut")
+}
+
+test "a link to a caller who doesn't exist is an ordinary call" {
+  tab = open_tab("/?sent=1&practice={each("0", "7", "x", "-9223372036854775808")}")
+  expect tab.count(css(".banner, dialog")) == 0 and group_sizes(tab) == ["0", "14", "0"]
+}
