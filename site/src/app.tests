@@ -83,3 +83,10 @@ test "on a phone, the page fits and the questions are in a sheet" {
   tab.click("Sidekick")
   expect not tab.overflows_horizontally(css(".details"))
 }
+
+test "random presses never break the page, or lose a truck" {
+  set_time_limit(120s)
+  tab = open_tab(each("/", "/?practice=1"))
+  tab.run_random_steps(40)
+  expect tab.count(css(".truck")) == 14
+}

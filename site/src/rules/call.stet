@@ -71,5 +71,9 @@ pub fn Call.allows(self, fact: Fact) -> Bool { (@fact(fact.question()) else fact
 
 // Whether the driver could find this situation, given what the caller has said.
 pub fn Call.could_be(self, situation: Situation) -> Bool {
+  claim result == every question: Question {
+    if @answer(question) is some(:known(fact)) { situation.fact(question) == fact }
+  }
+
   Question.all.all(question => @allows(situation.fact(question)))
 }

@@ -1,5 +1,5 @@
 // The proof that a verdict means what it says, for any truck and any call.
-import ./call { Call }
+import ./call { Answer, Call }
 import ./questions { Fact, Question, Situation }
 import ./roadside { can_help, mends_it }
 import ./truck { Truck }
@@ -37,7 +37,22 @@ pub proof fn a_certain_truck_does_no_harm(truck: Truck, call: Call, found: Situa
   a_verdict_comes_true(truck, call, found)
 }
 
-pub spec fn foretells(verdict: Verdict, works: Bool) -> Bool {
+// Answering an open question can only settle maybes, and “not sure” changes nothing.
+pub proof fn answers_only_settle_maybes(truck: Truck, call: Call, answer: Answer) {
+  require call.fact(answer.question()) is none
+
+  claim if judge(truck, call) != :might_work or answer is :not_sure(_) {
+    judge(truck, call.after(answer)) == judge(truck, call)
+  }
+
+  prove every question: Question {
+    if judge_limit(truck, call, question) != :might_work or answer is :not_sure(_) {
+      judge_limit(truck, call.after(answer), question) == judge_limit(truck, call, question)
+    }
+  }
+}
+
+spec fn foretells(verdict: Verdict, works: Bool) -> Bool {
   verdict != if works { :ruled_out } else { :will_work }
 }
 

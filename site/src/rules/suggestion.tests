@@ -1,7 +1,8 @@
+import ./call { Answer }
 import ./fleet
 import ./helpers { knowing, named, on_the_street }
 
-test "on a new call, the ground settles the most, a little ahead of the ceiling" {
+test "on a new call, the ground settles the most, ahead of the ceiling" {
   settled = Question.all.map(
     question => question.facts().map(fact => settled_by(fleet.trucks, Call(), fact))
   )
@@ -11,7 +12,7 @@ test "on a new call, the ground settles the most, a little ahead of the ceiling"
 }
 
 test "a question with many choices doesn't win by their total" {
-  // The drive rules Limbo out on 2 choices of 3, and the vehicle on 3 of 4, but riders on 4 of 6.
+  // The riders rule Limbo out on 4 choices of 6, and the vehicle on 3 of 4.
   expect next_question([named("Limbo")], knowing(on_the_street)) == some(:vehicle)
 }
 
@@ -31,4 +32,11 @@ test "a question that only helps together with another is still suggested" {
 test "nothing is suggested once no maybes are left" {
   expect next_question(fleet.trucks, knowing([:ground(:mud), :ceiling(:six_feet)])) is none
   expect next_question([], Call()) is none
+}
+
+test "there's something to ask or revisit just while there are maybes" (answers: List<Answer>) {
+  (trucks, call) = (fleet.trucks, Call.of(answers))
+  has_question =
+    next_question(trucks, call) is not none or question_to_revisit(trucks, call) is not none
+  expect has_question == trucks.any(truck => judge(truck, call) == :might_work)
 }

@@ -51,3 +51,10 @@ test "a taxi gets a large party out of a dead end" {
   tab.click("Call a taxi for the riders")
   expect group_sizes(tab) == ["1", "0", "13"] and tab.is_checked("No riders")
 }
+
+test "the keyboard keeps its place from one question to the next" {
+  tab = open_tab("/")
+  tab.press_in("Answer: Pavement", "enter")
+  tab.press("tab")
+  expect tab.is_focused("Answer: Open sky")
+}
