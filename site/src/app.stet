@@ -1,4 +1,5 @@
 import icons { Icon }
+import site
 import widgets/toasts
 import ./desk
 import ./views/catalog { Catalog }
@@ -7,6 +8,9 @@ import ./views/facets { Facets }
 import ./views/overview { Overview }
 import ./views/prompt { Prompt }
 import ./views/training { Banner, Debrief }
+
+// The built site works from any folder.
+const config = site.Config { base: "./" }
 
 view Page() {
   <TopBar/>

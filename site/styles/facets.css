@@ -6,7 +6,7 @@
   top: 0;
   height: 100dvh;
   overflow-y: auto;
-  padding: 1.1rem 0.6rem 2rem;
+  padding: 1.1rem 0.6rem 4.5rem;
   border-inline-end: 1px solid var(--edge);
   background: var(--panel);
 }

@@ -15,7 +15,9 @@ h1, h2, h3, p, figure { margin: 0 }
 
 .top-bar h1 { font-size: 1.4rem; font-weight: 800; color: var(--hazard) }
 .top-bar p { color: #cdd5ea }
-.top-bar button { flex: none }
+.top-bar button { flex: none; color: white; background: #ffffff26 }
+.top-bar button:enabled:hover { background: #ffffff40 }
+.top-bar button:focus-visible { outline-color: var(--hazard) }
 
 .desk {
   display: grid;

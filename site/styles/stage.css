@@ -2,7 +2,7 @@
 .stage {
   grid-area: stage;
   display: grid;
-  grid-template-columns: minmax(0, 1fr) minmax(0, 26rem);
+  grid-template-columns: minmax(0, 1fr) minmax(0, max(27rem, 40%));
   gap: 0.75rem;
   padding: var(--gutter) var(--gutter) 0;
 }
@@ -63,7 +63,7 @@
   flex-direction: column;
   gap: 0.15rem;
   height: auto;
-  padding: 0.25rem 0.1rem;
+  padding: 0.25rem;
   border: 1px solid color-mix(in srgb, var(--hazard) 55%, transparent);
   background: var(--panel);
   font-size: 0.82rem;

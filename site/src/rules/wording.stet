@@ -89,7 +89,7 @@ pub table tip(question: Question) -> Str {
   :vehicle => "A minivan counts as an SUV, and a box truck as a motorhome."
   :ceiling => "The height is posted over the entrance. Between two choices, pick the lower."
   :ground  => "Go by the worst stretch between the road and the vehicle."
-  :wheels  => "If it won't shift into neutral, or a wheel is bent or flat, they won't roll."
+  :wheels  => "If it won't shift into neutral, or a wheel is bent or jammed, they won't roll."
   :drive   => "Have them look on the back for a badge such as AWD or 4×4, or in the manual."
   :riders  => "Count the driver and every child. Each one needs a seat belt."
 }

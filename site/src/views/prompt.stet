@@ -19,6 +19,9 @@ pub view Prompt() {
     aria-label="What to ask"
     tabindex="-1"
   >
+    <p class="sr-only" role="status">
+      if desk.suggested is some(next) { "Ask next: {next.wording}" }
+    </p>
     if desk.suggested is some(question) {
       <Asking key={question} question={question} lead="Ask next"/>
     } else if lineup.best(fleet.trucks, desk.current) is some(best) {
