@@ -59,7 +59,6 @@ spec fn foretells(verdict: Verdict, works: Bool) -> Bool {
 proof fn a_verdict_comes_true(truck: Truck, call: Call, found: Situation) {
   claim if call.could_be(found) { foretells(judge(truck, call), can_help(truck, found)) }
 
-  limits_match_the_roadside(truck, found)
   if call.could_be(found) {
     prove every question: Question {
       foretells(judge_limit(truck, call, question), truck.accepts(found.fact(question)))
@@ -84,8 +83,6 @@ proof fn the_extremes_decide(truck: Truck, call: Call, is_lucky: Bool) {
 
   claim call.could_be(found)
   claim can_help(truck, found) == outcome(judge(truck, call), is_lucky)
-
-  limits_match_the_roadside(truck, found)
 }
 
 spec fn outcome(verdict: Verdict, is_lucky: Bool) -> Bool {
