@@ -23,12 +23,16 @@ dialog.facet-sheet { height: 88dvh; max-height: none; padding: 0; background: va
   .choice { padding-block: 0.5rem }
 }
 
+@media (width < 58rem) {
+  .stage { grid-template-columns: minmax(0, 1fr) }
+  .prompt { min-height: 0 }
+}
+
 @media (width < 48rem) {
   body { --gutter: 0.75rem }
   .top-bar { gap: 0.4rem }
   .top-bar svg { display: none }
   .top-bar h1 { font-size: 1rem; line-height: 1.1 }
-  .stage { grid-template-columns: minmax(0, 1fr) }
-  .prompt { min-height: 0 }
+  .banner > :first-child { display: none }
   .prompt h2 { font-size: 1.25rem }
 }

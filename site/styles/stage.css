@@ -55,7 +55,8 @@
   text-transform: uppercase;
 }
 
-.replies { display: flex; flex: 1; flex-wrap: wrap; gap: 0.3rem; margin-block: 0.2rem }
+.asking .replies { flex: 1 }
+.replies { display: flex; flex-wrap: wrap; gap: 0.3rem; margin-block: 0.2rem }
 .replies .counts { margin: 0 }
 
 .replies button {
@@ -71,4 +72,5 @@
   white-space: normal;
 }
 
+.prompt:not(.asking) .replies button { flex-basis: 100%; gap: 0.4rem; padding: 0.8rem; font-size: 0.95rem }
 .replies button:enabled:hover { border-color: var(--primary); box-shadow: 0 0 0 1px var(--primary) }

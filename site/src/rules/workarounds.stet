@@ -4,9 +4,9 @@ import ./lineup { count_after }
 import ./questions { Fact }
 import ./truck { Truck }
 
-pub table Workaround | label: Str                     | fact: Fact {
-  taxi               | "Call a taxi for the riders"   | :riders(:nobody)
-  push               | "Have it pushed into the open" | :ceiling(:open_sky)
+pub table Workaround | label: Str                           | fact: Fact {
+  taxi               | "Call a taxi for the riders"         | :riders(:nobody)
+  push               | "If it rolls, push it into the open" | :ceiling(:open_sky)
 }
 
 // The workarounds that would put some truck back in the running.

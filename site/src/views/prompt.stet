@@ -78,7 +78,9 @@ view DeadEnd() {
 
   <p class="eyebrow">"Nothing more to ask"</p>
   <h2>"No truck can do this one."</h2>
-  if @ways.is_empty() {
+  if desk.caller is not none {
+    <p>"Every practice caller can be helped, so check your answers against what they said."</p>
+  } else if @ways.is_empty() {
     <p>"Check the answers with the caller. If they're right, pass the call to another company."</p>
   } else {
     <p>"But the situation could be changed:"</p>

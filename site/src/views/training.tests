@@ -54,3 +54,8 @@ test "a link to a caller who doesn't exist is an ordinary call" {
   tab = open_tab("/?sent=1&practice={each("0", "7", "x", "-9223372036854775808")}")
   expect tab.count(css(".banner, dialog")) == 0 and group_sizes(tab) == ["0", "14", "0"]
 }
+
+test "a dead end in practice sends the trainee back to the answers, and not for a taxi" {
+  tab = open_tab("/?practice=1&call=breakdown.car.pavement.riders-5")
+  expect tab.has_text(css(".prompt"), "check your answers") and tab.count(css(".replies")) == 0
+}
