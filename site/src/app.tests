@@ -57,6 +57,17 @@ test "each choice gives exactly the cards that its counts promise, even if it's 
   }
 }
 
+test "the counts take all seven answers into account" {
+  // Forgetting any one of these answers would change some truck's verdict.
+  tab = open_tab("/?call=fuel.car.eight_feet.pavement.rolling.rear.riders-1")
+  expect group_sizes(tab) == ["7", "0", "7"]
+  for name in ["trouble", "vehicle", "ceiling", "ground", "wheels", "drive", "riders"] {
+    expect tab.texts(css("#facet-{name} :checked ~ .counts b")) == ["7", "0", "7"]
+  }
+
+  expect reasons_on(tab, 7) == ["Rear-wheel drive: Tows only front-wheel drive."]
+}
+
 test "Back undoes an answer or a new call, and a reload loses nothing" {
   tab = open_tab("/")
   pick(tab, ["6 ft basement", "Rolling: Not sure", "Motorcycle"])
