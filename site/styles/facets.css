@@ -6,6 +6,7 @@
   top: 0;
   height: 100dvh;
   overflow-y: auto;
+  scrollbar-width: thin;
   padding: 1.1rem 0.6rem 4.5rem;
   border-inline-end: 1px solid var(--edge);
   background: var(--panel);

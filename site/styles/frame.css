@@ -41,6 +41,7 @@ h1, h2, h3, p, figure { margin: 0 }
 
 .counts { display: flex; gap: 2px; margin-inline-start: auto }
 .counts-key { display: flex; flex-wrap: wrap; gap: 0.25rem }
+.counts-key .pill { padding-inline: 0.35rem; font-size: 0.76rem }
 
 .count {
   position: relative;

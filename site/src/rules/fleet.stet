@@ -49,7 +49,7 @@ pub const trucks: List<Truck> = [
   Truck {
     number: 5,
     name: "Billy Goat",
-    role: "Off-road service pickup",
+    role: "Off-road pickup",
     body: :pickup,
     paint: :lime,
     inches_tall: 83,
