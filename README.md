@@ -24,6 +24,7 @@ The brief left these to the builder. They're simplified for teaching, and aren't
 - How many maybes a question settles depends on its answer, so "the most" means the most on average over its choices. A tie goes to the question that more maybes depend on, and then to the earlier one.
 - A question that got "Not sure" comes up again only when nothing else is worth asking and no truck is certain.
 - Among certain trucks, the page recommends one that's sure to fix the trouble on the spot, and then the nearest.
+- When every truck is ruled out, the page offers a taxi or a push into the open, if that alone would put a truck back in the running. A push needs wheels that are known to roll, and a vehicle that's known not to be a motorhome. Until then, the page asks.
 
 ## What's proved
 

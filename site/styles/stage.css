@@ -72,5 +72,5 @@
   white-space: normal;
 }
 
-.prompt:not(.asking) .replies button { flex-basis: 100%; gap: 0.4rem; padding: 0.8rem; font-size: 0.95rem }
+.replies.ways button { flex-basis: 100%; gap: 0.4rem; padding: 0.8rem; font-size: 0.95rem }
 .replies button:enabled:hover { border-color: var(--primary); box-shadow: 0 0 0 1px var(--primary) }

@@ -1,26 +1,85 @@
 // What a dispatcher can arrange when every truck is ruled out.
 import ./call { Call }
+import ./certainty
 import ./lineup { count_after }
-import ./questions { Fact }
+import ./questions { Fact, Question, Situation }
+import ./roadside { can_help }
 import ./truck { Truck }
+import ./verdict { judge }
 
-pub table Workaround | label: Str                           | fact: Fact {
-  taxi               | "Call a taxi for the riders"         | :riders(:nobody)
-  push               | "If it rolls, push it into the open" | :ceiling(:open_sky)
+pub table Workaround | label: Str                   | fact: Fact {
+  taxi               | "Call a taxi for the riders" | :riders(:nobody)
+  push               | "Push it into the open"      | :ceiling(:open_sky)
 }
 
-// The workarounds that would put some truck back in the running.
+// The workarounds that are sure to be possible, and would put some truck back in the running.
 pub fn ways_out(trucks: [Truck], call: Call) -> List<Workaround> {
+  claim result.has(:taxi) == would_help(trucks, call, :taxi)
+  claim result.has(:push) == (would_help(trucks, call, :push) and is_sure_to_move(call))
+
   Workaround.all.filter(
-    way => is_possible(way, call)
-      and count_after(trucks, call, :known(way.fact), :ruled_out) < trucks.size
+    way => obstacles(way).all(fact => not call.allows(fact)) and would_help(trucks, call, way)
   )
 }
 
-fn is_possible(way: Workaround, call: Call) -> Bool {
+// What still has to be asked before a push that would help can be offered.
+pub fn question_before_push(trucks: [Truck], call: Call) -> Question? {
+  spec might_move =
+    call.fact(:wheels) != Fact.wheels(:stuck) and call.fact(:vehicle) != Fact.vehicle(:motorhome)
+
+  claim if result is some(question) {
+    question is :wheels | :vehicle and call.fact(question) is none
+  }
+
+  claim (result is not none)
+    == (would_help(trucks, call, :push) and might_move and not is_sure_to_move(call))
+
+  is_hopeless = obstacles(:push).any(fact => call.fact(fact.question()) == fact)
+  if is_hopeless or not would_help(trucks, call, :push) { return none }
+  obstacles(:push).first_where(fact => call.allows(fact)).map(fact => fact.question())
+}
+
+// The facts that would make a workaround impossible.
+table obstacles(way: Workaround) -> List<Fact> {
+  :taxi => []
+  :push => [:wheels(:stuck), :vehicle(:motorhome)]
+}
+
+fn would_help(trucks: [Truck], call: Call, way: Workaround) -> Bool {
+  claim result == any truck in trucks { judge(truck, call.after(:known(way.fact))) != :ruled_out }
+
+  count_after(trucks, call, :known(way.fact), :ruled_out) < trucks.size
+}
+
+spec fn is_sure_to_move(call: Call) -> Bool {
+  call.fact(:wheels) == Fact.wheels(:rolling)
+    and call.fact(:vehicle) is some(:vehicle(vehicle))
+    and vehicle != :motorhome
+}
+
+// A workaround rewrites an answer, so a truck that's certain afterward has to be able to help
+// however the unknowns of the call before it turn out.
+pub proof fn a_way_out_keeps_certainty(
+  trucks: [Truck],
+  call: Call,
+  way: Workaround,
+  truck: Truck,
+  found: Situation,
+) {
+  require ways_out(trucks, call).has(way) and call.could_be(found)
+  require judge(truck, call.after(:known(way.fact))) == :will_work
+
+  claim can_help(truck, once_tried(way, found))
+
+  certainty.verdicts_are_exact(truck, call.after(:known(way.fact)))
+  prove call.after(:known(way.fact)).could_be(once_tried(way, found))
+}
+
+// What the driver finds once the caller has tried it. A push that fails changes nothing.
+spec fn once_tried(way: Workaround, found: Situation) -> Situation {
   match way {
-    :taxi => true
-    :push =>
-      call.allows(:wheels(:rolling)) and call.fact(:vehicle) is not some(:vehicle(:motorhome))
+    :taxi => Situation { ..found, riders: :nobody }
+    :push if found.wheels == :stuck or found.vehicle == :motorhome => found
+    :push => Situation { ..found, ceiling: :open_sky }
   }
 }

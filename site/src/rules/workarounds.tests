@@ -1,9 +1,25 @@
 import ./fleet { trucks }
 import ./link
 
+// The ways out that are offered, and the question that's asked.
+fn advice(call: Str) -> (List<Workaround>, Question?) {
+  (ways_out(trucks, link.read(call)), question_before_push(trucks, link.read(call)))
+}
+
 test "a workaround is offered only if it can be done, and would help" {
-  expect ways_out(trucks, link.read("breakdown.suv.seven_feet.riders-4")) == [:taxi, :push]
-  expect ways_out(trucks, link.read("breakdown.suv.seven_feet.riders-4.stuck")) == [:taxi]
-  expect ways_out(trucks, link.read("breakdown.suv.six_feet.riders-4")) == [:push]
-  expect ways_out(trucks, link.read("breakdown.motorhome.ten_feet")).is_empty()
+  expect advice("breakdown.suv.seven_feet.riders-4.rolling") == ([:taxi, :push], none)
+  expect advice("breakdown.suv.seven_feet.riders-4.stuck") == ([:taxi], none)
+  expect advice("breakdown.suv.six_feet.riders-4.rolling") == ([:push], none)
+  expect advice("breakdown.motorhome.ten_feet") == ([], none)
+}
+
+test "a push waits until the wheels are known to roll" {
+  expect advice("breakdown.suv.six_feet.pavement.riders-1.unsure-wheels") == ([], some(:wheels))
+  expect advice("breakdown.suv.seven_feet.riders-4") == ([:taxi], some(:wheels))
+  expect advice("breakdown.suv.six_feet.riders-4") == ([], some(:wheels))
+}
+
+test "a push waits until the vehicle is known not to be a motorhome" {
+  expect advice("no_spare.six_feet.gravel.rolling.riders-2") == ([], some(:vehicle))
+  expect advice("no_spare.six_feet.gravel.rolling.riders-2.car") == ([:push], none)
 }

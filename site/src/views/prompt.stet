@@ -39,13 +39,17 @@ view Asking(question: Question, lead: Str) {
   <h2>"“{question.wording}”"</h2>
   <p class="payoff">{wording.payoff(fleet.trucks, desk.current, question)}</p>
   <CallerSays question={question}/>
+  <Replies question={question}/>
+  <CountsKey/>
+  <p class="tip muted">{wording.tip(question)}</p>
+}
+
+view Replies(question: Question) {
   <div class="replies">
     for i, answer in answers_to(question) key i {
       <Reply answer={answer} counts_id="reply-counts-{i}"/>
     }
   </div>
-  <CountsKey/>
-  <p class="tip muted">{wording.tip(question)}</p>
 }
 
 view Reply(answer: Answer, counts_id: HtmlName) {
@@ -75,16 +79,20 @@ view Ready(best: Truck) {
 
 view DeadEnd() {
   live ways = workarounds.ways_out(fleet.trucks, desk.current)
+  live unknown = workarounds.question_before_push(fleet.trucks, desk.current)
 
-  <p class="eyebrow">"Nothing more to ask"</p>
+  <p class="eyebrow">"A dead end"</p>
   <h2>"No truck can do this one."</h2>
   if desk.caller is not none {
     <p>"Every practice caller can be helped, so check your answers against what they said."</p>
-  } else if @ways.is_empty() {
+    return
+  }
+
+  if @ways.is_empty() {
     <p>"Check the answers with the caller. If they're right, pass the call to another company."</p>
   } else {
     <p>"But the situation could be changed:"</p>
-    <div class="replies">
+    <div class="replies ways">
       for way in @ways {
         <button
           aria-label={way.label}
@@ -96,5 +104,10 @@ view DeadEnd() {
         </button>
       }
     </div>
+  }
+
+  if @unknown is some(question) {
+    <p>"If it can be pushed into the open, that would help. Ask: "<q>{question.wording}</q></p>
+    <Replies key={question} question={question}/>
   }
 }

@@ -1,5 +1,5 @@
 import test_tabs { css, open_tab }
-import ../reading { group_sizes, pick }
+import ../reading { certain, group_sizes, pick }
 
 with test_tabs
 
@@ -50,6 +50,23 @@ test "a taxi gets a large party out of a dead end" {
   expect tab.texts(css(".replies b")) == ["1", "0", "13"]
   tab.click("Call a taxi for the riders")
   expect group_sizes(tab) == ["1", "0", "13"] and tab.is_checked("No riders")
+}
+
+test "no truck is certain by a push until the wheels are known to roll" {
+  tab = open_tab("/?call=breakdown.suv.six_feet.pavement.riders-1.unsure-wheels")
+  expect not tab.is_visible("Push it into the open")
+  expect tab.texts(css(".prompt q")) == ["Do the wheels roll?"]
+  expect tab.texts(css(".replies .is-will_work b")) == ["0", "0", "0"]
+
+  tab.press_in("Answer: Wheels won't roll", "enter")
+  expect tab.count(css(".prompt button")) == 0 and tab.has_text(css(".prompt"), "another company")
+
+  tab.back()
+  tab.press_in("Answer: Wheels roll", "enter")
+  expect certain(tab).is_empty() and tab.texts(css(".replies b")) == ["5", "1", "8"]
+  tab.press_in("Push it into the open", "enter")
+  expect certain(tab) == ["Pancake", "Dolly", "Waffle", "Mudlark", "Duchess"]
+  expect group_sizes(tab) == ["5", "1", "8"] and tab.is_checked("Open sky")
 }
 
 test "the keyboard keeps its place from one question to the next" {
