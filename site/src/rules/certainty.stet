@@ -59,10 +59,14 @@ spec fn foretells(verdict: Verdict, works: Bool) -> Bool {
 proof fn a_verdict_comes_true(truck: Truck, call: Call, found: Situation) {
   claim if call.could_be(found) { foretells(judge(truck, call), can_help(truck, found)) }
 
-  if call.could_be(found) {
-    prove every question: Question {
-      foretells(judge_limit(truck, call, question), truck.accepts(found.fact(question)))
-    }
+  if call.could_be(found) { each_limit_comes_true(truck, call, found) }
+}
+
+pub proof fn each_limit_comes_true(truck: Truck, call: Call, found: Situation) {
+  require call.could_be(found)
+
+  claim every question: Question {
+    foretells(judge_limit(truck, call, question), truck.accepts(found.fact(question)))
   }
 }
 
@@ -90,7 +94,7 @@ spec fn outcome(verdict: Verdict, is_lucky: Bool) -> Bool {
 }
 
 // The best or the worst situation for this truck, among those that the call allows.
-spec fn extreme(truck: Truck, call: Call, is_lucky: Bool) -> Situation {
+pub spec fn extreme(truck: Truck, call: Call, is_lucky: Bool) -> Situation {
   claim every question: Question {
     result.fact(question) == extreme_fact(truck, call, question, is_lucky)
   }

@@ -6,6 +6,8 @@ import ./roadside { can_help }
 import ./truck { Truck }
 import ./verdict { Stage, Verdict, judge, judge_job, judge_limit, judge_stage, stage_of }
 
+part proofs/reasons
+
 // Whether the truck could pass this stage on any call at all. A van can never tow, for instance.
 pub fn is_equipped(truck: Truck, stage: Stage) -> Bool {
   judge_stage(truck, Call(), stage) != :ruled_out
@@ -66,8 +68,37 @@ pub proof fn objections_are_enough(truck: Truck, call: Call, found: Situation) {
 
 // The unknowns that keep the truck a maybe.
 pub fn doubts(truck: Truck, call: Call) -> List<Question> {
+  claim every question: Question { result.has(question) == matters(truck, call, question) }
   claim every question in result { call.fact(question) is none }
   claim result.is_empty() == (judge(truck, call) != :might_work)
 
+  prove every question: Question {
+    leads_to(truck, call, question, :might_work) == matters(truck, call, question)
+  } by {
+    a_doubt_matters(truck, call, question)
+    what_matters_is_a_doubt(truck, call, question)
+  }
+
   Question.all.filter(question => leads_to(truck, call, question, :might_work))
+}
+
+// Whether this one answer could make the difference between helping and a wasted trip.
+pub spec fn matters(truck: Truck, call: Call, question: Question) -> Bool {
+  opaque
+
+  any good: Situation {
+    any bad: Situation { makes_the_difference(truck, call, question, good, bad) }
+  }
+}
+
+spec fn makes_the_difference(
+  truck: Truck,
+  call: Call,
+  question: Question,
+  good: Situation,
+  bad: Situation,
+) -> Bool {
+  are_alike = every other: Question { other == question or good.fact(other) == bad.fact(other) }
+  are_possible = call.could_be(good) and call.could_be(bad)
+  are_alike and are_possible and can_help(truck, good) and not can_help(truck, bad)
 }

@@ -23,3 +23,8 @@ test "a maybe waits only on the questions that could still change it" {
   expect doubts(named("Captain Hook"), knowing([:trouble(:battery)])) == [:ceiling, :ground]
   expect doubts(named("Captain Hook"), knowing([:riders(:four)])) == [:trouble, :ceiling, :ground]
 }
+
+test "an unknown is named even if it only matters together with another" {
+  call = knowing([:ceiling(:open_sky), :ground(:pavement), :vehicle(:car), :riders(:one)])
+  expect doubts(named("Captain Hook"), call) == [:trouble, :wheels, :drive]
+}
