@@ -3,7 +3,7 @@ import ./call { Answer, Call }
 import ./questions { Fact, Question, Situation }
 import ./roadside { can_help, mends_it }
 import ./truck { Truck }
-import ./verdict { Verdict, judge, judge_limit }
+import ./verdict { Verdict, judge, judge_limit, judge_stage }
 
 // A truck is certain just when it can help whatever the unknown answers turn out to be, and it's
 // ruled out just when it can't help whatever they turn out to be.
@@ -24,6 +24,22 @@ pub proof fn verdicts_are_exact(truck: Truck, call: Call) {
 
   the_extremes_decide(truck, call, true)
   the_extremes_decide(truck, call, false)
+}
+
+// The same goes for the verdict on fixing the trouble, which decides a truck's place and its job.
+pub proof fn fixes_are_exact(truck: Truck, call: Call) {
+  claim (judge_stage(truck, call, :fix) == :will_work) == is_sure_to_fix(truck, call)
+  claim (judge_stage(truck, call, :fix) == :ruled_out) == every found: Situation {
+    if call.could_be(found) { not mends_it(truck, found) }
+  }
+
+  prove every found: Situation { mends_it(truck, found) == truck.accepts(found.fact(:trouble)) }
+  the_extremes_decide(truck, call, true)
+  the_extremes_decide(truck, call, false)
+}
+
+pub spec fn is_sure_to_fix(truck: Truck, call: Call) -> Bool {
+  every found: Situation { if call.could_be(found) { mends_it(truck, found) } }
 }
 
 // What a caller most needs to be true of a truck that's shown as certain.

@@ -1,5 +1,6 @@
 // The fleet, sorted into its three groups.
 import ./call { Answer, Call }
+import ./certainty { is_sure_to_fix }
 import ./truck { Truck }
 import ./verdict { Verdict, judge, judge_stage }
 
@@ -7,17 +8,41 @@ import ./verdict { Verdict, judge, judge_stage }
 // since that spares the caller a tow, and then the nearest.
 pub fn group(trucks: [Truck], call: Call, verdict: Verdict) -> List<Truck> {
   claim is_permutation(result, trucks.filter(truck => judge(truck, call) == verdict))
+  claim every later in 0..result.size {
+    every earlier in 0..later { not is_better(result[later], result[earlier], call) }
+  }
+
+  prove every truck: Truck {
+    (judge_stage(truck, call, :fix) == :will_work) == is_sure_to_fix(truck, call)
+  } by {
+    certainty.fixes_are_exact(truck, call)
+  }
 
   var found = trucks.filter(truck => judge(truck, call) == verdict)
   found.sort_by(truck => (judge_stage(truck, call, :fix) != :will_work, truck.minutes_away))
   found
 }
 
+// The truck to recommend.
 pub fn best(trucks: [Truck], call: Call) -> Truck? {
-  claim if result is some(truck) { judge(truck, call) == :will_work }
+  claim if result is some(truck) { trucks.has(truck) and judge(truck, call) == :will_work }
+  claim if result is some(truck) {
+    every other in trucks {
+      if judge(other, call) == :will_work { not is_better(other, truck, call) }
+    }
+  }
+
   claim (result is none) == trucks.all(truck => judge(truck, call) != :will_work)
 
   group(trucks, call, :will_work).first()
+}
+
+spec fn is_better(truck: Truck, other: Truck, call: Call) -> Bool {
+  if is_sure_to_fix(truck, call) != is_sure_to_fix(other, call) {
+    return is_sure_to_fix(truck, call)
+  }
+
+  truck.minutes_away < other.minutes_away
 }
 
 // The number that's shown beside a choice.
