@@ -33,13 +33,18 @@ pub proof fn fixes_are_exact(truck: Truck, call: Call) {
     if call.could_be(found) { not mends_it(truck, found) }
   }
 
-  prove every found: Situation { mends_it(truck, found) == truck.accepts(found.fact(:trouble)) }
+  prove every found: Situation {
+    mends_it(truck, found) == truck.accepts(found.fact(:trouble))
+  }
+
   the_extremes_decide(truck, call, true)
   the_extremes_decide(truck, call, false)
 }
 
 pub spec fn is_sure_to_fix(truck: Truck, call: Call) -> Bool {
-  every found: Situation { if call.could_be(found) { mends_it(truck, found) } }
+  every found: Situation {
+    if call.could_be(found) { mends_it(truck, found) }
+  }
 }
 
 // What a caller most needs to be true of a truck that's shown as certain.

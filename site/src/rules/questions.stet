@@ -100,6 +100,11 @@ pub fn Fact.label(self) -> Text {
 pub fn Question.facts(self) -> List<Fact> {
   claim every fact: Fact { result.has(fact) == (fact.question() == self) }
 
+  // A repeated choice would count twice in a question's average.
+  claim every later in 0..result.size {
+    every earlier in 0..later { result[earlier] != result[later] }
+  }
+
   match self {
     :trouble => Trouble.all.map(trouble => Fact.trouble(trouble))
     :vehicle => Vehicle.all.map(vehicle => Fact.vehicle(vehicle))

@@ -1,13 +1,30 @@
 // Which question to ask next.
 import ./call { Call }
+import ./certainty
+import ./lineup { count_after }
 import ./questions { Fact, Question }
-import ./reasons { doubts }
+import ./reasons { doubts, matters }
 import ./truck { Truck }
 import ./verdict { judge }
 
 // How many maybes this fact would make certain or rule out.
 pub fn settled_by(trucks: [Truck], call: Call, fact: Fact) -> Int {
+  // It's the drop from the maybes that there are now to the count that's shown beside the choice.
+  claim if call.fact(fact.question()) is none {
+    result
+      == trucks.count(truck => judge(truck, call) == :might_work)
+        - count_after(trucks, call, :known(fact), :might_work)
+  }
+
   next = call.after(:known(fact))
+  prove every truck in trucks {
+    if call.fact(fact.question()) is none and judge(truck, next) == :might_work {
+      judge(truck, call) == :might_work
+    }
+  } by {
+    certainty.answers_only_settle_maybes(truck, call, :known(fact))
+  }
+
   trucks.count(truck => judge(truck, call) == :might_work and judge(truck, next) != :might_work)
 }
 
@@ -25,11 +42,13 @@ pub fn worth(trucks: [Truck], call: Call, question: Question) -> Int {
 
 // How many maybes are in doubt over this question, perhaps among others.
 pub fn waiting_on(trucks: [Truck], call: Call, question: Question) -> Int {
+  claim result == trucks.count(truck => matters(truck, call, question))
+
   trucks.count(truck => doubts(truck, call).has(question))
 }
 
 pub fn next_question(trucks: [Truck], call: Call) -> Question? {
-  claim if result is some(next) { call.answer(next) is none }
+  claim if result is some(next) { call.answer(next) is none and is_useful(trucks, call, next) }
   claim every other: Question {
     if call.answer(other) is none { is_no_better(trucks, call, other, result) }
   }
@@ -39,7 +58,13 @@ pub fn next_question(trucks: [Truck], call: Call) -> Question? {
 
 // The “not sure” that it would help most to clear up.
 pub fn question_to_revisit(trucks: [Truck], call: Call) -> Question? {
-  claim if result is some(question) { call.answer(question) is some(:not_sure(_)) }
+  claim if result is some(question) {
+    call.answer(question) is some(:not_sure(_)) and is_useful(trucks, call, question)
+  }
+
+  claim every other: Question {
+    if call.answer(other) is some(:not_sure(_)) { is_no_better(trucks, call, other, result) }
+  }
 
   most_useful(
     trucks,
@@ -50,7 +75,11 @@ pub fn question_to_revisit(trucks: [Truck], call: Call) -> Question? {
 
 // A question that settles nothing by itself is still worth asking if some maybe is waiting on it.
 fn most_useful(trucks: [Truck], call: Call, questions: [Question]) -> Question? {
-  claim if result is some(best) { questions.has(best) }
+  proved require every later in 0..questions.size {
+    every earlier in 0..later { Int(questions[earlier]) < Int(questions[later]) }
+  }
+
+  claim if result is some(best) { questions.has(best) and is_useful(trucks, call, best) }
   claim every other in questions { is_no_better(trucks, call, other, result) }
 
   best = try questions.min_by(
@@ -59,9 +88,16 @@ fn most_useful(trucks: [Truck], call: Call, questions: [Question]) -> Question? 
   if worth(trucks, call, best) > 0 or waiting_on(trucks, call, best) > 0 { best } else { none }
 }
 
+spec fn is_useful(trucks: [Truck], call: Call, question: Question) -> Bool {
+  worth(trucks, call, question) != 0 or waiting_on(trucks, call, question) != 0
+}
+
+// The question that settles more wins, then the one that more maybes wait on, and then the earlier.
 spec fn is_no_better(trucks: [Truck], call: Call, other: Question, chosen: Question?) -> Bool {
-  match chosen {
-    some(question) => worth(trucks, call, other) <= worth(trucks, call, question)
-    none => worth(trucks, call, other) == 0 and waiting_on(trucks, call, other) == 0
-  }
+  question = chosen else return not is_useful(trucks, call, other)
+  extra_worth = worth(trucks, call, question) - worth(trucks, call, other)
+  extra_waiting = waiting_on(trucks, call, question) - waiting_on(trucks, call, other)
+  if extra_worth != 0 { return extra_worth > 0 }
+  if extra_waiting != 0 { return extra_waiting > 0 }
+  Int(question) <= Int(other)
 }

@@ -1,6 +1,7 @@
 import ./call { Answer }
 import ./fleet
 import ./helpers { knowing, named, on_the_street }
+import ./link
 
 test "on a new call, the ground settles the most, ahead of the ceiling" {
   settled = Question.all.map(
@@ -27,6 +28,31 @@ test "a question that only helps together with another is still suggested" {
   call = knowing(on_the_street + [Fact.vehicle(:car), Fact.riders(:one)]).after(:not_sure(:trouble))
   expect worth(trucks, call, :wheels) == 0 and worth(trucks, call, :drive) == 0
   expect next_question(trucks, call) == some(:wheels)
+}
+
+// How many maybes each question settles, in sixtieths, and how many are waiting on it.
+fn scores(call: Call, questions: [Question]) -> List<(Int, Int)> {
+  questions.map(
+    question => (worth(fleet.trucks, call, question), waiting_on(fleet.trucks, call, question))
+  )
+}
+
+test "a tie goes to the question that more maybes wait on, even if it's the later one" {
+  call = link.read("open_sky.pavement.riders-1")
+  expect scores(call, [:trouble, :vehicle]) == [(330, 7), (330, 9)]
+  expect next_question(fleet.trucks, call) == some(:vehicle)
+
+  unsure = call.after(:not_sure(:trouble)).after(:not_sure(:vehicle))
+  expect question_to_revisit(fleet.trucks, unsure) == some(:vehicle)
+}
+
+test "if that's a tie too, it goes to the earlier question" {
+  call = link.read("breakdown.car.six_feet.pavement")
+  expect scores(call, [:wheels, :drive, :riders]) == [(30, 1), (40, 1), (40, 1)]
+  expect next_question(fleet.trucks, call) == some(:drive)
+
+  unsure = call.after(:not_sure(:riders)).after(:not_sure(:drive)).after(:not_sure(:wheels))
+  expect question_to_revisit(fleet.trucks, unsure) == some(:drive)
 }
 
 test "nothing is suggested once no maybes are left" {
