@@ -6,12 +6,13 @@ import ./rules/callers
 import ./rules/fleet
 import ./rules/link
 import ./rules/questions { Question }
-import ./rules/suggestion
+import ./rules/step { next_step }
 import ./rules/truck { Truck }
 
 pub live current = link.read(router.query("call") else "")
 pub live opened = truck_in_address("truck")
-pub live suggested = suggestion.next_question(fleet.trucks, @current)
+pub live advice = next_step(fleet.trucks, @current)
+pub live suggested = if @advice is :ask(question) { some(question) } else { none }
 
 pub live practice_number = practice_in_address()
 pub live caller = @practice_number.map(number => callers.all[number - 1])

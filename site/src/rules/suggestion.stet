@@ -88,7 +88,7 @@ fn most_useful(trucks: [Truck], call: Call, questions: [Question]) -> Question? 
   if worth(trucks, call, best) > 0 or waiting_on(trucks, call, best) > 0 { best } else { none }
 }
 
-spec fn is_useful(trucks: [Truck], call: Call, question: Question) -> Bool {
+pub spec fn is_useful(trucks: [Truck], call: Call, question: Question) -> Bool {
   worth(trucks, call, question) != 0 or waiting_on(trucks, call, question) != 0
 }
 
@@ -100,4 +100,22 @@ spec fn is_no_better(trucks: [Truck], call: Call, other: Question, chosen: Quest
   if extra_worth != 0 { return extra_worth > 0 }
   if extra_waiting != 0 { return extra_waiting > 0 }
   Int(question) <= Int(other)
+}
+
+// A question is useful if any truck is in doubt over it, and never once the maybes are gone.
+pub proof fn usefulness_follows_the_maybes(trucks: [Truck], call: Call, question: Question) {
+  claim if is_useful(trucks, call, question) {
+    any truck in trucks { judge(truck, call) == :might_work }
+  }
+
+  claim every truck in trucks {
+    if doubts(truck, call).has(question) { is_useful(trucks, call, question) }
+  }
+
+  if trucks.all(truck => judge(truck, call) != :might_work) {
+    prove every fact in question.facts() { settled_by(trucks, call, fact) == 0 }
+    prove worth(trucks, call, question) == 0
+    prove every truck in trucks { not doubts(truck, call).has(question) }
+    prove waiting_on(trucks, call, question) == 0
+  }
 }

@@ -4,7 +4,6 @@ import ../rules/call { Answer, answers_to }
 import ../rules/fleet
 import ../rules/lineup
 import ../rules/questions { Question }
-import ../rules/suggestion
 import ../rules/truck { Truck }
 import ../rules/wording
 import ../rules/workarounds
@@ -22,14 +21,15 @@ pub view Prompt() {
     <p class="sr-only" role="status">
       if desk.suggested is some(next) { "Ask next: {next.wording}" }
     </p>
-    if desk.suggested is some(question) {
-      <Asking key={question} question={question} lead="Ask next"/>
-    } else if lineup.best(fleet.trucks, desk.current) is some(best) {
-      <Ready best={best}/>
-    } else if suggestion.question_to_revisit(fleet.trucks, desk.current) is some(question) {
-      <Asking key={question} question={question} lead="They weren't sure. Help them check"/>
-    } else {
-      <DeadEnd/>
+    match desk.advice {
+      :ask(question) => <Asking key={question} question={question} lead="Ask next"/>
+      :send(best) => <Ready best={best}/>
+      :revisit(question) => <Asking
+        key={question}
+        question={question}
+        lead="They weren't sure. Help them check"
+      />
+      :dead_end => <DeadEnd/>
     }
   </section>
 }
