@@ -1,7 +1,7 @@
 // The proof that a verdict means what it says, for any truck and any call.
 import ./call { Answer, Call }
 import ./questions { Fact, Question, Situation }
-import ./roadside { can_help, mends_it }
+import ./roadside { can_help, hauls_it, mends_it }
 import ./truck { Truck }
 import ./verdict { Verdict, judge, judge_limit, judge_stage }
 
@@ -56,6 +56,17 @@ pub proof fn a_certain_truck_does_no_harm(truck: Truck, call: Call, found: Situa
   claim mends_it(truck, found) or found.vehicle.pounds <= truck.max_pounds
 
   a_verdict_comes_true(truck, call, found)
+}
+
+// A certain truck that isn't sure to fix the trouble can tow, whatever the trouble turns out to be.
+pub proof fn a_certain_truck_fixes_or_tows(truck: Truck, call: Call) {
+  claim every found: Situation {
+    if judge(truck, call) == :will_work and call.could_be(found) {
+      judge_stage(truck, call, :fix) == :will_work or hauls_it(truck, found)
+    }
+  } by {
+    each_limit_comes_true(truck, call, found)
+  }
 }
 
 // Answering an open question can only settle maybes, and “not sure” changes nothing.

@@ -26,7 +26,7 @@ pub spec fn mends_it(truck: Truck, found: Situation) -> Bool {
     or (found.trouble == :no_spare and truck.has(:jack) and truck.has(:tire_rack))
 }
 
-spec fn hauls_it(truck: Truck, found: Situation) -> Bool {
+pub spec fn hauls_it(truck: Truck, found: Situation) -> Bool {
   is_overloaded = found.vehicle.pounds > truck.max_pounds
   falls_over = found.vehicle == :motorcycle and not truck.has(:bike_cradle)
   leaves_someone = found.riders.count > truck.seats

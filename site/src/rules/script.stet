@@ -1,12 +1,23 @@
 // The sentence to read to the caller. It promises a truck only if that truck will work.
 import ./call { Call }
-import ./questions { Question, Trouble }
+import ./certainty
+import ./questions { Question, Riders, Situation, Trouble }
 import ./reasons { doubts, objections }
+import ./roadside { hauls_it, mends_it }
 import ./truck { Truck }
 import ./verdict { judge, judge_stage }
 import ./wording { listing }
 
 pub fn sentence(truck: Truck, call: Call) -> Text {
+  spec verdict = judge(truck, call)
+
+  claim result.starts_with("I'm sending ") == (verdict == :will_work)
+  claim result.starts_with("I may be able to send ") == (verdict == :might_work)
+  claim result.starts_with("I can't send ") == (verdict == :ruled_out)
+  claim if verdict == :will_work {
+    result.starts_with("I'm sending {truck.name},") and result.ends_with(" to {job(truck, call)}.")
+  }
+
   who = "{truck.name}, our {truck.paint.name} {truck.body.label}"
   match judge(truck, call) {
     :will_work => "I'm sending {who}, which will be there in about {truck.minutes_away} minutes to {job(truck, call)}."
@@ -22,6 +33,19 @@ pub fn sentence(truck: Truck, call: Call) -> Text {
 }
 
 fn job(truck: Truck, call: Call) -> Text {
+  proved require judge(truck, call) == :will_work
+
+  claim every found: Situation {
+    if call.could_be(found) { is_kept(result, truck, found) }
+  }
+
+  claim result.starts_with("fix it or else ") == (judge_stage(truck, call, :fix) == :might_work)
+
+  // No truck fixes a breakdown, so none is sure of a fix until the trouble is known.
+  prove not truck.accepts(:trouble(:breakdown))
+  proof certainty.a_certain_truck_fixes_or_tows(truck, call)
+  proof certainty.fixes_are_exact(truck, call)
+
   match judge_stage(truck, call, :fix) {
     :will_work if call.fact(:trouble) is some(:trouble(trouble)) => repair(trouble)
     :ruled_out => tow(truck, call)
@@ -30,6 +54,12 @@ fn job(truck: Truck, call: Call) -> Text {
 }
 
 fn tow(truck: Truck, call: Call) -> Text {
+  claim not result.starts_with("fix it or else ")
+  claim every found: Situation {
+    if call.could_be(found) and hauls_it(truck, found) { is_tow_kept(result, truck, found) }
+  }
+
+  prove Riders.two.name == "two" and Riders.three.name == "three" and Riders.four.name == "four"
   haul = if truck.has(:deck) { "carry it to a shop" } else { "tow it to a shop" }
   match call.fact(:riders) {
     some(:riders(:one)) => "{haul}, with a seat for you in the cab"
@@ -65,4 +95,32 @@ table excuse(question: Question) -> Text {
   :wheels  => "it needs wheels that roll"
   :drive   => "its tow would harm your transmission"
   :riders  => "its cab can't seat everyone"
+}
+
+// Whether the driver does what these words told the caller. Words that aren't listed never count.
+spec fn is_kept(promise: Str, truck: Truck, found: Situation) -> Bool {
+  if promise.strip_prefix("fix it or else ") is some(fallback) {
+    return is_tow_kept(fallback, truck, found)
+  }
+
+  if not mends_it(truck, found) { return is_tow_kept(promise, truck, found) }
+
+  (promise == "give you a jump start" and found.trouble == :battery)
+    or (promise == "get you back in" and found.trouble == :lockout)
+    or (promise == "bring you some gas" and found.trouble == :fuel)
+    or (promise == "put on your spare" and found.trouble == :flat)
+    or (promise == "fit a new tire" and found.trouble == :no_spare)
+}
+
+spec fn is_tow_kept(promise: Str, truck: Truck, found: Situation) -> Bool {
+  haul = if truck.has(:deck) { "carry it to a shop" } else { "tow it to a shop" }
+  seats = promise.strip_prefix(haul) else return false
+  riders = found.riders.count
+
+  hauls_it(truck, found)
+    and (seats == ""
+      or (seats == ", with a seat for you in the cab" and riders == 1)
+      or (seats == ", with seats for the two of you" and riders == 2)
+      or (seats == ", with seats for the three of you" and riders == 3)
+      or (seats == ", with seats for the four of you" and riders == 4))
 }

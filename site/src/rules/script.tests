@@ -19,3 +19,12 @@ test "any other truck isn't promised" {
   expect said_of("Pancake", "six_feet.riders-4")
     == "I can't send Pancake, our orange flatbed, because it's too tall for your ceiling and its cab can't seat everyone."
 }
+
+test "each unknown and each excuse is put in its own words" {
+  expect said_of("Captain Hook", "").ends_with(
+    "know what's wrong, what you're driving, how low the ceiling is, what it's parked on, whether the wheels roll, which wheels are driven and how many need a lift."
+  )
+  expect said_of("Captain Hook", "fuel.motorhome.six_feet.mud.stuck.all_wheel.riders-3").ends_with(
+    "because it can't fix that at the roadside, it isn't built to tow your vehicle, it's too tall for your ceiling, it would get stuck on the way in, it needs wheels that roll, its tow would harm your transmission and its cab can't seat everyone."
+  )
+}

@@ -1,6 +1,8 @@
 // The rules, put into words. A limit is worded from `accepts`, so that the two can't disagree.
 import ./call { Call }
-import ./questions { Question, Trouble, Vehicle }
+import ./certainty
+import ./questions { Question, Situation, Trouble, Vehicle }
+import ./roadside { hauls_it, mends_it }
 import ./suggestion { settled_by }
 import ./truck { Truck }
 import ./verdict { judge, judge_stage }
@@ -61,6 +63,19 @@ fn loads(truck: Truck) -> Text {
 
 // What a truck that will work is going to do.
 pub fn plan(truck: Truck, call: Call) -> Text {
+  claim every found: Situation {
+    if judge(truck, call) == :will_work and call.could_be(found) {
+      (result == "Fixes it on the spot" and mends_it(truck, found))
+        or (result == "Tows it to a shop" and hauls_it(truck, found) and not mends_it(truck, found))
+        or (result == "Fixes it or tows it" and hauls_it(truck, found))
+    }
+  }
+
+  claim (result == "Fixes it or tows it") == (judge_stage(truck, call, :fix) == :might_work)
+
+  proof certainty.a_certain_truck_fixes_or_tows(truck, call)
+  proof certainty.fixes_are_exact(truck, call)
+
   match judge_stage(truck, call, :fix) {
     :will_work => "Fixes it on the spot"
     :might_work => "Fixes it or tows it"
