@@ -18,6 +18,7 @@ pub fn Answer.label(self) -> Text {
 // The choices that the page offers for a question.
 pub fn answers_to(question: Question) -> List<Answer> {
   claim result.has(:not_sure(question))
+  claim every answer: Answer { result.has(answer) == (answer.question() == question) }
 
   question.facts().map(fact => Answer.known(fact)) + [Answer.not_sure(question)]
 }
@@ -25,9 +26,19 @@ pub fn answers_to(question: Question) -> List<Answer> {
 pub type Call { answers: Map<Question, Answer> }
   claim every question, answer in @answers { answer.question() == question }
 
-pub fn Call.new() -> Call { Call { answers: Map() } }
+pub fn Call.new() -> Call {
+  claim every question: Question { result.answer(question) is none }
+
+  Call { answers: Map() }
+}
 
 pub fn Call.of(answers: [Answer]) -> Call {
+  claim every question: Question {
+    if result.answer(question) is some(answer) { answers.has(answer) }
+  }
+
+  claim every answer in answers { result.answer(answer.question()) is not none }
+
   var call = Call()
   for answer in answers { call.answers[answer.question()] = answer }
   call
@@ -36,7 +47,11 @@ pub fn Call.of(answers: [Answer]) -> Call {
 pub fn Call.answer(self, question: Question) -> Answer? { @answers.get(question) }
 
 // The answers so far, in the order of their questions.
-pub fn Call.given(self) -> List<Answer> { Question.all.filter_map(question => @answer(question)) }
+pub fn Call.given(self) -> List<Answer> {
+  claim every answer: Answer { result.has(answer) == (@answer(answer.question()) == answer) }
+
+  Question.all.filter_map(question => @answer(question))
+}
 
 pub fn Call.fact(self, question: Question) -> Fact? {
   claim if result is some(fact) { fact.question() == question }

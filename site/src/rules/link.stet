@@ -2,16 +2,54 @@
 import ./call { Answer, Call, answers_to }
 import ./questions { Question }
 
-pub fn write(call: Call) -> Text { call.given().map(word_for).join(".") }
+pub fn write(call: Call) -> Text {
+  claim every answer: Answer {
+    result.parts('.').has(word_for(answer)) == (call.answer(answer.question()) == answer)
+  }
+
+  words = call.given().map(word_for)
+  proof words_differ()
+  proof joined_words_split(words)
+  prove every answer: Answer { words.has(word_for(answer)) == call.given().has(answer) }
+  words.join(".")
+}
 
 // Anyone can edit an address. A word that means nothing is skipped, so its question stays open.
 pub fn read(text: Str) -> Call {
-  answers = Question.all.flat_map(answers_to)
-  words = text.split('.').list()
-  Call.of(words.filter_map(word => answers.first_where(answer => word_for(answer) == word)))
+  claim every question: Question {
+    if result.answer(question) is some(answer) { text.parts('.').has(word_for(answer)) }
+  }
+
+  claim every answer: Answer {
+    if text.parts('.').has(word_for(answer)) { result.answer(answer.question()) is not none }
+  }
+
+  Call.of(text.split('.').list().filter_map(word => answer_for(word)))
+}
+
+// Each answer that's picked goes through the address, so the counts' promise rests on this.
+pub proof fn a_call_reads_back(call: Call) {
+  claim every question: Question { read(write(call)).answer(question) == call.answer(question) }
+}
+
+proof fn words_differ() {
+  claim every a: Answer {
+    every b: Answer {
+      if word_for(a) == word_for(b) { a == b }
+    }
+  }
+}
+
+fn answer_for(word: Str) -> Answer? {
+  claim every answer: Answer { (result == answer) == (word_for(answer) == word) }
+
+  proof words_differ()
+  Question.all.flat_map(answers_to).first_where(answer => word_for(answer) == word)
 }
 
 fn word_for(answer: Answer) -> Text {
+  claim not result.is_empty() and not result.has('.')
+
   match answer {
     :known(:trouble(trouble)) => trouble.name
     :known(:vehicle(vehicle)) => vehicle.name
@@ -21,5 +59,16 @@ fn word_for(answer: Answer) -> Text {
     :known(:drive(drive)) => drive.name
     :known(:riders(riders)) => "riders-{riders.count}"
     :not_sure(question) => "unsure-{question.name}"
+  }
+}
+
+proof fn joined_words_split(words: [[u8]]) {
+  require every word in words { not word.has('.') }
+
+  claim if words.size > 0 { words.join(".").parts('.') == words }
+
+  if words.size > 1 {
+    joined_words_split(words[..words.size - 1])
+    parts_join(words[..words.size - 1].join("."), '.', words[words.size - 1])
   }
 }
