@@ -66,6 +66,24 @@ pub proof fn objections_are_enough(truck: Truck, call: Call, found: Situation) {
   }
 }
 
+// No answer is blamed that could never matter to this truck, as the riders can't to a van. And
+// while the truck might still fix or tow, only an answer that keeps it from getting there is
+// blamed.
+pub proof fn objections_are_fair(truck: Truck, call: Call, fact: Fact) {
+  require judge(truck, Call()) != :ruled_out and objections(truck, call).has(fact)
+
+  claim matters(truck, Call(), fact.question())
+  claim fact is :ceiling(_) | :ground(_) or judge_job(truck, call) == :ruled_out
+
+  question = fact.question()
+  prove objection(truck, call, question) == fact
+  prove judge_limit(truck, Call(), question) == :might_work
+  prove not truck.accepts(:trouble(:breakdown))
+  prove judge_limit(truck, Call(), :trouble) != :will_work
+  prove leads_to(truck, Call(), question, :might_work)
+  a_doubt_matters(truck, Call(), question)
+}
+
 // The unknowns that keep the truck a maybe.
 pub fn doubts(truck: Truck, call: Call) -> List<Question> {
   claim every question: Question { result.has(question) == matters(truck, call, question) }
