@@ -21,6 +21,13 @@ test "the hardest facts leave only the specialists" {
   expect accepting(:riders(:crowd)).is_empty()
 }
 
+test "an SUV is too heavy for two of the trucks that take a car" {
+  suv_towers = accepting(:vehicle(:suv))
+  expect suv_towers == ["Dolly", "Captain Hook", "Mudlark", "Pancake", "Waffle", "Duchess"]
+  expect accepting(:vehicle(:car)).filter(name => not suv_towers.has(name))
+    == ["Limbo", "Mother Goose"]
+}
+
 test "a truck that's exactly as tall as the ceiling doesn't fit" {
   expect not Truck { ..trucks[0], inches_tall: 84 }.accepts(:ceiling(:seven_feet))
   expect Truck { ..trucks[0], inches_tall: 83 }.accepts(:ceiling(:seven_feet))

@@ -1,4 +1,7 @@
+import ./fleet
 import ./helpers { knowing, named }
+import ./reasons { is_equipped }
+import ./verdict { stage_of }
 
 expect feet_and_inches(96) == "8 ft"
 expect listing([], "or") == "" and listing(["a"], "or") == "a"
@@ -14,6 +17,29 @@ test "a wrecker's limits are spelled out" {
     "Tows only front- or rear-wheel drive.",
     "Seats 2 riders.",
   ]
+}
+
+table choices_allowed_by(words: Str) -> List<Text> {
+  "Needs pavement."                       => ["Pavement"]
+  "Needs pavement, gravel or dirt."       => ["Pavement", "Gravel or dirt"]
+  "Drives on any ground."                 => ["Pavement", "Gravel or dirt", "Mud, sand or snow"]
+  "Needs wheels that roll."               => ["Wheels roll"]
+  "Copes with stuck wheels."              => ["Wheels roll", "Wheels won't roll"]
+  "Tows only front-wheel drive."          => ["Front-wheel drive"]
+  "Tows only front- or rear-wheel drive." => ["Front-wheel drive", "Rear-wheel drive"]
+  "Is safe for any driven wheels."        => ["Front-wheel drive", "Rear-wheel drive", "All-wheel drive"]
+  else                                    => []
+}
+
+test "what each truck says of the ground and the wheels is what it's judged by" {
+  for truck in fleet.trucks {
+    for question in [Question.ground, :wheels, :drive] {
+      // The page shows no towing limits for a van.
+      if not is_equipped(truck, stage_of(question)) { continue }
+      accepted = question.facts().filter(fact => truck.accepts(fact)).map(fact => fact.label())
+      expect choices_allowed_by(limit(truck, question)) == accepted
+    }
+  }
 }
 
 test "a payoff says when a question is sure to settle something, or sure not to" {
