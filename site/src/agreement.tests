@@ -1,0 +1,154 @@
+// No claim says what a view draws, or that it gives the rules the whole call. So these tests read
+// the page back and compare it with the proved rules.
+import test_tabs { BrowserTab, css, open_tab }
+import ./rules/call { Answer, Call, answers_to }
+import ./rules/fleet { trucks }
+import ./rules/helpers { named }
+import ./rules/lineup { best, group }
+import ./rules/link
+import ./rules/questions { Question }
+import ./rules/reasons { doubts, objections }
+import ./rules/script { sentence }
+import ./rules/step { next_step }
+import ./rules/truck { Truck }
+import ./rules/verdict { Verdict, judge, judge_limit }
+import ./rules/wording
+import ./rules/workarounds { question_before_push, ways_out }
+
+with test_tabs
+
+// Only Captain Hook will work here, and forgetting any answer would change what's said of it.
+const tight_fit = "breakdown.car.eight_feet.gravel.rolling.rear.riders-2"
+
+test "the page agrees with the rules when one answer is missing, or is “not sure”" {
+  set_time_limit(120s)
+  (call, question) = (link.read(tight_fit), each(Question.all))
+  check_page(call.without(question))
+  check_page(call.after(:not_sure(question)))
+}
+
+test "the page agrees with the rules at the start of a call, and once there's a truck to send" {
+  set_time_limit(120s)
+  check_page(
+    link.read(
+      each(
+        "",
+        tight_fit,
+        "flat.motorhome.eight_feet.gravel.stuck.all_wheel.riders-5",
+        "no_spare.suv.open_sky.pavement.rolling.front.riders-2",
+        "unsure-trouble.motorcycle.six_feet.pavement.riders-1",
+      )
+    )
+  )
+}
+
+test "the page agrees with the rules at a dead end" {
+  set_time_limit(120s)
+  check_page(
+    link.read(
+      each(
+        "breakdown.car.six_feet.pavement.rolling.rear.riders-2",
+        "breakdown.car.six_feet.pavement.rolling.rear.riders-1",
+        "breakdown.car.eight_feet.gravel.stuck.rear.riders-2",
+        "breakdown.seven_feet.rolling.riders-4",
+        "breakdown.motorhome.ten_feet.unsure-wheels",
+        "breakdown.six_feet.mud.riders-4",
+      )
+    )
+  )
+}
+
+fn check_page(call: Call) {
+  hook = named("Captain Hook")
+  tab = open_tab("/?call={link.write(call)}&truck={hook.number}")
+  check_cards(tab, call)
+  check_facets(tab, call)
+  check_overview(tab, call)
+  check_prompt(tab, call)
+  check_opened(tab, call, hook)
+}
+
+fn check_cards(tab: BrowserTab, call: Call) {
+  for verdict in Verdict.all {
+    members = group(trucks, call, verdict)
+    expect tab.texts(css(".group.is-{verdict.name} h2")) == ["{verdict.label} {members.size}"]
+    expect tab.texts(css(".group.is-{verdict.name} :is(h3, .reasons p)"))
+      == members.flat_map(truck => [truck.name] + reasons_for(truck, call))
+  }
+}
+
+fn check_facets(tab: BrowserTab, call: Call) {
+  expect tab.texts(css(".facet .counts b")) == counts_for(call, Question.all.flat_map(answers_to))
+  expect tab.texts(css(".facet :checked + span")) == call.given().map(answer => answer.label())
+  expect tab.count(css(".facet button.corner")) == call.given().size
+  highlighted: List<Text> = if next_step(trucks, call) is :ask(next) { [next.wording] } else { [] }
+  expect tab.texts(css(".suggested legend")) == highlighted
+}
+
+fn check_overview(tab: BrowserTab, call: Call) {
+  caption = match best(trucks, call) {
+    some(truck) =>
+      "Send {truck.name}. {wording.plan(truck, call)}, and is {truck.minutes_away} min away."
+    none if has_maybes(call) => "No truck is certain yet. Each answer fills in the picture."
+    none => "Every truck is ruled out."
+  }
+
+  expect tab.texts(css(".overview p")) == [caption]
+}
+
+fn check_prompt(tab: BrowserTab, call: Call) {
+  match next_step(trucks, call) {
+    :ask(question) | :revisit(question) => {
+      expect tab.texts(css(".prompt h2")) == ["“{question.wording}”"]
+      expect tab.texts(css(".payoff")) == [wording.payoff(trucks, call, question)]
+      expect tab.texts(css(".replies b")) == counts_for(call, answers_to(question))
+      expect tab.count(css(".replies :disabled")) == Int(call.answer(question) is not none)
+    }
+    :send(truck) => {
+      certain = group(trucks, call, :will_work).size.with_noun("truck", "trucks")
+      expect tab.texts(css(".prompt h2")) == ["{certain} will work."]
+      expect tab.has_text(css(".prompt"), "No maybes are left") == not has_maybes(call)
+      expect tab.texts(css(".prompt q")) == [sentence(truck, call)]
+    }
+    :dead_end => {
+      var offered = ways_out(trucks, call).map(way => Answer.known(way.fact))
+      if question_before_push(trucks, call) is some(question) { offered += answers_to(question) }
+      expect tab.texts(css(".prompt h2")) == ["No truck can do this one."]
+      expect tab.texts(css(".replies b")) == counts_for(call, offered)
+    }
+  }
+}
+
+fn check_opened(tab: BrowserTab, call: Call, truck: Truck) {
+  expect tab.texts(css(".details > header .pill")) == [judge(truck, call).label]
+  expect tab.texts(css(".details .reasons p")) == reasons_for(truck, call)
+  expect tab.texts(css(".details q")) == [sentence(truck, call)]
+
+  questions = [Question.ceiling, :ground, :trouble, :vehicle, :wheels, :drive, :riders]
+  expect tab.texts(css(".limits .pill"))
+    == questions.filter_map(question => call.answer(question)).map(answer => answer.label())
+  for verdict in Verdict.all {
+    expect tab.texts(css(".limits .is-{verdict.name} p"))
+      == questions
+        .filter(question => judge_limit(truck, call, question) == verdict)
+        .map(question => wording.limit(truck, question))
+  }
+}
+
+fn has_maybes(call: Call) -> Bool { not group(trucks, call, :might_work).is_empty() }
+
+fn counts_for(call: Call, answers: [Answer]) -> List<Text> {
+  answers.flat_map(
+    answer => Verdict.all.map(verdict => "{group(trucks, call.after(answer), verdict).size}")
+  )
+}
+
+fn reasons_for(truck: Truck, call: Call) -> List<Text> {
+  topics = doubts(truck, call).map(question => question.topic.lower_ascii())
+  match judge(truck, call) {
+    :will_work => ["{wording.plan(truck, call)}."]
+    :might_work => ["Depends on {wording.listing(topics, "and")}."]
+    :ruled_out =>
+      objections(truck, call).map(fact => "{fact.label()}: {wording.limit(truck, fact.question())}")
+  }
+}
