@@ -68,6 +68,26 @@ test "the counts take all seven answers into account" {
   expect reasons_on(tab, 7) == ["Rear-wheel drive: Tows only front-wheel drive."]
 }
 
+test "changing or clearing one answer keeps the other six" {
+  tab = open_tab("/?call=fuel.car.eight_feet.pavement.rolling.rear.riders-1")
+  pick(tab, ["Dead battery", "2 riders"])
+  expect tab.address() == "/?call=battery.car.eight_feet.pavement.rolling.rear.riders-2"
+  tab.click("Clear trouble")
+  expect tab.address() == "/?call=car.eight_feet.pavement.rolling.rear.riders-2"
+  tab.back()
+  tab.click("Clear riders")
+  expect tab.address() == "/?call=battery.car.eight_feet.pavement.rolling.rear"
+}
+
+test "any one answer counts as a call that has begun" {
+  tab = open_tab("/")
+  tab.resize(360, 740)
+  for word in ["fuel", "car", "eight_feet", "pavement", "rolling", "rear", "riders-1"] {
+    tab.visit("/?call={word}")
+    expect tab.is_enabled("New call") and tab.is_visible("All questions (1 of 7 answered)")
+  }
+}
+
 test "Back undoes an answer or a new call, and a reload loses nothing" {
   tab = open_tab("/")
   pick(tab, ["6 ft basement", "Rolling: Not sure", "Motorcycle"])

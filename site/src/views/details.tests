@@ -49,6 +49,16 @@ test "Close, Escape and Back each close a truck, and keep the answers" {
   expect not tab.is_visible(role(:dialog)) and not tab.is_checked("Pavement")
 }
 
+test "an opened truck's picture has all seven answers, and closing it keeps them" {
+  address = "/?call=fuel.car.seven_feet.gravel.stuck.all_wheel.riders-3"
+  tab = open_tab("{address}&truck=2")
+  expect tab.count(css(".details .scene .unknown")) == 0
+  expect tab.count(css(".details .bubble")) == 1 and tab.count(css(".details .rider")) == 3
+  expect tab.count(css(".details .driven .warning-red")) == 2
+  tab.click("Close")
+  expect tab.address() == address and tab.count(css(".scene .unknown")) == 0
+}
+
 test "a link to a truck that doesn't exist shows the catalog" {
   tab = open_tab("/?truck=99")
   expect not tab.is_visible(role(:dialog)) and tab.count(css(".truck")) == 14

@@ -42,6 +42,27 @@ test "a misheard ceiling wastes a trip, and the call can be tried again" {
   expect tab.has_text(css(".banner"), "Priya")
 }
 
+test "the debrief goes over every answer that was misheard" {
+  tab = open_tab("/?practice=3&call=fuel.car.ten_feet.pavement.stuck.front.riders-1&truck=14")
+  tab.click("Send Duchess")
+  expect tab.texts(css("dialog h2")) == ["You got lucky."] and tab.count(css(".slip")) == 7
+}
+
+test "a good call would have been only luck without any answer that it needed" {
+  tab = open_tab("/")
+  for (caller, call, truck) in [
+    (3, "motorhome.open_sky.gravel.rolling.riders-2", 14),
+    (2, "battery.pavement", 1),
+  ] {
+    tab.visit("/?practice={caller}&call={call}&sent={truck}")
+    expect tab.texts(css("dialog h2")) == ["Good call!"]
+    for word in call.split('.') {
+      tab.visit("/?practice={caller}&call={call.replace(word, "")}&sent={truck}")
+      expect tab.texts(css("dialog h2")) == ["You got lucky."]
+    }
+  }
+}
+
 test "a guess that works is called luck, and the last call ends the practice" {
   tab = open_tab("/?practice=6")
   press_slowly(tab, ["Donut", "Send Donut"])
