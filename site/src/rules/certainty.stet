@@ -64,8 +64,6 @@ pub proof fn a_certain_truck_fixes_or_tows(truck: Truck, call: Call) {
     if judge(truck, call) == :will_work and call.could_be(found) {
       judge_stage(truck, call, :fix) == :will_work or hauls_it(truck, found)
     }
-  } by {
-    each_limit_comes_true(truck, call, found)
   }
 }
 

@@ -9,7 +9,6 @@ pub fn write(call: Call) -> Text {
 
   words = call.given().map(word_for)
   proof words_differ()
-  proof joined_words_split(words)
   prove every answer: Answer { words.has(word_for(answer)) == call.given().has(answer) }
   words.join(".")
 }
@@ -59,16 +58,5 @@ fn word_for(answer: Answer) -> Text {
     :known(:drive(drive)) => drive.name
     :known(:riders(riders)) => "riders-{riders.count}"
     :not_sure(question) => "unsure-{question.name}"
-  }
-}
-
-proof fn joined_words_split(words: [[u8]]) {
-  require every word in words { not word.has('.') }
-
-  claim if words.size > 0 { words.join(".").parts('.') == words }
-
-  if words.size > 1 {
-    joined_words_split(words[..words.size - 1])
-    parts_join(words[..words.size - 1].join("."), '.', words[words.size - 1])
   }
 }

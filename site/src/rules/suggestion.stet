@@ -115,7 +115,5 @@ pub proof fn usefulness_follows_the_maybes(trucks: [Truck], call: Call, question
   if trucks.all(truck => judge(truck, call) != :might_work) {
     prove every fact in question.facts() { settled_by(trucks, call, fact) == 0 }
     prove worth(trucks, call, question) == 0
-    prove every truck in trucks { not doubts(truck, call).has(question) }
-    prove waiting_on(trucks, call, question) == 0
   }
 }

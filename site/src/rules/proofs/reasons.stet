@@ -32,7 +32,6 @@ proof fn a_doubt_matters(truck: Truck, call: Call, question: Question) {
     prove can_help(truck, good)
     prove not can_help(truck, bad)
     prove makes_the_difference(truck, call, question, good, bad)
-    unfold matters(truck, call, question)
   }
 }
 
@@ -64,8 +63,6 @@ proof fn what_matters_is_a_doubt(truck: Truck, call: Call, question: Question) {
   } by {
     a_difference_is_a_doubt(truck, call, question, good, bad)
   }
-
-  unfold matters(truck, call, question)
 }
 
 proof fn a_difference_is_a_doubt(
@@ -84,6 +81,5 @@ proof fn a_difference_is_a_doubt(
     certainty.limits_match_the_roadside(truck, bad)
     certainty.each_limit_comes_true(truck, call, good)
     certainty.each_limit_comes_true(truck, call, bad)
-    cases question
   }
 }
