@@ -42,6 +42,10 @@ test "the page agrees with the rules at the start of a call, and once there's a 
   )
 }
 
+test "the page agrees with the rules when only the trouble is left to check" {
+  check_page(link.read("unsure-trouble.motorhome.six_feet.pavement"))
+}
+
 test "the page agrees with the rules at a dead end" {
   set_time_limit(120s)
   check_page(
