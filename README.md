@@ -28,19 +28,41 @@ The brief left these to the builder. They're simplified for teaching, and aren't
 
 ## What's proved
 
-These hold for any truck and any set of answers. "Can help" is defined in site/src/rules/roadside.stet, apart from the code that gives the verdicts.
+These hold for any fleet and any set of answers. "Can help" is defined in site/src/rules/roadside.stet, apart from the code that gives the verdicts.
+
+**Verdicts and reasons**
 
 - **A truck is never certain while an unknown answer could rule it out.** It's certain exactly when it can help however the unknowns turn out, and ruled out exactly when it can't however they turn out. A certain truck clears the ceiling, and unless it fixes the trouble, it has a seat for every rider and can take the weight.
 - Answering an open question only ever settles maybes, and saying "Not sure" to one changes no verdict.
-- **Every excluded truck has an answer to blame.** Each blamed answer is one that the caller gave and that's outside the truck's limits, and together they'd exclude it whatever else was said. This supposes that the truck isn't excluded before any answer, which a test checks for all fourteen.
-- **The count for a choice is the size of the group that picking it gives,** and each group holds just the trucks with its verdict.
-- The suggested question is unanswered, and no other unanswered one settles more maybes on average. There's no suggestion only if none would settle any. Counting the maybes that one answer settles is only tested.
+- **Every excluded truck has an answer to blame.** Each blamed answer is one that the caller gave, that's outside the truck's limits and that can matter to that truck. Together they'd exclude it whatever else was said. This supposes that the truck isn't excluded before any answer, which a test checks for all fourteen. That every broken limit is listed, where one would be enough, is only tested.
+- A maybe depends on an unknown exactly when that one answer could make the difference, for some way that the others might turn out.
+
+**Counts and order**
+
+- **The count for a choice is the size of the group that picking it gives,** and each group holds just the trucks with its verdict. Every call reads back whole from the text that's written for its address.
+- In each group, the trucks that are sure to fix the trouble come first, and then the nearest. A truck is recommended whenever one is certain, and no certain truck beats it in that order.
+
+**What to ask**
+
+- The suggested question is unanswered, and no other unanswered one settles more maybes on average, or wins either tie-break. The same holds for the question to revisit, among those that got "Not sure".
+- What an answer settles is the drop from the present number of maybes to the count beside that choice. The maybes that wait on a question are those that depend on it, as above.
+- The asking stops only when no maybe depends on an unanswered question. A "Not sure" comes up again only then, and only if no truck is certain. A call is at a dead end exactly when every truck is ruled out.
+
+**What's promised**
+
+- The sentence begins "I'm sending" exactly when the truck is certain. It then names that truck, and ends with a job that it will do however the unknowns turn out: the right repair, or a tow that it can make, with the right number of seats if it mentions them. It hedges with "fix it or else" exactly when the fix is in doubt. A card's "Fixes it" or "Tows it" is true in the same way.
+- A way out of a dead end is offered exactly when it's sure to be possible and would put a truck back in the running. A truck that's certain just after it can help, however the earlier call's unknowns turn out. From then on, the page takes the taxi or the push as done, even if another answer is changed.
+- A practice trip is wasted exactly when the truck can't help. It's a good call exactly when the truck was certain from the answers that were heard right.
+
+**Where the proofs stop.** They're about what the rules return, and don't say that a rule never panics. They take the fleet, and the numbers behind each choice, as given. They don't cover desk.stet, the browser's address or anything that's drawn.
 
 ## What's only tested
 
-No proof covers what's drawn. Page tests pick every choice and compare its counts with the cards that appear. They also read back the reasons, the highlighted question, an opened truck, the picture and each truck's drawn height, and they try Back, reloads, bad links, double clicks, the keyboard, a phone's screen and random presses.
+Page tests compare the cards, their order and reasons, every count, the recommendation, the prompt and an opened truck with the proved rules, on 26 calls. They pick every choice and compare its counts with the cards that appear. They also read back the picture, each truck's drawn height and the practice debrief, and they try Back, reloads, bad links, double clicks, the keyboard, a phone's screen and random presses.
 
-Plain tests cover the wording, a call's trip through the address, the order within a group, the ways out of a dead end, and the practice calls. Tie-breaks between questions have just one example.
+Plain tests cover the rest of the wording (limits, excuses, the things to find out and what a question would settle), that a ceiling's or a party's label matches its number, and that every practice caller can be helped.
+
+slow/forgotten_answers.py tests the page tests. At each place where the page reads the call, it plants a bug that forgets one answer, and checks that a test fails. Run it after you change how a view uses the call.
 
 ## The code
 
