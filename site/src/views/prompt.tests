@@ -52,6 +52,14 @@ test "a taxi gets a large party out of a dead end" {
   expect group_sizes(tab) == ["1", "0", "13"] and tab.is_checked("No riders")
 }
 
+test "a call that's handed over after a taxi still says how many people are waiting" {
+  tab = open_tab("/?call=breakdown.suv.seven_feet.pavement.riders-4")
+  tab.click("Call a taxi for the riders")
+  colleague = open_tab(tab.address(), browser: "colleague")
+  expect certain(colleague) == ["Dolly"]
+  expect colleague.texts(css("#facet-riders :checked + span")) == ["4 riders"]
+}
+
 test "no truck is certain by a push until the wheels are known to roll" {
   tab = open_tab("/?call=breakdown.suv.six_feet.pavement.riders-1.unsure-wheels")
   expect not tab.is_visible("Push it into the open")
