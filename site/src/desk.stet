@@ -8,6 +8,7 @@ import ./rules/link
 import ./rules/questions { Question }
 import ./rules/step { next_step }
 import ./rules/truck { Truck }
+import ./rules/workarounds { Workaround, arranging }
 
 pub live current = link.read(router.query("call") else "")
 pub live opened = truck_in_address("truck")
@@ -37,6 +38,8 @@ fn address_of(call: Call) -> Href {
 pub fn record(answer: Answer) { router.step(address_of(@current.after(answer))) }
 
 pub fn clear(question: Question) { router.step(address_of(@current.without(question))) }
+
+pub fn arrange(way: Workaround) { router.step(address_of(arranging(@current, way))) }
 
 pub fn start_new_call() { router.push("?call=") }
 

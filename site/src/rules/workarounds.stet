@@ -12,6 +12,14 @@ pub table Workaround | label: Str                   | fact: Fact {
   push               | "Push it into the open"      | :ceiling(:open_sky)
 }
 
+// The call once a workaround is arranged.
+pub fn arranging(call: Call, way: Workaround) -> Call {
+  // Nothing that the caller said is lost, and nothing is put in their mouth.
+  claim every question: Question { result.answer(question) == call.answer(question) }
+
+  call.after(:known(way.fact))
+}
+
 // The workarounds that are sure to be possible, and would put some truck back in the running.
 pub fn ways_out(trucks: [Truck], call: Call) -> List<Workaround> {
   claim result.has(:taxi) == would_help(trucks, call, :taxi)

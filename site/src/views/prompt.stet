@@ -97,7 +97,7 @@ view DeadEnd() {
         <button
           aria-label={way.label}
           aria-describedby="way-{way.name}"
-          on.click={desk.record(:known(way.fact))}
+          on.click={desk.arrange(way)}
         >
           {way.label}
           <Counts answer={:known(way.fact)} id="way-{way.name}"/>
