@@ -1,7 +1,7 @@
 // No claim says what a view draws, or that it gives the rules the whole call. So these tests read
 // the page back and compare it with the proved rules.
 import test_tabs { BrowserTab, css, open_tab }
-import ./rules/call { Answer, Call, answers_to }
+import ./rules/call { Answer, Call, Workaround, answers_to }
 import ./rules/fleet { trucks }
 import ./rules/helpers { named }
 import ./rules/lineup { best, group }
@@ -62,6 +62,12 @@ test "the page agrees with the rules at a dead end" {
   )
 }
 
+test "the page agrees with the rules once a workaround is arranged" {
+  set_time_limit(120s)
+  call = link.read("breakdown.suv.seven_feet.pavement.rolling.riders-4")
+  check_page(call.arranging([each(Workaround.all)]))
+}
+
 fn check_page(call: Call) {
   hook = named("Captain Hook")
   tab = open_tab("/?call={link.write(call)}&truck={hook.number}")
@@ -85,6 +91,10 @@ fn check_facets(tab: BrowserTab, call: Call) {
   expect tab.texts(css(".facet .counts b")) == counts_for(call, Question.all.flat_map(answers_to))
   expect tab.texts(css(".facet :checked + span")) == call.given().map(answer => answer.label())
   expect tab.count(css(".facet button.corner")) == call.given().size
+  for way in call.arranged() {
+    expect tab.texts(css("#facet-{way.fact.question().name} .arranged")) == [way.status]
+  }
+
   highlighted: List<Text> = if next_step(trucks, call) is :ask(next) { [next.wording] } else { [] }
   expect tab.texts(css(".suggested legend")) == highlighted
 }
@@ -101,6 +111,7 @@ fn check_overview(tab: BrowserTab, call: Call) {
 }
 
 fn check_prompt(tab: BrowserTab, call: Call) {
+  expect tab.texts(css(".prompt .arranged b")) == call.arranged().map(way => "{way.status}")
   match next_step(trucks, call) {
     :ask(question) | :revisit(question) => {
       expect tab.texts(css(".prompt h2")) == ["“{question.wording}”"]
@@ -115,10 +126,13 @@ fn check_prompt(tab: BrowserTab, call: Call) {
       expect tab.texts(css(".prompt q")) == [sentence(truck, call)]
     }
     :dead_end => {
-      var offered = ways_out(trucks, call).map(way => Answer.known(way.fact))
-      if question_before_push(trucks, call) is some(question) { offered += answers_to(question) }
+      var counts = ways_out(trucks, call).flat_map(way => sizes(call.arranging([way])))
+      if question_before_push(trucks, call) is some(question) {
+        counts += counts_for(call, answers_to(question))
+      }
+
       expect tab.texts(css(".prompt h2")) == ["No truck can do this one."]
-      expect tab.texts(css(".replies b")) == counts_for(call, offered)
+      expect tab.texts(css(".replies b")) == counts
     }
   }
 }
@@ -130,7 +144,7 @@ fn check_opened(tab: BrowserTab, call: Call, truck: Truck) {
 
   questions = [Question.ceiling, :ground, :trouble, :vehicle, :wheels, :drive, :riders]
   expect tab.texts(css(".limits .pill"))
-    == questions.filter_map(question => call.answer(question)).map(answer => answer.label())
+    == questions.filter_map(question => pill_for(call, question))
   for verdict in Verdict.all {
     expect tab.texts(css(".limits .is-{verdict.name} p"))
       == questions
@@ -142,9 +156,16 @@ fn check_opened(tab: BrowserTab, call: Call, truck: Truck) {
 fn has_maybes(call: Call) -> Bool { not group(trucks, call, :might_work).is_empty() }
 
 fn counts_for(call: Call, answers: [Answer]) -> List<Text> {
-  answers.flat_map(
-    answer => Verdict.all.map(verdict => "{group(trucks, call.after(answer), verdict).size}")
-  )
+  answers.flat_map(answer => sizes(call.after(answer)))
+}
+
+fn sizes(call: Call) -> List<Text> {
+  Verdict.all.map(verdict => "{group(trucks, call, verdict).size}")
+}
+
+fn pill_for(call: Call, question: Question) -> Text? {
+  if call.workaround(question) is some(way) { return way.status }
+  call.answer(question).map(answer => answer.label())
 }
 
 fn reasons_for(truck: Truck, call: Call) -> List<Text> {

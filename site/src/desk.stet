@@ -1,14 +1,13 @@
 // The dispatcher's desk. Its state is kept in the address, so Back undoes an answer, a reload loses
 // nothing, and a link hands the call to someone else.
 import router
-import ./rules/call { Answer, Call }
+import ./rules/call { Answer, Call, Workaround }
 import ./rules/callers
 import ./rules/fleet
 import ./rules/link
 import ./rules/questions { Question }
 import ./rules/step { next_step }
 import ./rules/truck { Truck }
-import ./rules/workarounds { Workaround, arranging }
 
 pub live current = link.read(router.query("call") else "")
 pub live opened = truck_in_address("truck")
@@ -39,7 +38,9 @@ pub fn record(answer: Answer) { router.step(address_of(@current.after(answer))) 
 
 pub fn clear(question: Question) { router.step(address_of(@current.without(question))) }
 
-pub fn arrange(way: Workaround) { router.step(address_of(arranging(@current, way))) }
+pub fn arrange(way: Workaround) { router.step(address_of(@current.arranging([way]))) }
+
+pub fn call_off(way: Workaround) { router.step(address_of(@current.calling_off(way))) }
 
 pub fn start_new_call() { router.push("?call=") }
 

@@ -55,6 +55,20 @@
   text-transform: uppercase;
 }
 
+.arranged {
+  display: flex;
+  align-items: center;
+  justify-content: space-between;
+  gap: 0.5rem;
+  padding: 0.25rem 0.6rem;
+  border-radius: 7px;
+  color: var(--navy);
+  background: var(--hazard);
+  font-size: 0.85rem;
+}
+
+.arranged button { min-height: 0; color: inherit; font-size: inherit }
+
 .asking .replies { flex: 1 }
 .replies { display: flex; flex-wrap: wrap; gap: 0.3rem; margin-block: 0.2rem }
 .replies .counts { margin: 0 }

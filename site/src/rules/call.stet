@@ -1,4 +1,4 @@
-// What the caller has said so far.
+// What the caller has said so far, and what the dispatcher has arranged.
 import ./questions { Fact, Question, Situation }
 
 // "Not sure" tells us nothing about the breakdown, but it does mean that the question was asked.
@@ -23,11 +23,18 @@ pub fn answers_to(question: Question) -> List<Answer> {
   question.facts().map(fact => Answer.known(fact)) + [Answer.not_sure(question)]
 }
 
-pub type Call { answers: Map<Question, Answer> }
+// Something that a dispatcher can arrange, and the fact that the driver will then find.
+pub table Workaround | label: Str                   | status: Str            | fact: Fact {
+  taxi               | "Call a taxi for the riders" | "Riders go by taxi"    | :riders(:nobody)
+  push               | "Push it into the open"      | "Pushed into the open" | :ceiling(:open_sky)
+}
+
+pub type Call { answers: Map<Question, Answer>, workarounds: Set<Workaround> = Set() }
   claim every question, answer in @answers { answer.question() == question }
 
 pub fn Call.new() -> Call {
   claim every question: Question { result.answer(question) is none }
+  claim every way: Workaround { not result.has(way) }
 
   Call { answers: Map() }
 }
@@ -38,6 +45,7 @@ pub fn Call.of(answers: [Answer]) -> Call {
   }
 
   claim every answer in answers { result.answer(answer.question()) is not none }
+  claim every way: Workaround { not result.has(way) }
 
   var call = Call()
   for answer in answers { call.answers[answer.question()] = answer }
@@ -53,10 +61,37 @@ pub fn Call.given(self) -> List<Answer> {
   Question.all.filter_map(question => @answer(question))
 }
 
+// The fact that the caller gave.
+pub fn Call.said(self, question: Question) -> Fact? {
+  claim every fact: Fact {
+    (result == fact) == (fact.question() == question and @answer(question) == Answer.known(fact))
+  }
+
+  if @answer(question) is some(:known(fact)) { fact } else { none }
+}
+
+pub fn Call.has(self, way: Workaround) -> Bool { @workarounds.has(way) }
+
+pub fn Call.arranged(self) -> List<Workaround> {
+  claim every way: Workaround { result.has(way) == @has(way) }
+
+  Workaround.all.filter(way => @has(way))
+}
+
+// The workaround that gets around this question's answer.
+pub fn Call.workaround(self, question: Question) -> Workaround? {
+  claim every way: Workaround {
+    (result == way) == (@has(way) and way.fact.question() == question)
+  }
+
+  Workaround.all.first_where(way => @has(way) and way.fact.question() == question)
+}
+
+// The fact that the driver will find, which is what the trucks are judged by.
 pub fn Call.fact(self, question: Question) -> Fact? {
   claim if result is some(fact) { fact.question() == question }
 
-  if @answer(question) is some(:known(fact)) { fact } else { none }
+  if @workaround(question) is some(way) { way.fact } else { @said(question) }
 }
 
 // The call once this answer is given. It replaces any earlier answer to the same question.
@@ -68,7 +103,7 @@ pub fn Call.after(self, answer: Answer) -> Call {
 
   var answers = @answers
   answers[answer.question()] = answer
-  Call { answers }
+  Call { ..self, answers }
 }
 
 pub fn Call.without(self, cleared: Question) -> Call {
@@ -78,16 +113,31 @@ pub fn Call.without(self, cleared: Question) -> Call {
 
   var answers = @answers
   _ = answers.swap_remove(cleared)
-  Call { answers }
+  Call { ..self, answers }
 }
 
-// Whether this fact could be true, given what the caller has said.
+pub fn Call.arranging(self, ways: [Workaround]) -> Call {
+  // Nothing that the caller said is lost, and nothing is put in their mouth.
+  claim every question: Question { result.answer(question) == @answer(question) }
+  claim every way: Workaround { result.has(way) == (@has(way) or ways.has(way)) }
+
+  Call { ..self, workarounds: @workarounds.union(Set.of(ways)) }
+}
+
+pub fn Call.calling_off(self, canceled: Workaround) -> Call {
+  claim every question: Question { result.answer(question) == @answer(question) }
+  claim every way: Workaround { result.has(way) == (@has(way) and way != canceled) }
+
+  Call { ..self, workarounds: @workarounds.filter(way => way != canceled) }
+}
+
+// Whether this fact could be true when the driver arrives.
 pub fn Call.allows(self, fact: Fact) -> Bool { (@fact(fact.question()) else fact) == fact }
 
-// Whether the driver could find this situation, given what the caller has said.
+// Whether the driver could find this situation, given what's been said and arranged.
 pub fn Call.could_be(self, situation: Situation) -> Bool {
   claim result == every question: Question {
-    if @answer(question) is some(:known(fact)) { situation.fact(question) == fact }
+    if @fact(question) is some(fact) { situation.fact(question) == fact }
   }
 
   Question.all.all(question => @allows(situation.fact(question)))

@@ -1,5 +1,5 @@
-// A call as it's written in the page's address, such as "battery.car.unsure-drive".
-import ./call { Answer, Call, answers_to }
+// A call as it's written in the page's address, such as "battery.unsure-drive.riders-4.taxi".
+import ./call { Answer, Call, Workaround, answers_to }
 import ./questions { Question }
 
 pub fn write(call: Call) -> Text {
@@ -7,7 +7,9 @@ pub fn write(call: Call) -> Text {
     result.parts('.').has(word_for(answer)) == (call.answer(answer.question()) == answer)
   }
 
-  words = call.given().map(word_for)
+  claim every way: Workaround { result.parts('.').has(word_for_way(way)) == call.has(way) }
+
+  words = call.given().map(word_for) + call.arranged().map(word_for_way)
   proof words_differ()
   prove every answer: Answer { words.has(word_for(answer)) == call.given().has(answer) }
   words.join(".")
@@ -23,12 +25,17 @@ pub fn read(text: Str) -> Call {
     if text.parts('.').has(word_for(answer)) { result.answer(answer.question()) is not none }
   }
 
-  Call.of(text.split('.').list().filter_map(word => answer_for(word)))
+  claim every way: Workaround { result.has(way) == text.parts('.').has(word_for_way(way)) }
+
+  words = text.split('.').list()
+  ways = Workaround.all.filter(way => words.has(word_for_way(way)))
+  Call.of(words.filter_map(word => answer_for(word))).arranging(ways)
 }
 
 // Each answer that's picked goes through the address, so the counts' promise rests on this.
 pub proof fn a_call_reads_back(call: Call) {
   claim every question: Question { read(write(call)).answer(question) == call.answer(question) }
+  claim every way: Workaround { read(write(call)).has(way) == call.has(way) }
 }
 
 proof fn words_differ() {
@@ -59,4 +66,11 @@ fn word_for(answer: Answer) -> Text {
     :known(:riders(riders)) => "riders-{riders.count}"
     :not_sure(question) => "unsure-{question.name}"
   }
+}
+
+fn word_for_way(way: Workaround) -> Text {
+  claim not result.is_empty() and not result.has('.')
+  claim every answer: Answer { result != word_for(answer) }
+
+  way.name
 }

@@ -52,7 +52,7 @@ pub fn Caller.whole_story(self) -> Call {
 pub fn Caller.slips(self, call: Call) -> List<Answer> {
   claim every answer: Answer {
     result.has(answer)
-      == (answer is :known(fact) and call.fact(fact.question()) == fact and not @gave(fact))
+      == (answer is :known(fact) and call.said(fact.question()) == fact and not @gave(fact))
   }
 
   call.given().filter(answer => answer is :known(_) and answer != @meaning(answer.question()))
@@ -87,11 +87,11 @@ pub fn Caller.outcome(self, call: Call, sent: Truck) -> Outcome {
   }
 
   prove every fact: Fact {
-    right.has(:known(fact)) == (call.fact(fact.question()) == fact and @gave(fact))
+    right.has(:known(fact)) == (call.said(fact.question()) == fact and @gave(fact))
   }
 
   prove every fact: Fact {
-    (heard.fact(fact.question()) == fact) == (call.fact(fact.question()) == fact and @gave(fact))
+    (heard.fact(fact.question()) == fact) == (call.said(fact.question()) == fact and @gave(fact))
   }
 
   prove every found: Situation { heard.could_be(found) == @fits_what_was_heard(call, found) }
@@ -106,6 +106,6 @@ spec fn Caller.gave(self, fact: Fact) -> Bool {
 // Whether a situation agrees with all the answers that the dispatcher got right.
 spec fn Caller.fits_what_was_heard(self, call: Call, found: Situation) -> Bool {
   every question: Question {
-    if call.fact(question) is some(fact) and @gave(fact) { found.fact(question) == fact }
+    if call.said(question) is some(fact) and @gave(fact) { found.fact(question) == fact }
   }
 }

@@ -25,9 +25,10 @@ fn leads_to(truck: Truck, call: Call, question: Question, verdict: Verdict) -> B
 // The answers that rule the truck out. A van isn't faulted for its seats, since it never tows.
 pub fn objections(truck: Truck, call: Call) -> List<Fact> {
   claim every fact in result {
-    call.fact(fact.question()) == fact and not truck.accepts(fact)
+    call.said(fact.question()) == fact and not truck.accepts(fact)
   }
 
+  claim every fact in result { call.workaround(fact.question()) is none }
   claim if judge(truck, Call()) != :ruled_out {
     result.is_empty() == (judge(truck, call) != :ruled_out)
   }

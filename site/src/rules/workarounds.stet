@@ -1,24 +1,10 @@
 // What a dispatcher can arrange when every truck is ruled out.
-import ./call { Call }
+import ./call { Call, Workaround }
 import ./certainty
-import ./lineup { count_after }
 import ./questions { Fact, Question, Situation }
 import ./roadside { can_help }
 import ./truck { Truck }
 import ./verdict { judge }
-
-pub table Workaround | label: Str                   | fact: Fact {
-  taxi               | "Call a taxi for the riders" | :riders(:nobody)
-  push               | "Push it into the open"      | :ceiling(:open_sky)
-}
-
-// The call once a workaround is arranged.
-pub fn arranging(call: Call, way: Workaround) -> Call {
-  // Nothing that the caller said is lost, and nothing is put in their mouth.
-  claim every question: Question { result.answer(question) == call.answer(question) }
-
-  call.after(:known(way.fact))
-}
 
 // The workarounds that are sure to be possible, and would put some truck back in the running.
 pub fn ways_out(trucks: [Truck], call: Call) -> List<Workaround> {
@@ -54,9 +40,10 @@ table obstacles(way: Workaround) -> List<Fact> {
 }
 
 fn would_help(trucks: [Truck], call: Call, way: Workaround) -> Bool {
-  claim result == any truck in trucks { judge(truck, call.after(:known(way.fact))) != :ruled_out }
+  claim result == any truck in trucks { judge(truck, call.arranging([way])) != :ruled_out }
 
-  count_after(trucks, call, :known(way.fact), :ruled_out) < trucks.size
+  next = call.arranging([way])
+  trucks.any(truck => judge(truck, next) != :ruled_out)
 }
 
 spec fn is_sure_to_move(call: Call) -> Bool {
@@ -65,7 +52,7 @@ spec fn is_sure_to_move(call: Call) -> Bool {
     and vehicle != :motorhome
 }
 
-// A workaround rewrites an answer, so a truck that's certain afterward has to be able to help
+// A workaround changes a fact, so a truck that's certain afterward has to be able to help
 // however the unknowns of the call before it turn out.
 pub proof fn a_way_out_keeps_certainty(
   trucks: [Truck],
@@ -75,12 +62,12 @@ pub proof fn a_way_out_keeps_certainty(
   found: Situation,
 ) {
   require ways_out(trucks, call).has(way) and call.could_be(found)
-  require judge(truck, call.after(:known(way.fact))) == :will_work
+  require judge(truck, call.arranging([way])) == :will_work
 
   claim can_help(truck, once_tried(way, found))
 
-  certainty.verdicts_are_exact(truck, call.after(:known(way.fact)))
-  prove call.after(:known(way.fact)).could_be(once_tried(way, found))
+  certainty.verdicts_are_exact(truck, call.arranging([way]))
+  prove call.arranging([way]).could_be(once_tried(way, found))
 }
 
 // What the driver finds once the caller has tried it. A push that fails changes nothing.

@@ -95,7 +95,9 @@ view Limit(truck: Truck, question: Question) {
     <VerdictIcon verdict={verdict}/>
     <span class="sr-only">"{verdict.label}: "</span>
     <p>{wording.limit(truck, question)}</p>
-    if desk.current.answer(question) is some(answer) {
+    if desk.current.workaround(question) is some(way) {
+      <span class="pill end">{way.status}</span>
+    } else if desk.current.answer(question) is some(answer) {
       <span class="pill end">{answer.label()}</span>
     }
   </li>

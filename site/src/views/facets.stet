@@ -57,6 +57,9 @@ view Facet(question: Question) {
         "Clear"
       </button>
     }
+    if desk.current.workaround(question) is some(way) {
+      <p class="arranged"><b>{way.status}</b></p>
+    }
     <AskCaller question={question}/>
     for i, answer in answers_to(question) key i {
       <Choice answer={answer} counts_id="counts-{question.name}-{i}"/>

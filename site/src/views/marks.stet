@@ -33,9 +33,15 @@ pub view QuestionIcon(question: Question) {
 
 // The size that each group would have if this answer were picked.
 pub view Counts(answer: Answer, id: HtmlName) {
+  sizes = Verdict.all.map(verdict => count_after(fleet.trucks, desk.current, answer, verdict))
+
+  <GroupSizes sizes={sizes} id={id}/>
+}
+
+pub view GroupSizes(sizes: [Int], id: HtmlName) {
   <span class="counts" id={id}>
     for verdict in Verdict.all {
-      count = count_after(fleet.trucks, desk.current, answer, verdict)
+      count = sizes[Int(verdict)]
       <span class="count is-{verdict.name}" class.zero={count == 0}>
         <b>"{count}"</b><span class="sr-only">" {verdict.label.lower_ascii()}. "</span>
       </span>

@@ -5,10 +5,11 @@ import ../rules/fleet
 import ../rules/lineup
 import ../rules/questions { Question }
 import ../rules/truck { Truck }
+import ../rules/verdict { Verdict }
 import ../rules/wording
 import ../rules/workarounds
 import ./details { Script }
-import ./marks { Counts, CountsKey, QuestionIcon }
+import ./marks { Counts, CountsKey, GroupSizes, QuestionIcon }
 import ./training { CallerSays }
 
 pub view Prompt() {
@@ -21,6 +22,7 @@ pub view Prompt() {
     <p class="sr-only" role="status">
       if desk.suggested is some(next) { "Ask next: {next.wording}" }
     </p>
+    <Arranged/>
     match desk.advice {
       :ask(question) => <Asking key={question} question={question} lead="Ask next"/>
       :send(best) => <Ready best={best}/>
@@ -32,6 +34,15 @@ pub view Prompt() {
       :dead_end => <DeadEnd/>
     }
   </section>
+}
+
+view Arranged() {
+  for way in desk.current.arranged() {
+    <p class="arranged">
+      <b>{way.status}</b>
+      <button class="link" on.click={desk.call_off(way)}>"Call off the {way.name}"</button>
+    </p>
+  }
 }
 
 view Asking(question: Question, lead: Str) {
@@ -94,13 +105,15 @@ view DeadEnd() {
     <p>"But the situation could be changed:"</p>
     <div class="replies ways">
       for way in @ways {
+        next = desk.current.arranging([way])
+        sizes = Verdict.all.map(verdict => lineup.group(fleet.trucks, next, verdict).size)
         <button
           aria-label={way.label}
           aria-describedby="way-{way.name}"
           on.click={desk.arrange(way)}
         >
           {way.label}
-          <Counts answer={:known(way.fact)} id="way-{way.name}"/>
+          <GroupSizes sizes={sizes} id="way-{way.name}"/>
         </button>
       }
     </div>

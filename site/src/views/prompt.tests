@@ -49,7 +49,21 @@ test "a taxi gets a large party out of a dead end" {
   tab = open_tab("/?call=breakdown.suv.seven_feet.pavement.riders-5")
   expect tab.texts(css(".replies b")) == ["1", "0", "13"]
   tab.click("Call a taxi for the riders")
-  expect group_sizes(tab) == ["1", "0", "13"] and tab.is_checked("No riders")
+  expect group_sizes(tab) == ["1", "0", "13"] and tab.is_checked("5 or more riders")
+  expect tab.texts(css(".prompt .arranged b")) == ["Riders go by taxi"]
+
+  tab.press_in("Call off the taxi", "enter")
+  expect tab.address() == "/?call=breakdown.suv.seven_feet.pavement.riders-5"
+  expect group_sizes(tab) == ["0", "0", "14"] and tab.count(css(".arranged")) == 0
+}
+
+test "arranging a workaround, or calling it off, keeps all seven answers" {
+  address = "/?call=breakdown.suv.seven_feet.pavement.rolling.rear.riders-4"
+  tab = open_tab(address)
+  tab.press_in("Push it into the open", "enter")
+  expect tab.address() == "{address}.push" and tab.count(css(".roof")) == 0
+  tab.press_in("Call off the push", "enter")
+  expect tab.address() == address and tab.count(css(".roof")) == 1
 }
 
 test "a call that's handed over after a taxi still says how many people are waiting" {
@@ -74,7 +88,7 @@ test "no truck is certain by a push until the wheels are known to roll" {
   expect certain(tab).is_empty() and tab.texts(css(".replies b")) == ["5", "1", "8"]
   tab.press_in("Push it into the open", "enter")
   expect certain(tab) == ["Pancake", "Dolly", "Waffle", "Mudlark", "Duchess"]
-  expect group_sizes(tab) == ["5", "1", "8"] and tab.is_checked("Open sky")
+  expect group_sizes(tab) == ["5", "1", "8"] and tab.is_checked("6 ft basement")
 }
 
 test "the keyboard keeps its place from one question to the next" {
