@@ -91,6 +91,14 @@ test "no truck is certain by a push until the wheels are known to roll" {
   expect group_sizes(tab) == ["5", "1", "8"] and tab.is_checked("6 ft basement")
 }
 
+test "no truck stays certain by a push once the caller doubts that the wheels roll" {
+  tab = open_tab("/?call=breakdown.suv.six_feet.pavement.rolling.riders-1")
+  tab.press_in("Push it into the open", "enter")
+  expect certain(tab).size == 5
+  tab.click(each("Rolling: Not sure", "Wheels won't roll", "Clear rolling"))
+  expect certain(tab) == [] and tab.count(css(".arranged")) == 0
+}
+
 test "the keyboard keeps its place from one question to the next" {
   tab = open_tab("/")
   tab.press_in("Answer: Pavement", "enter")
