@@ -70,6 +70,30 @@ pub proof fn a_way_out_keeps_certainty(
   prove call.arranging([way]).could_be(once_tried(way, found))
 }
 
+// Whatever has been arranged, and whichever answers have changed since, a certain truck can help a
+// caller whose answers are true.
+pub proof fn certainty_never_rests_on_a_hope(truck: Truck, call: Call, stranded: Situation) {
+  require judge(truck, call) == :will_work and is_as_said(call, stranded)
+
+  spec found = once_arranged(call, stranded)
+
+  claim can_help(truck, found)
+
+  certainty.verdicts_are_exact(truck, call)
+  prove call.could_be(found)
+}
+
+spec fn is_as_said(call: Call, stranded: Situation) -> Bool {
+  every question: Question {
+    if call.answer(question) is some(:known(fact)) { stranded.fact(question) == fact }
+  }
+}
+
+spec fn once_arranged(call: Call, stranded: Situation) -> Situation {
+  moved = if call.has(:push) { once_tried(:push, stranded) } else { stranded }
+  if call.has(:taxi) { once_tried(:taxi, moved) } else { moved }
+}
+
 // What the driver finds once the caller has tried it. A push that fails changes nothing.
 spec fn once_tried(way: Workaround, found: Situation) -> Situation {
   match way {
