@@ -29,8 +29,28 @@ pub table Workaround | label: Str                   | status: Str            | f
   push               | "Push it into the open"      | "Pushed into the open" | :ceiling(:open_sky)
 }
 
+// The facts that would make a workaround impossible.
+pub table obstacles(way: Workaround) -> List<Fact> {
+  :taxi => []
+  :push => [:wheels(:stuck), :vehicle(:motorhome)]
+}
+
+fn is_sure_to_be_possible(way: Workaround, answers: Map<Question, Answer>) -> Bool {
+  obstacles(way)
+    .all(obstacle => answers.get(obstacle.question()) is some(:known(fact)) and fact != obstacle)
+}
+
 pub type Call { answers: Map<Question, Answer>, workarounds: Set<Workaround> = Set() }
   claim every question, answer in @answers { answer.question() == question }
+  claim every way in @workarounds { is_sure_to_be_possible(way, @answers) }
+
+// A workaround lapses unless the answers still allow it.
+fn keeping_possible(take answers: Map<Question, Answer>, wanted: Set<Workaround>) -> Call {
+  proved require every question, answer in answers { answer.question() == question }
+
+  workarounds = wanted.filter(way => is_sure_to_be_possible(way, answers))
+  Call { answers, workarounds }
+}
 
 pub fn Call.new() -> Call {
   claim every question: Question { result.answer(question) is none }
@@ -72,6 +92,8 @@ pub fn Call.said(self, question: Question) -> Fact? {
 
 pub fn Call.has(self, way: Workaround) -> Bool { @workarounds.has(way) }
 
+pub fn Call.can_arrange(self, way: Workaround) -> Bool { is_sure_to_be_possible(way, @answers) }
+
 pub fn Call.arranged(self) -> List<Workaround> {
   claim every way: Workaround { result.has(way) == @has(way) }
 
@@ -101,9 +123,19 @@ pub fn Call.after(self, answer: Answer) -> Call {
       == if question == answer.question() { some(answer) } else { @answer(question) }
   }
 
+  claim every way: Workaround { result.has(way) == (@has(way) and result.can_arrange(way)) }
+
+  // Only a change of mind can make a workaround lapse.
+  claim if @fact(answer.question()) is none {
+    every question: Question {
+      result.fact(question)
+        == if question == answer.question() { result.said(question) } else { @fact(question) }
+    }
+  }
+
   var answers = @answers
   answers[answer.question()] = answer
-  Call { ..self, answers }
+  keeping_possible(answers, @workarounds)
 }
 
 pub fn Call.without(self, cleared: Question) -> Call {
@@ -111,17 +143,21 @@ pub fn Call.without(self, cleared: Question) -> Call {
     result.answer(question) == if question == cleared { none } else { @answer(question) }
   }
 
+  claim every way: Workaround { result.has(way) == (@has(way) and result.can_arrange(way)) }
+
   var answers = @answers
   _ = answers.swap_remove(cleared)
-  Call { ..self, answers }
+  keeping_possible(answers, @workarounds)
 }
 
 pub fn Call.arranging(self, ways: [Workaround]) -> Call {
   // Nothing that the caller said is lost, and nothing is put in their mouth.
   claim every question: Question { result.answer(question) == @answer(question) }
-  claim every way: Workaround { result.has(way) == (@has(way) or ways.has(way)) }
+  claim every way: Workaround {
+    result.has(way) == (@has(way) or (ways.has(way) and @can_arrange(way)))
+  }
 
-  Call { ..self, workarounds: @workarounds.union(Set.of(ways)) }
+  keeping_possible(@answers, @workarounds.union(Set.of(ways)))
 }
 
 pub fn Call.calling_off(self, canceled: Workaround) -> Call {

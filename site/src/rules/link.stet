@@ -16,6 +16,7 @@ pub fn write(call: Call) -> Text {
 }
 
 // Anyone can edit an address. A word that means nothing is skipped, so its question stays open.
+// So is a workaround that the answers don't allow.
 pub fn read(text: Str) -> Call {
   claim every question: Question {
     if result.answer(question) is some(answer) { text.parts('.').has(word_for(answer)) }
@@ -25,7 +26,9 @@ pub fn read(text: Str) -> Call {
     if text.parts('.').has(word_for(answer)) { result.answer(answer.question()) is not none }
   }
 
-  claim every way: Workaround { result.has(way) == text.parts('.').has(word_for_way(way)) }
+  claim every way: Workaround {
+    result.has(way) == (text.parts('.').has(word_for_way(way)) and result.can_arrange(way))
+  }
 
   words = text.split('.').list()
   ways = Workaround.all.filter(way => words.has(word_for_way(way)))

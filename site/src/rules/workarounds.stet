@@ -1,5 +1,5 @@
 // What a dispatcher can arrange when every truck is ruled out.
-import ./call { Call, Workaround }
+import ./call { Call, Workaround, obstacles }
 import ./certainty
 import ./questions { Fact, Question, Situation }
 import ./roadside { can_help }
@@ -11,9 +11,7 @@ pub fn ways_out(trucks: [Truck], call: Call) -> List<Workaround> {
   claim result.has(:taxi) == would_help(trucks, call, :taxi)
   claim result.has(:push) == (would_help(trucks, call, :push) and is_sure_to_move(call))
 
-  Workaround.all.filter(
-    way => obstacles(way).all(fact => not call.allows(fact)) and would_help(trucks, call, way)
-  )
+  Workaround.all.filter(way => call.can_arrange(way) and would_help(trucks, call, way))
 }
 
 // What still has to be asked before a push that would help can be offered.
@@ -33,16 +31,11 @@ pub fn question_before_push(trucks: [Truck], call: Call) -> Question? {
   obstacles(:push).first_where(fact => call.allows(fact)).map(fact => fact.question())
 }
 
-// The facts that would make a workaround impossible.
-table obstacles(way: Workaround) -> List<Fact> {
-  :taxi => []
-  :push => [:wheels(:stuck), :vehicle(:motorhome)]
-}
-
+// Whether some truck would be back in the running, supposing that the workaround could be done.
 fn would_help(trucks: [Truck], call: Call, way: Workaround) -> Bool {
-  claim result == any truck in trucks { judge(truck, call.arranging([way])) != :ruled_out }
+  claim result == any truck in trucks { judge(truck, call.after(:known(way.fact))) != :ruled_out }
 
-  next = call.arranging([way])
+  next = call.after(:known(way.fact))
   trucks.any(truck => judge(truck, next) != :ruled_out)
 }
 
@@ -50,24 +43,6 @@ spec fn is_sure_to_move(call: Call) -> Bool {
   call.fact(:wheels) == Fact.wheels(:rolling)
     and call.fact(:vehicle) is some(:vehicle(vehicle))
     and vehicle != :motorhome
-}
-
-// A workaround changes a fact, so a truck that's certain afterward has to be able to help
-// however the unknowns of the call before it turn out.
-pub proof fn a_way_out_keeps_certainty(
-  trucks: [Truck],
-  call: Call,
-  way: Workaround,
-  truck: Truck,
-  found: Situation,
-) {
-  require ways_out(trucks, call).has(way) and call.could_be(found)
-  require judge(truck, call.arranging([way])) == :will_work
-
-  claim can_help(truck, once_tried(way, found))
-
-  certainty.verdicts_are_exact(truck, call.arranging([way]))
-  prove call.arranging([way]).could_be(once_tried(way, found))
 }
 
 // Whatever has been arranged, and whichever answers have changed since, a certain truck can help a
