@@ -35,7 +35,7 @@ view TopBar() {
       <button class="end" on.click={desk.next_practice()}>
         <Icon name={icons.graduation_cap}/>"Practice"
       </button>
-      <button disabled={desk.current.given().is_empty()} on.click={desk.start_new_call()}>
+      <button disabled={desk.current.is_new()} on.click={desk.start_new_call()}>
         <Icon name={icons.phone}/>"New call"
       </button>
     } else {

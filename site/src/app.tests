@@ -88,6 +88,12 @@ test "any one answer counts as a call that has begun" {
   }
 }
 
+test "a new call doesn't inherit a taxi, even if that's all that's left of the last one" {
+  tab = open_tab("/?call=riders-4.taxi")
+  pick(tab, ["Clear riders", "New call"])
+  expect tab.address() == "/?call=" and tab.is_disabled("New call")
+}
+
 test "Back undoes an answer or a new call, and a reload loses nothing" {
   tab = open_tab("/")
   pick(tab, ["6 ft basement", "Rolling: Not sure", "Motorcycle"])

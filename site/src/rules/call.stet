@@ -72,6 +72,8 @@ pub fn Call.of(answers: [Answer]) -> Call {
   call
 }
 
+pub fn Call.is_new(self) -> Bool { @answers.is_empty() and @workarounds.is_empty() }
+
 pub fn Call.answer(self, question: Question) -> Answer? { @answers.get(question) }
 
 // The answers so far, in the order of their questions.
