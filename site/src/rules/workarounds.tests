@@ -23,3 +23,9 @@ test "a push waits until the vehicle is known not to be a motorhome" {
   expect advice("no_spare.six_feet.gravel.rolling.riders-2") == ([], some(:vehicle))
   expect advice("no_spare.six_feet.gravel.rolling.riders-2.car") == ([:push], none)
 }
+
+test "a push waits until the ground is known to be firm" {
+  expect advice("breakdown.suv.six_feet.rolling.riders-1.mud") == ([], none)
+  expect advice("breakdown.suv.six_feet.rolling.riders-1") == ([], some(:ground))
+  expect advice("breakdown.suv.six_feet.rolling.riders-1.gravel") == ([:push], none)
+}
