@@ -47,3 +47,18 @@ spec fn spins_transmission(truck: Truck, found: Situation) -> Bool {
 
   not (lifts_both_ends or lifts_driven_end or truck.has(:shaft_tools))
 }
+
+// What the driver finds once the riders have taken a taxi.
+pub spec fn once_taxied(stranded: Situation) -> Situation {
+  Situation { ..stranded, riders: :nobody }
+}
+
+// What the driver finds once the caller has tried a push. This lists what people can move by hand,
+// so a new kind of vehicle or ground stays put unless it's added here.
+pub spec fn once_pushed(stranded: Situation) -> Situation {
+  moves = stranded.wheels == :rolling
+    and stranded.vehicle is :motorcycle | :car | :suv
+    and stranded.ground is :pavement | :gravel
+
+  if moves { Situation { ..stranded, ceiling: :open_sky } } else { stranded }
+}

@@ -2,7 +2,7 @@
 import ./call { Call, Workaround, obstacles }
 import ./certainty
 import ./questions { Fact, Question, Situation }
-import ./roadside { can_help }
+import ./roadside { can_help, once_pushed, once_taxied }
 import ./truck { Truck }
 import ./verdict { judge }
 
@@ -65,15 +65,6 @@ spec fn is_as_said(call: Call, stranded: Situation) -> Bool {
 }
 
 spec fn once_arranged(call: Call, stranded: Situation) -> Situation {
-  moved = if call.has(:push) { once_tried(:push, stranded) } else { stranded }
-  if call.has(:taxi) { once_tried(:taxi, moved) } else { moved }
-}
-
-// What the driver finds once the caller has tried it. A push that fails changes nothing.
-spec fn once_tried(way: Workaround, found: Situation) -> Situation {
-  match way {
-    :taxi => Situation { ..found, riders: :nobody }
-    :push if found.wheels == :stuck or found.vehicle == :motorhome => found
-    :push => Situation { ..found, ceiling: :open_sky }
-  }
+  moved = if call.has(:push) { once_pushed(stranded) } else { stranded }
+  if call.has(:taxi) { once_taxied(moved) } else { moved }
 }
