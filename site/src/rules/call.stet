@@ -32,7 +32,7 @@ pub table Workaround | label: Str                   | status: Str            | f
 // The facts that would make a workaround impossible.
 pub table obstacles(way: Workaround) -> List<Fact> {
   :taxi => []
-  :push => [:wheels(:stuck), :vehicle(:motorhome)]
+  :push => [:wheels(:stuck), :vehicle(:motorhome), :ground(:mud)]
 }
 
 fn is_sure_to_be_possible(way: Workaround, answers: Map<Question, Answer>) -> Bool {

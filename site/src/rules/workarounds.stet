@@ -16,11 +16,12 @@ pub fn ways_out(trucks: [Truck], call: Call) -> List<Workaround> {
 
 // What still has to be asked before a push that would help can be offered.
 pub fn question_before_push(trucks: [Truck], call: Call) -> Question? {
-  spec might_move =
-    call.fact(:wheels) != Fact.wheels(:stuck) and call.fact(:vehicle) != Fact.vehicle(:motorhome)
+  spec might_move = call.fact(:wheels) != Fact.wheels(:stuck)
+    and call.fact(:vehicle) != Fact.vehicle(:motorhome)
+    and call.fact(:ground) != Fact.ground(:mud)
 
   claim if result is some(question) {
-    question is :wheels | :vehicle and call.fact(question) is none
+    question is :wheels | :vehicle | :ground and call.fact(question) is none
   }
 
   claim (result is not none)
@@ -43,6 +44,7 @@ spec fn is_sure_to_move(call: Call) -> Bool {
   call.fact(:wheels) == Fact.wheels(:rolling)
     and call.fact(:vehicle) is some(:vehicle(vehicle))
     and vehicle != :motorhome
+    and call.fact(:ground) is some(:ground(:pavement | :gravel))
 }
 
 // Whatever has been arranged, and whichever answers have changed since, a certain truck can help a

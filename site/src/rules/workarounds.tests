@@ -7,9 +7,9 @@ fn advice(call: Str) -> (List<Workaround>, Question?) {
 }
 
 test "a workaround is offered only if it can be done, and would help" {
-  expect advice("breakdown.suv.seven_feet.riders-4.rolling") == ([:taxi, :push], none)
+  expect advice("breakdown.suv.seven_feet.riders-4.rolling.pavement") == ([:taxi, :push], none)
   expect advice("breakdown.suv.seven_feet.riders-4.stuck") == ([:taxi], none)
-  expect advice("breakdown.suv.six_feet.riders-4.rolling") == ([:push], none)
+  expect advice("breakdown.suv.six_feet.riders-4.rolling.pavement") == ([:push], none)
   expect advice("breakdown.motorhome.ten_feet") == ([], none)
 }
 
