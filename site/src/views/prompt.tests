@@ -99,6 +99,22 @@ test "no truck stays certain by a push once the caller doubts that the wheels ro
   expect certain(tab) == [] and tab.count(css(".arranged")) == 0
 }
 
+test "a family that needs both a taxi and a push isn't turned away" {
+  tab = open_tab("/?call=breakdown.suv.six_feet.pavement.rolling.riders-5")
+  expect not tab.has_text(css(".prompt"), "another company")
+  expect tab.texts(css(".ways b")) == ["5", "1", "8"]
+  tab.click(css(".ways button"))
+  expect group_sizes(tab) == ["5", "1", "8"]
+  expect tab.texts(css(".prompt .arranged b")) == ["Riders go by taxi", "Pushed into the open"]
+}
+
+test "nobody is turned away before they've been asked whether a push is possible" {
+  tab = open_tab("/?call=breakdown.suv.six_feet.pavement.riders-1")
+  expect not tab.has_text(css(".prompt"), "another company")
+  tab.click("Answer: Not sure")
+  expect tab.has_text(css(".prompt"), "another company")
+}
+
 test "the keyboard keeps its place from one question to the next" {
   tab = open_tab("/")
   tab.press_in("Answer: Pavement", "enter")
