@@ -32,6 +32,29 @@ pub fn question_before_push(trucks: [Truck], call: Call) -> Question? {
   obstacles(:push).first_where(fact => call.allows(fact)).map(fact => fact.question())
 }
 
+// Whether a call that's at a dead end has to go to another company.
+pub fn must_pass_on(trucks: [Truck], call: Call) -> Bool {
+  spec is_dead_end = every truck in trucks { judge(truck, call) == :ruled_out }
+
+  // Nobody is turned away whom we could have helped, however the unknowns turn out.
+  claim if result and is_dead_end {
+    every truck in trucks {
+      every stranded: Situation {
+        if is_as_said(call, stranded) { is_beyond_help(truck, stranded) }
+      }
+    }
+  }
+
+  ways_out(trucks, call).is_empty()
+}
+
+spec fn is_beyond_help(truck: Truck, stranded: Situation) -> Bool {
+  not can_help(truck, stranded)
+    and not can_help(truck, once_taxied(stranded))
+    and not can_help(truck, once_pushed(stranded))
+    and not can_help(truck, once_taxied(once_pushed(stranded)))
+}
+
 // Whether some truck would be back in the running, supposing that the workaround could be done.
 fn would_help(trucks: [Truck], call: Call, way: Workaround) -> Bool {
   claim result == any truck in trucks { judge(truck, call.after(:known(way.fact))) != :ruled_out }

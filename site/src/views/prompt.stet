@@ -99,7 +99,7 @@ view DeadEnd() {
     return
   }
 
-  if @ways.is_empty() {
+  if workarounds.must_pass_on(fleet.trucks, desk.current) {
     <p>"Check the answers with the caller. If they're right, pass the call to another company."</p>
   } else {
     <p>"But the situation could be changed:"</p>
