@@ -13,7 +13,7 @@ import ./rules/step { next_step }
 import ./rules/truck { Truck }
 import ./rules/verdict { Verdict, judge, judge_limit }
 import ./rules/wording
-import ./rules/workarounds { question_before_push, ways_out }
+import ./rules/workarounds { must_pass_on, question_before_push, ways_out }
 
 with test_tabs
 
@@ -57,6 +57,8 @@ test "the page agrees with the rules at a dead end" {
         "breakdown.seven_feet.rolling.riders-4",
         "breakdown.motorhome.ten_feet.unsure-wheels",
         "breakdown.six_feet.mud.riders-4",
+        "breakdown.suv.six_feet.gravel.rolling.rear.riders-5",
+        "breakdown.suv.six_feet.gravel.riders-5",
       )
     )
   )
@@ -126,13 +128,14 @@ fn check_prompt(tab: BrowserTab, call: Call) {
       expect tab.texts(css(".prompt q")) == [sentence(truck, call)]
     }
     :dead_end => {
-      var counts = ways_out(trucks, call).flat_map(way => sizes(call.arranging([way])))
+      var counts = ways_out(trucks, call).flat_map(way => sizes(call.arranging(way.workarounds)))
       if question_before_push(trucks, call) is some(question) {
         counts += counts_for(call, answers_to(question))
       }
 
       expect tab.texts(css(".prompt h2")) == ["No truck can do this one."]
       expect tab.texts(css(".replies b")) == counts
+      expect tab.has_text(css(".prompt"), "If they're right, pass") == must_pass_on(trucks, call)
     }
   }
 }

@@ -38,7 +38,7 @@ pub fn record(answer: Answer) { router.step(address_of(@current.after(answer))) 
 
 pub fn clear(question: Question) { router.step(address_of(@current.without(question))) }
 
-pub fn arrange(way: Workaround) { router.step(address_of(@current.arranging([way]))) }
+pub fn arrange(ways: [Workaround]) { router.step(address_of(@current.arranging(ways))) }
 
 pub fn call_off(way: Workaround) { router.step(address_of(@current.calling_off(way))) }
 

@@ -24,9 +24,9 @@ pub fn answers_to(question: Question) -> List<Answer> {
 }
 
 // Something that a dispatcher can arrange, and the fact that the driver will then find.
-pub table Workaround | label: Str                   | status: Str            | fact: Fact {
-  taxi               | "Call a taxi for the riders" | "Riders go by taxi"    | :riders(:nobody)
-  push               | "Push it into the open"      | "Pushed into the open" | :ceiling(:open_sky)
+pub table Workaround | status: Str            | fact: Fact {
+  taxi               | "Riders go by taxi"    | :riders(:nobody)
+  push               | "Pushed into the open" | :ceiling(:open_sky)
 }
 
 // The facts that would make a workaround impossible.

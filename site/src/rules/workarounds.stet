@@ -1,51 +1,76 @@
 // What a dispatcher can arrange when every truck is ruled out.
-import ./call { Call, Workaround, obstacles }
+import ./call { Answer, Call, Workaround, obstacles }
 import ./certainty
 import ./questions { Fact, Question, Situation }
 import ./roadside { can_help, once_pushed, once_taxied }
 import ./truck { Truck }
-import ./verdict { judge }
+import ./verdict { judge, judge_limit }
 
-// The workarounds that are sure to be possible, and would put some truck back in the running.
-pub fn ways_out(trucks: [Truck], call: Call) -> List<Workaround> {
+part proofs/workarounds
+
+pub table WayOut | label: Str                               | workarounds: List<Workaround> {
+  taxi           | "Call a taxi for the riders"             | [:taxi]
+  push           | "Push it into the open"                  | [:push]
+  both           | "Call a taxi, and push it into the open" | [:taxi, :push]
+}
+
+// The ways out that are sure to be possible, and would put some truck back in the running.
+pub fn ways_out(trucks: [Truck], call: Call) -> List<WayOut> {
   claim result.has(:taxi) == would_help(trucks, call, :taxi)
   claim result.has(:push) == (would_help(trucks, call, :push) and is_sure_to_move(call))
+  claim result.has(:both)
+    == (would_help(trucks, call, :both)
+      and is_sure_to_move(call)
+      and not result.has(:taxi)
+      and not result.has(:push))
 
-  Workaround.all.filter(way => call.can_arrange(way) and would_help(trucks, call, way))
+  WayOut.all.filter(
+    way => way.workarounds.all(part => call.can_arrange(part)) and is_worthwhile(trucks, call, way)
+  )
 }
 
 // What still has to be asked before a push that would help can be offered.
 pub fn question_before_push(trucks: [Truck], call: Call) -> Question? {
-  spec might_move = call.fact(:wheels) != Fact.wheels(:stuck)
-    and call.fact(:vehicle) != Fact.vehicle(:motorhome)
-    and call.fact(:ground) != Fact.ground(:mud)
+  spec push_helps = would_help(trucks, call, :push)
+    or (would_help(trucks, call, :both) and not would_help(trucks, call, :taxi))
 
   claim if result is some(question) {
     question is :wheels | :vehicle | :ground and call.fact(question) is none
   }
 
-  claim (result is not none)
-    == (would_help(trucks, call, :push) and might_move and not is_sure_to_move(call))
+  claim (result is not none) == (push_helps and might_move(call) and not is_sure_to_move(call))
 
   is_hopeless = obstacles(:push).any(fact => call.fact(fact.question()) == fact)
-  if is_hopeless or not would_help(trucks, call, :push) { return none }
+  is_wanted = is_worthwhile(trucks, call, :push) or is_worthwhile(trucks, call, :both)
+  if is_hopeless or not is_wanted { return none }
   obstacles(:push).first_where(fact => call.allows(fact)).map(fact => fact.question())
 }
 
-// Whether a call that's at a dead end has to go to another company.
+// Whether the call has to go to another company.
 pub fn must_pass_on(trucks: [Truck], call: Call) -> Bool {
-  spec is_dead_end = every truck in trucks { judge(truck, call) == :ruled_out }
-
   // Nobody is turned away whom we could have helped, however the unknowns turn out.
-  claim if result and is_dead_end {
-    every truck in trucks {
-      every stranded: Situation {
-        if is_as_said(call, stranded) { is_beyond_help(truck, stranded) }
-      }
+  claim every truck in trucks {
+    every stranded: Situation {
+      if result and is_as_said(call, stranded) { is_beyond_help(truck, stranded) }
     }
   }
 
-  ways_out(trucks, call).is_empty()
+  is_hopeless = ways_out(trucks, call).is_empty() and question_before_push(trucks, call) is none
+  prove every truck in trucks {
+    if is_hopeless { has_no_way_out(truck, call) }
+  }
+
+  prove every truck in trucks {
+    every stranded: Situation {
+      if has_no_way_out(truck, call) and is_as_said(call, stranded) {
+        is_beyond_help(truck, stranded)
+      }
+    }
+  } by {
+    the_ways_out_are_all_there_is(truck, call, stranded)
+  }
+
+  is_hopeless
 }
 
 spec fn is_beyond_help(truck: Truck, stranded: Situation) -> Bool {
@@ -55,12 +80,54 @@ spec fn is_beyond_help(truck: Truck, stranded: Situation) -> Bool {
     and not can_help(truck, once_taxied(once_pushed(stranded)))
 }
 
-// Whether some truck would be back in the running, supposing that the workaround could be done.
-fn would_help(trucks: [Truck], call: Call, way: Workaround) -> Bool {
-  claim result == any truck in trucks { judge(truck, call.after(:known(way.fact))) != :ruled_out }
+// A caller isn't put to both troubles where one might do.
+fn is_worthwhile(trucks: [Truck], call: Call, way: WayOut) -> Bool {
+  if way == :both and (would_help(trucks, call, :taxi) or would_help(trucks, call, :push)) {
+    return false
+  }
 
-  next = call.after(:known(way.fact))
+  would_help(trucks, call, way)
+}
+
+// Whether some truck would be back in the running, supposing that the way out could be taken.
+fn would_help(trucks: [Truck], call: Call, way: WayOut) -> Bool {
+  claim result == any truck in trucks { might_help_after(truck, call, way) }
+
+  (taxi, push) = (Answer.known(Workaround.taxi.fact), Answer.known(Workaround.push.fact))
+  next = match way {
+    :taxi => call.after(taxi)
+    :push => call.after(push)
+    :both => call.after(taxi).after(push)
+  }
+
+  prove supposes(next, call, way)
+  prove every truck in trucks {
+    (judge(truck, next) != :ruled_out) == might_help_after(truck, call, way)
+  } by {
+    a_supposed_verdict_is_exact(truck, call, way, next)
+  }
+
   trucks.any(truck => judge(truck, next) != :ruled_out)
+}
+
+spec fn might_help_after(truck: Truck, call: Call, way: WayOut) -> Bool {
+  any found: Situation {
+    call.could_be(found) and can_help(truck, supposing(way, found))
+  }
+}
+
+spec fn supposing(way: WayOut, found: Situation) -> Situation {
+  Situation {
+    ..found,
+    riders: if way == :push { found.riders } else { :nobody },
+    ceiling: if way == :taxi { found.ceiling } else { :open_sky },
+  }
+}
+
+spec fn might_move(call: Call) -> Bool {
+  call.fact(:wheels) != Fact.wheels(:stuck)
+    and call.fact(:vehicle) != Fact.vehicle(:motorhome)
+    and call.fact(:ground) != Fact.ground(:mud)
 }
 
 spec fn is_sure_to_move(call: Call) -> Bool {

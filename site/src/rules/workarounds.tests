@@ -2,7 +2,7 @@ import ./fleet { trucks }
 import ./link
 
 // The ways out that are offered, and the question that's asked.
-fn advice(call: Str) -> (List<Workaround>, Question?) {
+fn advice(call: Str) -> (List<WayOut>, Question?) {
   (ways_out(trucks, link.read(call)), question_before_push(trucks, link.read(call)))
 }
 
@@ -28,4 +28,12 @@ test "a push waits until the ground is known to be firm" {
   expect advice("breakdown.suv.six_feet.rolling.riders-1.mud") == ([], none)
   expect advice("breakdown.suv.six_feet.rolling.riders-1") == ([], some(:ground))
   expect advice("breakdown.suv.six_feet.rolling.riders-1.gravel") == ([:push], none)
+}
+
+test "a taxi and a push are offered together when neither would do alone" {
+  expect advice("breakdown.suv.six_feet.pavement.riders-5.rolling") == ([:both], none)
+  expect advice("breakdown.suv.six_feet.pavement.riders-5") == ([], some(:wheels))
+  expect advice("breakdown.suv.six_feet.pavement.riders-5.stuck") == ([], none)
+  expect advice("breakdown.suv.six_feet.pavement.riders-5.rolling.taxi") == ([:push], none)
+  expect advice("breakdown.suv.seven_feet.pavement.riders-5") == ([:taxi], none)
 }

@@ -101,16 +101,16 @@ view DeadEnd() {
 
   if workarounds.must_pass_on(fleet.trucks, desk.current) {
     <p>"Check the answers with the caller. If they're right, pass the call to another company."</p>
-  } else {
+  } else if not @ways.is_empty() {
     <p>"But the situation could be changed:"</p>
     <div class="replies ways">
       for way in @ways {
-        next = desk.current.arranging([way])
+        next = desk.current.arranging(way.workarounds)
         sizes = Verdict.all.map(verdict => lineup.group(fleet.trucks, next, verdict).size)
         <button
           aria-label={way.label}
           aria-describedby="way-{way.name}"
-          on.click={desk.arrange(way)}
+          on.click={desk.arrange(way.workarounds)}
         >
           {way.label}
           <GroupSizes sizes={sizes} id="way-{way.name}"/>
@@ -122,5 +122,8 @@ view DeadEnd() {
   if @unknown is some(question) {
     <p>"If it can be pushed into the open, that would help. Ask: "<q>{question.wording}</q></p>
     <Replies key={question} question={question}/>
+    if @ways.is_empty() and desk.current.answer(question) is not none {
+      <p>"If they can't find out, pass the call to another company."</p>
+    }
   }
 }

@@ -1,0 +1,54 @@
+// The proof that the ways out are judged rightly, and that none is missed.
+part of workarounds
+
+// Whether `next` is the call with this way out taken for granted.
+spec fn supposes(next: Call, call: Call, way: WayOut) -> Bool {
+  every question: Question {
+    next.fact(question) == match question {
+      :riders if way != :push => some(Fact.riders(:nobody))
+      :ceiling if way != :taxi => some(Fact.ceiling(:open_sky))
+      else => call.fact(question)
+    }
+  }
+}
+
+proof fn a_supposed_verdict_is_exact(truck: Truck, call: Call, way: WayOut, next: Call) {
+  require supposes(next, call, way)
+
+  claim (judge(truck, next) != :ruled_out) == might_help_after(truck, call, way)
+
+  certainty.verdicts_are_exact(truck, next)
+  prove every found: Situation {
+    if call.could_be(found) { next.could_be(supposing(way, found)) }
+  }
+
+  lucky = certainty.extreme(truck, call, true)
+  prove call.could_be(lucky)
+  certainty.limits_match_the_roadside(truck, supposing(way, lucky))
+  prove every question: Question {
+    judge_limit(truck, next, question) == :ruled_out
+      or truck.accepts(supposing(way, lucky).fact(question))
+  }
+
+  prove if judge(truck, next) != :ruled_out { can_help(truck, supposing(way, lucky)) }
+}
+
+spec fn has_no_way_out(truck: Truck, call: Call) -> Bool {
+  not might_help_after(truck, call, :taxi)
+    and not (might_move(call) and might_help_after(truck, call, :both))
+}
+
+// A taxi or a push never hinders a truck, so it's enough to try all that can be done.
+proof fn the_ways_out_are_all_there_is(truck: Truck, call: Call, stranded: Situation) {
+  claim if has_no_way_out(truck, call) and is_as_said(call, stranded) {
+    is_beyond_help(truck, stranded)
+  }
+
+  found = once_arranged(call, stranded)
+  if has_no_way_out(truck, call) and is_as_said(call, stranded) {
+    prove call.could_be(found)
+    prove not can_help(truck, supposing(:taxi, found))
+    prove if might_move(call) { not can_help(truck, supposing(:both, found)) }
+    prove might_move(call) or once_pushed(stranded) == stranded
+  }
+}
