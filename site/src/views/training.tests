@@ -48,6 +48,13 @@ test "the debrief goes over every answer that was misheard" {
   expect tab.texts(css("dialog h2")) == ["You got lucky."] and tab.count(css(".slip")) == 7
 }
 
+test "a long debrief opens at its verdict" {
+  tab = open_tab("/?practice=4&call=suv.eight_feet.pavement.rolling.front.riders-3&truck=10")
+  tab.resize(1366, 650)
+  press_slowly(tab, ["Send Mother Goose"])
+  expect tab.bounding_box(css("dialog h2", text: "A wasted trip.")).y >= 0.0
+}
+
 test "a good call would have been only luck without any answer that it needed" {
   tab = open_tab("/")
   for (caller, call, truck) in [
