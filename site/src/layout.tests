@@ -1,0 +1,31 @@
+// Text can be on the page and still be out of sight, so these tests measure where things are.
+import test_tabs { BrowserTab, css, open_tab, wait }
+
+with test_tabs
+
+fn is_inside(tab: BrowserTab, inner: Str, outer: Str) -> Bool {
+  (part, whole) = (tab.bounding_box(css(inner)), tab.bounding_box(css(outer)))
+  whole.y <= part.y and part.y + part.height <= whole.y + whole.height
+}
+
+// Opens each of the page's dialogs, in windows that are too short to show all of it.
+fn each_dialog() -> BrowserTab {
+  misheard = "/?practice=3&call=fuel.car.ten_feet.pavement.stuck.front.riders-1"
+  (address, button) = each(
+    ("{misheard}", "Duchess"),
+    ("{misheard}&truck=14", "Send Duchess"),
+    ("{misheard}", "All questions (7 of 7 answered)"),
+  )
+  (width, height) = each((360, 640), (740, 360))
+
+  tab = open_tab(address)
+  tab.resize(width, height)
+  tab.press_in(button, "enter")
+  wait(1s)
+  tab
+}
+
+test "every dialog opens with its heading in sight" {
+  set_time_limit(120s)
+  expect is_inside(each_dialog(), "dialog h2", "dialog")
+}
