@@ -1,6 +1,7 @@
 /* The top bar, the page's columns, and the marks that every part uses. */
 body { background: var(--paper) }
 h1, h2, h3, p, figure { margin: 0 }
+h2[tabindex] { outline: none }
 
 .top-bar {
   display: flex;

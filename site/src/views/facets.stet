@@ -33,7 +33,8 @@ pub view Facets() {
 view FacetList() {
   <aside class="facets" aria-label="The caller's answers">
     <header>
-      <h2>"The caller's answers"</h2>
+      // In the sheet, the focus starts here, so that the key to the counts is in sight.
+      <h2 tabindex="-1">"The caller's answers"</h2>
       <p class="muted">"Beside each is how the fleet would sort:"</p>
       <CountsKey/>
     </header>

@@ -56,7 +56,8 @@ pub view Debrief(caller: Caller, truck: Truck) {
     aria-label="How it went"
     on.close={desk.close_truck()}
   >
-    <h2>{title}</h2>
+    // The focus would otherwise start at the footer, and scroll the verdict out of sight.
+    <h2 tabindex="-1" autofocus>{title}</h2>
     <p>"You sent {truck.name}. {summary}"</p>
     <Scene call={caller.whole_story()} truck={copy truck}/>
     <Reasons truck={truck} call={caller.whole_story()}/>
