@@ -29,3 +29,14 @@ test "every dialog opens with its heading in sight" {
   set_time_limit(120s)
   expect is_inside(each_dialog(), "dialog h2", "dialog")
 }
+
+test "an arrow key never picks a choice that's hidden behind the sheet's button" {
+  tab = open_tab("/")
+  tab.resize(1024, 700)
+  tab.press_in("All questions (0 of 7 answered)", "enter")
+  wait(1s)
+  for key in ["tab", "tab", "down", "down", "down", "down"] { tab.press(key) }
+  expect tab.is_focused("Vehicle: Not sure")
+  choice = tab.bounding_box(css(":focus"))
+  expect choice.y + choice.height <= tab.bounding_box(css("dialog footer")).y
+}
