@@ -40,3 +40,28 @@ test "an arrow key never picks a choice that's hidden behind the sheet's button"
   choice = tab.bounding_box(css(":focus"))
   expect choice.y + choice.height <= tab.bounding_box(css("dialog footer")).y
 }
+
+fn check_focus_is_in_sight(tab: BrowserTab) {
+  // Between the last control and the first, the focus is with the browser.
+  if tab.count(css("dialog :focus")) == 0 { return }
+
+  expect is_inside(tab, "dialog :focus", "dialog")
+  if tab.count(css("dialog footer:not(:focus-within)")) == 1 {
+    control = tab.bounding_box(css("dialog :focus"))
+    expect control.y + control.height <= tab.bounding_box(css("dialog footer")).y
+  }
+}
+
+test "every control that the keyboard reaches in a dialog is in sight" {
+  set_time_limit(120s)
+  tab = each_dialog()
+  for _ in 0..=tab.count(css("dialog :is(button, summary, fieldset)")) {
+    check_focus_is_in_sight(tab)
+    for _ in 0..tab.count(css("fieldset:has(input:focus) input")) {
+      tab.press("down")
+      check_focus_is_in_sight(tab)
+    }
+
+    tab.press("tab")
+  }
+}
