@@ -1,7 +1,15 @@
 /* On a tablet or a phone, the questions move into a sheet. */
 .all-questions, .prompt .counts-key { display: none }
 
-dialog.facet-sheet { height: 88dvh; max-height: none; padding: 0; background: var(--panel) }
+dialog.facet-sheet {
+  height: 88dvh;
+  max-height: none;
+  padding: 0;
+  /* A choice that gets the focus scrolls clear of the footer. */
+  scroll-padding-block: 1rem 5rem;
+  background: var(--panel);
+}
+
 .facet-sheet .facets { position: static; height: auto; margin: 0; border: 0 }
 
 .facet-sheet > footer {
