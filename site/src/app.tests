@@ -10,6 +10,21 @@ test "a new call draws the whole fleet, all as maybes" {
   expect tab.is_disabled("New call")
 }
 
+test "each group's caption fits, whether it's empty or not" {
+  tab = open_tab("/")
+  expect tab.texts(css(".group > header p")) == [
+    "No truck is certain.",
+    "Something that we don't know could rule these out.",
+    "Every truck is still in the running.",
+  ]
+  tab.visit("/?call=lockout.motorhome.open_sky.mud")
+  expect tab.texts(css(".group > header p")) == [
+    "Whatever the other answers turn out to be.",
+    "No maybes are left.",
+    "Each says which answer did it.",
+  ]
+}
+
 test "a family in a parking garage leaves one truck, and the rest say why not" {
   tab = open_tab("/")
   pick(tab, ["Breakdown or crash", "8 ft garage", "Pavement", "4 riders"])

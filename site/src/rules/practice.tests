@@ -34,3 +34,25 @@ test "a guess is a slip even when it's right, but costs nothing unless it was re
   expect marta.slips(call) == [:known(:drive(:front))]
   expect marta.outcome(call, named("Mother Goose")) == :earned
 }
+
+test "a caller replies to the question that was asked" {
+  replies = Replies {
+    trouble: "trouble",
+    vehicle: "vehicle",
+    ceiling: "ceiling",
+    ground: "ground",
+    wheels: "wheels",
+    drive: "drive",
+    riders: "riders",
+  }
+
+  question = each(Question.all)
+  expect Caller { ..callers.all[0], replies }.reply(question) == question.name
+}
+
+test "a workaround in an edited link earns nothing in practice" {
+  (marta, call) = (callers.all[0], link.read("car.eight_feet.pavement.rolling.taxi.push"))
+  expect marta.slips(call).is_empty()
+  expect marta.outcome(call, named("Mother Goose")) == :lucky
+  expect marta.outcome(call, named("Pancake")) == :wasted_trip
+}

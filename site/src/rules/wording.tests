@@ -19,6 +19,15 @@ test "a wrecker's limits are spelled out" {
   ]
 }
 
+test "each trouble that's fixed and each vehicle that's towed is called by its own name" {
+  expect limit(named("Billy Goat"), :trouble)
+    == "Fixes only a dead battery, a lockout, an empty tank or a flat with a spare."
+  expect limit(named("Donut"), :trouble)
+    == "Fixes only a flat with a spare or a flat with no spare."
+  expect limit(named("Sidekick"), :vehicle) == "Tows only a motorcycle."
+  expect limit(named("Duchess"), :vehicle) == "Tows only a car, an SUV or a motorhome."
+}
+
 table choices_allowed_by(words: Str) -> List<Text> {
   "Needs pavement."                       => ["Pavement"]
   "Needs pavement, gravel or dirt."       => ["Pavement", "Gravel or dirt"]
