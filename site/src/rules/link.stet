@@ -18,6 +18,8 @@ pub fn write(call: Call) -> Text {
 // Anyone can edit an address. A word that means nothing is skipped, so its question stays open.
 // So is a workaround that the answers don't allow.
 pub fn read(text: Str) -> Call {
+  claim never panics
+  claim terminates
   claim every question: Question {
     if result.answer(question) is some(answer) { text.parts('.').has(word_for(answer)) }
   }

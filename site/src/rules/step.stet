@@ -12,6 +12,8 @@ pub type Step = ask(Question) | send(Truck) | revisit(Question) | dead_end
 pub fn next_step(trucks: [Truck], call: Call) -> Step {
   spec has_nothing_to_ask = next_question(trucks, call) is none
 
+  claim never panics
+  claim terminates
   claim match result {
     :ask(question) => next_question(trucks, call) == question
     :send(truck) => has_nothing_to_ask and best(trucks, call) == truck

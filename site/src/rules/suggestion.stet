@@ -9,6 +9,8 @@ import ./verdict { judge }
 
 // How many maybes this fact would make certain or rule out.
 pub fn settled_by(trucks: [Truck], call: Call, fact: Fact) -> Int {
+  claim 0 <= result <= trucks.size
+
   // It's the drop from the maybes that there are now to the count that's shown beside the choice.
   claim if call.fact(fact.question()) is none {
     result
@@ -33,10 +35,12 @@ pub const parts_per_truck = 60
 
 // How many maybes a question settles, on average over its choices, in sixtieths of a truck.
 pub fn worth(trucks: [Truck], call: Call, question: Question) -> Int {
+  claim 0 <= result <= parts_per_truck * trucks.size
   claim result * question.facts().size
     == parts_per_truck * question.facts().sum(fact => settled_by(trucks, call, fact))
 
   facts = question.facts()
+  prove 2 <= facts.size <= 6
   facts.sum(fact => settled_by(trucks, call, fact)) * (parts_per_truck / facts.size)
 }
 
