@@ -68,7 +68,6 @@ pub fn Caller.outcome(self, call: Call, sent: Truck) -> Outcome {
   }
 
   proof certainty.verdicts_are_exact(sent, @whole_story())
-  prove @whole_story().could_be(@truth) and @fits_what_was_heard(call, @truth)
   prove every found: Situation {
     if @whole_story().could_be(found) { found == @truth }
   }

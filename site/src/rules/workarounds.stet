@@ -56,9 +56,6 @@ pub fn must_pass_on(trucks: [Truck], call: Call) -> Bool {
   }
 
   is_hopeless = ways_out(trucks, call).is_empty() and question_before_push(trucks, call) is none
-  prove every truck in trucks {
-    if is_hopeless { has_no_way_out(truck, call) }
-  }
 
   prove every truck in trucks {
     every stranded: Situation {

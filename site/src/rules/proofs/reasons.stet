@@ -21,6 +21,7 @@ proof fn a_doubt_matters(truck: Truck, call: Call, question: Question) {
   bad = changed(good, unlucky.fact(question))
 
   if leads_to(truck, call, question, :might_work) {
+    // Both situations are judged limit by limit, and differ in just one.
     certainty.limits_match_the_roadside(truck, good)
     certainty.limits_match_the_roadside(truck, bad)
     prove every other: Question {

@@ -30,6 +30,7 @@ proof fn a_supposed_verdict_is_exact(truck: Truck, call: Call, way: WayOut, next
       or truck.accepts(supposing(way, lucky).fact(question))
   }
 
+  // So a truck that isn't ruled out can help when every unknown goes its way.
   prove if judge(truck, next) != :ruled_out { can_help(truck, supposing(way, lucky)) }
 }
 
