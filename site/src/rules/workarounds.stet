@@ -29,6 +29,13 @@ pub fn ways_out(trucks: [Truck], call: Call) -> List<WayOut> {
   )
 }
 
+// Taking a way out changes just the facts that were supposed when it was offered.
+pub proof fn a_way_out_does_what_was_supposed(trucks: [Truck], call: Call, way: WayOut) {
+  require ways_out(trucks, call).has(way)
+
+  claim supposes(call.arranging(way.workarounds), call, way)
+}
+
 // What still has to be asked before a push that would help can be offered.
 pub fn question_before_push(trucks: [Truck], call: Call) -> Question? {
   spec push_helps = would_help(trucks, call, :push)
