@@ -15,20 +15,28 @@ It's written in Stet, whose pages are experimental, and it has only been tried i
     stet prove          # proves the claims
     stet release        # writes the site to site/dist
 
+## Questions for the owner
+
+- **Is a push too much to ask on soft ground?** The page says so. But the ground is "the worst stretch between the road and the vehicle", so a paved garage up a snowy drive gets no push either. Allowing that would take another question.
+- **Should the ceiling have more choices?** There's none below 6 ft, so the four lowest trucks can be certain with the ceiling unknown. There's none between 10 ft and open sky, so a 14 ft canopy rules out Duchess, the only truck that tows a motorhome.
+- **Should a repair depend on the vehicle?** It doesn't, so Jimmy's jack is promised for a motorhome, and Donut's tires for a motorcycle.
+- **Should the sentence mention a taxi or a push?** It's only about the truck, and the dispatcher arranges the rest in their own words.
+
 ## How it decides
 
 The brief left these to the builder. They're simplified for teaching, and aren't advice for a real tow.
 
 - A truck has to **get there** (ceiling, ground). Then it has to either **fix the trouble**, or **tow the vehicle** (its kind, whether it rolls, its driven wheels, its riders). So four riders don't rule out a van that only has to give a jump start, and a truck that both fixes and tows is excluded from the job only by an answer against each.
-- A truck has to be lower than the ceiling. For a height between two choices, the page says to pick the lower. There's no choice below 6 ft.
+- A truck has to be lower than the ceiling. For a height between two choices, the page says to pick the lower.
 - How many maybes a question settles depends on its answer, so "the most" means the most on average over its choices. A tie goes to the question that more maybes depend on, and then to the earlier one.
 - A question that got "Not sure" comes up again only when nothing else is worth asking and no truck is certain.
 - Among certain trucks, the page recommends one that's sure to fix the trouble on the spot, and then the nearest.
-- When every truck is ruled out, the page offers a taxi or a push into the open, if that alone would put a truck back in the running. A push needs wheels that are known to roll, and a vehicle that's known not to be a motorhome. Until then, the page asks.
+- When every truck is ruled out, the page offers a taxi or a push into the open, if that would put a truck back in the running, or both if neither would alone. A push needs wheels that are known to roll, a vehicle that's known not to be a motorhome, and ground that's known not to be mud, sand or snow. Until then, the page asks.
+- A taxi or a push is shown beside the caller's answers, goes with the link, and can be called off. A push lapses as soon as the answers no longer allow it, and the ceiling then counts again.
 
 ## What's proved
 
-These hold for any fleet and any set of answers. "Can help" is defined in site/src/rules/roadside.stet, apart from the code that gives the verdicts.
+These hold for any fleet and any set of answers, with or without a taxi or a push. "Can help" is defined in site/src/rules/roadside.stet, apart from the code that gives the verdicts.
 
 **Verdicts and reasons**
 
@@ -51,16 +59,18 @@ These hold for any fleet and any set of answers. "Can help" is defined in site/s
 **What's promised**
 
 - The sentence begins "I'm sending" exactly when the truck is certain. It then names that truck, and ends with a job that it will do however the unknowns turn out: the right repair, or a tow that it can make, with the right number of seats if it mentions them. It hedges with "fix it or else" exactly when the fix is in doubt. A card's "Fixes it" or "Tows it" is true in the same way.
-- A way out of a dead end is offered exactly when it's sure to be possible and would put a truck back in the running. A truck that's certain just after it can help, however the earlier call's unknowns turn out. From then on, the page takes the taxi or the push as done, even if another answer is changed.
+- A taxi or a push is offered exactly when it's sure to be possible and would put a truck back in the running, and the two together when it takes both. Taking one changes none of the caller's answers.
+- A truck that's certain after a taxi or a push can help, however the unknowns turn out and whichever answers have changed since.
+- When there's no way out and nothing to ask about one, no truck could help, even with a taxi, a push or both.
 - A practice trip is wasted exactly when the truck can't help. It's a good call exactly when the truck was certain from the answers that were heard right.
 
-**Where the proofs stop.** They're about what the rules return, and don't say that a rule never panics. They take the fleet, and the numbers behind each choice, as given. They don't cover desk.stet, the browser's address or anything that's drawn.
+**Where the proofs stop.** Reading a link and choosing the next step always return. The other claims are about what a rule returns, and don't say that it never panics. They take the fleet, the numbers behind each choice and what people can push as given. They don't cover desk.stet, the browser's address or anything that's drawn.
 
 ## What's only tested
 
-Page tests compare the cards, their order and reasons, every count, the recommendation, the prompt and an opened truck with the proved rules, on 26 calls. They pick every choice and compare its counts with the cards that appear. They also read back the picture, each truck's drawn height and the practice debrief, and they try Back, reloads, bad links, double clicks, the keyboard, a phone's screen and random presses.
+Page tests compare the cards, their order and reasons, every count, the recommendation, the prompt and an opened truck with the proved rules, on 30 calls. They pick every choice and compare its counts with the cards that appear. They also read back the picture, each truck's drawn height and the practice debrief, and they try Back, reloads, bad links, double clicks, the keyboard, a phone's screen and random presses. In two small windows, each dialog has to open with its heading in sight, and keep the keyboard's focus in sight.
 
-Plain tests cover the rest of the wording (limits, excuses, the things to find out and what a question would settle), that a ceiling's or a party's label matches its number, and that every practice caller can be helped.
+Plain tests cover the rest of the wording (limits, excuses, the things to find out, which reply a caller gives and what a question would settle), that a ceiling's or a party's label matches its number, and that every practice caller can be helped.
 
 slow/forgotten_answers.py tests the page tests. At each place where the page reads the call, it plants a bug that forgets one answer, and checks that a test fails. Run it after you change how a view uses the call.
 
