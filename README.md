@@ -68,7 +68,7 @@ These hold for any fleet and any set of answers, with or without a taxi or a pus
 
 ## What's only tested
 
-Page tests compare the cards, their order and reasons, every count, the recommendation, the prompt and an opened truck with the proved rules, on 30 calls. They pick every choice and compare its counts with the cards that appear. They also read back the picture, each truck's drawn height and the practice debrief, and they try Back, reloads, bad links, double clicks, the keyboard, a phone's screen and random presses. In two small windows, each dialog has to open with its heading in sight, and keep the keyboard's focus in sight.
+Page tests compare the cards, their order and reasons, every count, the recommendation, the prompt and an opened truck with the proved rules, on 31 calls. They pick every choice and compare its counts with the cards that appear. They also read back the picture, each truck's drawn height and the practice debrief, and they try Back, reloads, bad links, double clicks, the keyboard, a phone's screen and random presses. In two small windows, each dialog has to open with its heading in sight, and keep the keyboard's focus in sight.
 
 Plain tests cover the rest of the wording (limits, excuses, the things to find out, which reply a caller gives and what a question would settle), that a ceiling's or a party's label matches its number, and that every practice caller can be helped.
 

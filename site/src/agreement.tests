@@ -59,6 +59,7 @@ test "the page agrees with the rules at a dead end" {
         "breakdown.six_feet.mud.riders-4",
         "breakdown.suv.six_feet.gravel.rolling.rear.riders-5",
         "breakdown.suv.six_feet.gravel.riders-5",
+        "breakdown.suv.seven_feet.pavement.riders-5",
       )
     )
   )

@@ -23,6 +23,10 @@ test "the picture shows what the caller said" {
   expect tab.texts(css(".sign")) == ["Clearance 7 ft"]
   expect tab.count(css(".driven .warning-red")) == 2
 
+  expect tab.count(css(".tarp")) == 1
+  tab.click("Car")
+  expect tab.count(css(".tarp")) == 0
+
   tab.click("Front-wheel drive")
   expect tab.attribute(css(".driven > g"), "transform") == "translate(118 -14)"
   tab.click("Rear-wheel drive")

@@ -109,7 +109,8 @@ test "a family that needs both a taxi and a push isn't turned away" {
 }
 
 test "nobody is turned away before they've been asked whether a push is possible" {
-  tab = open_tab("/?call=breakdown.suv.six_feet.pavement.riders-1")
+  known = each("suv.gravel", "gravel.rolling", "suv.rolling")
+  tab = open_tab("/?call=breakdown.six_feet.riders-1.{known}")
   expect not tab.has_text(css(".prompt"), "another company")
   tab.click("Answer: Not sure")
   expect tab.has_text(css(".prompt"), "another company")
