@@ -17,7 +17,7 @@ It's written in Stet, whose pages are experimental, and it has only been tried i
 
 ## Questions for the owner
 
-- **Is a push too much to ask on soft ground?** The page says so. But the ground is "the worst stretch between the road and the vehicle", so a paved garage up a snowy drive gets no push either. Allowing that would take another question.
+- **Is a push too much to ask on soft ground?** The page assumes so, and doesn't offer one. But the ground is "the worst stretch between the road and the vehicle", so a paved garage up a snowy drive gets no push either. Allowing that would take another question.
 - **Should the ceiling have more choices?** There's none below 6 ft, so the four lowest trucks can be certain with the ceiling unknown. There's none between 10 ft and open sky, so a 14 ft canopy rules out Duchess, the only truck that tows a motorhome.
 - **Should a repair depend on the vehicle?** It doesn't, so Jimmy's jack is promised for a motorhome, and Donut's tires for a motorcycle.
 - **Should the sentence mention a taxi or a push?** It's only about the truck, and the dispatcher arranges the rest in their own words.
@@ -59,7 +59,7 @@ These hold for any fleet and any set of answers, with or without a taxi or a pus
 **What's promised**
 
 - The sentence begins "I'm sending" exactly when the truck is certain. It then names that truck, and ends with a job that it will do however the unknowns turn out: the right repair, or a tow that it can make, with the right number of seats if it mentions them. It hedges with "fix it or else" exactly when the fix is in doubt. A card's "Fixes it" or "Tows it" is true in the same way.
-- A taxi or a push is offered exactly when it's sure to be possible and would put a truck back in the running, and the two together when it takes both. Taking one changes none of the caller's answers.
+- At a dead end, a taxi or a push is offered exactly when it's sure to be possible and would put a truck back in the running, and the two together when it takes both. Taking one changes none of the caller's answers.
 - A truck that's certain after a taxi or a push can help, however the unknowns turn out and whichever answers have changed since.
 - When there's no way out and nothing to ask about one, no truck could help, even with a taxi, a push or both.
 - A practice trip is wasted exactly when the truck can't help. It's a good call exactly when the truck was certain from the answers that were heard right.
@@ -68,7 +68,7 @@ These hold for any fleet and any set of answers, with or without a taxi or a pus
 
 ## What's only tested
 
-Page tests compare the cards, their order and reasons, every count, the recommendation, the prompt and an opened truck with the proved rules, on 31 calls. They pick every choice and compare its counts with the cards that appear. They also read back the picture, each truck's drawn height and the practice debrief, and they try Back, reloads, bad links, double clicks, the keyboard, a phone's screen and random presses. In two small windows, each dialog has to open with its heading in sight, and keep the keyboard's focus in sight.
+Page tests compare the cards, their order and reasons, every count, the recommendation, the prompt and an opened truck with the proved rules, on 32 calls. They pick every choice and compare its counts with the cards that appear. They also read back the picture, each truck's drawn height and the practice debrief, and they try Back, reloads, bad links, double clicks, the keyboard, a phone's screen and random presses. In two small windows, each dialog has to open with its heading in sight, and keep the keyboard's focus in sight.
 
 Plain tests cover the rest of the wording (limits, excuses, the things to find out, which reply a caller gives and what a question would settle), that a ceiling's or a party's label matches its number, and that every practice caller can be helped.
 

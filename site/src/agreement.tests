@@ -60,6 +60,7 @@ test "the page agrees with the rules at a dead end" {
         "breakdown.suv.six_feet.gravel.rolling.rear.riders-5",
         "breakdown.suv.six_feet.gravel.riders-5",
         "breakdown.suv.seven_feet.pavement.riders-5",
+        "breakdown.car.six_feet.pavement.rear.riders-5",
       )
     )
   )
