@@ -1,4 +1,4 @@
-import test_tabs { css, open_tab }
+import test_tabs { css, open_tab, wait }
 import ../reading { certain, group_sizes, pick }
 
 with test_tabs
@@ -106,6 +106,26 @@ test "a family that needs both a taxi and a push isn't turned away" {
   tab.click(css(".ways button"))
   expect group_sizes(tab) == ["5", "1", "8"]
   expect tab.texts(css(".prompt .arranged b")) == ["Riders go by taxi", "Pushed into the open"]
+}
+
+test "a caller is told of the taxi, and of the push if their truck needs it" {
+  pancake = "I'm sending Pancake, our orange flatbed, which will be there in about 23 minutes to carry it to a shop. Please have it pushed into the open before then. A taxi will come for the riders."
+  dolly = "I'm sending Dolly, our lilac wrecker, which will be there in about 26 minutes to tow it to a shop. A taxi will come for the riders."
+
+  tab = open_tab("/?call=breakdown.suv.six_feet.pavement.rolling.all_wheel.riders-5")
+  tab.click("Call a taxi, and push it into the open")
+  expect group_sizes(tab) == ["5", "0", "9"] and tab.texts(css(".prompt q")) == [pancake]
+  wait(1s)
+  tab.click("Copy")
+  expect tab.copied() == pancake
+
+  tab.click("7 ft garage")
+  expect tab.texts(css(".prompt q")) == [pancake]
+  tab.click("Dolly")
+  expect tab.texts(css(".details q")) == [dolly]
+  wait(1s)
+  tab.click(css(".details .script button"))
+  expect tab.copied() == dolly
 }
 
 test "nobody is turned away before they've been asked whether a push is possible" {
