@@ -3,10 +3,11 @@ import ./call { Call }
 import ./certainty
 import ./questions { Question, Riders, Situation, Trouble }
 import ./reasons { doubts, objections }
-import ./roadside { hauls_it, mends_it }
+import ./roadside { can_help, hauls_it, mends_it, once_pushed, once_taxied }
 import ./truck { Truck }
 import ./verdict { judge, judge_stage }
 import ./wording { listing }
+import ./workarounds { is_as_said }
 
 pub fn sentence(truck: Truck, call: Call) -> Text {
   spec verdict = judge(truck, call)
@@ -17,6 +18,9 @@ pub fn sentence(truck: Truck, call: Call) -> Text {
   claim if verdict == :will_work {
     result.starts_with("I'm sending {truck.name},") and result.ends_with(" to {job(truck, call)}.")
   }
+
+  claim tells_of_taxi(result) == (verdict == :will_work and call.has(:taxi))
+  claim asks_for_push(result) == (verdict == :will_work and needs_the_push(truck, call))
 
   who = "{truck.name}, our {truck.paint.name} {truck.body.label}"
   match judge(truck, call) {
@@ -30,6 +34,18 @@ pub fn sentence(truck: Truck, call: Call) -> Text {
       "I can't send {who}, because {listing(excuses, "and")}."
     }
   }
+}
+
+// The caller only knows what's read to them. If they do just that, the promised truck can help.
+pub proof fn doing_as_told_is_enough(truck: Truck, call: Call, stranded: Situation) {
+  require judge(truck, call) == :will_work and is_as_said(call, stranded)
+
+  spec words = sentence(truck, call)
+  spec moved = if asks_for_push(words) { once_pushed(stranded) } else { stranded }
+
+  claim can_help(truck, if tells_of_taxi(words) { once_taxied(moved) } else { moved })
+
+  workarounds.certainty_never_rests_on_a_hope(truck, call, stranded)
 }
 
 fn job(truck: Truck, call: Call) -> Text {
@@ -95,6 +111,22 @@ table excuse(question: Question) -> Text {
   :wheels  => "it needs wheels that roll"
   :drive   => "its tow would harm your transmission"
   :riders  => "its cab can't seat everyone"
+}
+
+spec fn tells_of_taxi(words: Str) -> Bool { words.ends_with(". A taxi will come for the riders.") }
+
+spec fn asks_for_push(words: Str) -> Bool {
+  words.ends_with(". Please have it pushed into the open before then.")
+    or words.ends_with(
+      ". Please have it pushed into the open before then. A taxi will come for the riders."
+    )
+}
+
+// Whether a push is arranged, and the trip could be wasted without it.
+spec fn needs_the_push(truck: Truck, call: Call) -> Bool {
+  call.has(:push) and any found: Situation {
+    call.calling_off(:push).could_be(found) and not can_help(truck, found)
+  }
 }
 
 // Whether the driver does what these words told the caller. Words that aren't listed never count.

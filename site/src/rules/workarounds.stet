@@ -154,7 +154,7 @@ pub proof fn certainty_never_rests_on_a_hope(truck: Truck, call: Call, stranded:
   prove call.could_be(found)
 }
 
-spec fn is_as_said(call: Call, stranded: Situation) -> Bool {
+pub spec fn is_as_said(call: Call, stranded: Situation) -> Bool {
   every question: Question {
     if call.answer(question) is some(:known(fact)) { stranded.fact(question) == fact }
   }
