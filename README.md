@@ -20,7 +20,6 @@ It's written in Stet, whose pages are experimental, and it has only been tried i
 - **Is a push too much to ask on soft ground?** The page assumes so, and doesn't offer one. But the ground is "the worst stretch between the road and the vehicle", so a paved garage up a snowy drive gets no push either. Allowing that would take another question.
 - **Should the ceiling have more choices?** There's none below 6 ft, so the four lowest trucks can be certain with the ceiling unknown. There's none between 10 ft and open sky, so a 14 ft canopy rules out Duchess, the only truck that tows a motorhome.
 - **Should a repair depend on the vehicle?** It doesn't, so Jimmy's jack is promised for a motorhome, and Donut's tires for a motorcycle.
-- **Should the sentence mention a taxi or a push?** It's only about the truck, and the dispatcher arranges the rest in their own words.
 
 ## How it decides
 
@@ -33,6 +32,7 @@ The brief left these to the builder. They're simplified for teaching, and aren't
 - Among certain trucks, the page recommends one that's sure to fix the trouble on the spot, and then the nearest.
 - When every truck is ruled out, the page offers a taxi or a push into the open, if that would put a truck back in the running, or both if neither would alone. A push needs wheels that are known to roll, a vehicle that's known not to be a motorhome, and ground that's known not to be mud, sand or snow. Until then, the page asks.
 - A taxi or a push is shown beside the caller's answers, goes with the link, and can be called off. A push lapses as soon as the answers no longer allow it, and the ceiling then counts again.
+- What's read for a certain truck goes on to ask for the push, if that truck wouldn't be certain without it, and then to tell of any taxi. What's read for any other truck mentions neither.
 
 ## What's proved
 
@@ -59,6 +59,7 @@ These hold for any fleet and any set of answers, with or without a taxi or a pus
 **What's promised**
 
 - The sentence begins "I'm sending" exactly when the truck is certain. It then names that truck, and ends with a job that it will do however the unknowns turn out: the right repair, or a tow that it can make, with the right number of seats if it mentions them. It hedges with "fix it or else" exactly when the fix is in doubt. A card's "Fixes it" or "Tows it" is true in the same way.
+- **A caller who's promised a truck is told of any push that it needs, and of any taxi that's been called.** They're asked to push exactly when a push is arranged and the trip could be wasted without it. If their answers are true and they do just what they're told, the truck can help. That a maybe or a ruled-out truck comes with no word of either is only tested.
 - At a dead end, a taxi or a push is offered exactly when it's sure to be possible and would put a truck back in the running, and the two together when it takes both. Taking one changes none of the caller's answers.
 - A truck that's certain after a taxi or a push can help, however the unknowns turn out and whichever answers have changed since.
 - When there's no way out and nothing to ask about one, no truck could help, even with a taxi, a push or both.

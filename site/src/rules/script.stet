@@ -1,4 +1,4 @@
-// The sentence to read to the caller. It promises a truck only if that truck will work.
+// What to read to the caller. It promises a truck only if that truck will work.
 import ./call { Call }
 import ./certainty
 import ./questions { Question, Riders, Situation, Trouble }
@@ -16,15 +16,13 @@ pub fn sentence(truck: Truck, call: Call) -> Text {
   claim result.starts_with("I may be able to send ") == (verdict == :might_work)
   claim result.starts_with("I can't send ") == (verdict == :ruled_out)
   claim if verdict == :will_work {
-    result.starts_with("I'm sending {truck.name},") and result.ends_with(" to {job(truck, call)}.")
+    result.starts_with("I'm sending {truck.name},")
+      and result.ends_with(" to {job(truck, call)}.{arrangements(truck, call)}")
   }
-
-  claim tells_of_taxi(result) == (verdict == :will_work and call.has(:taxi))
-  claim asks_for_push(result) == (verdict == :will_work and needs_the_push(truck, call))
 
   who = "{truck.name}, our {truck.paint.name} {truck.body.label}"
   match judge(truck, call) {
-    :will_work => "I'm sending {who}, which will be there in about {truck.minutes_away} minutes to {job(truck, call)}."
+    :will_work => "I'm sending {who}, which will be there in about {truck.minutes_away} minutes to {job(truck, call)}.{arrangements(truck, call)}"
     :might_work => {
       unknowns = doubts(truck, call).map(thing_to_learn)
       "I may be able to send {who}, but first I need to know {listing(unknowns, "and")}."
@@ -45,7 +43,29 @@ pub proof fn doing_as_told_is_enough(truck: Truck, call: Call, stranded: Situati
 
   claim can_help(truck, if tells_of_taxi(words) { once_taxied(moved) } else { moved })
 
+  prove if call.has(:taxi) { tells_of_taxi(words) }
+  prove if needs_the_push(truck, call) { asks_for_push(words) }
   workarounds.certainty_never_rests_on_a_hope(truck, call, stranded)
+  prove if not needs_the_push(truck, call) {
+    can_help(truck, if call.has(:taxi) { once_taxied(stranded) } else { stranded })
+  }
+}
+
+// What the caller has to know of a push or a taxi. A truck that fits anyway spares them the push.
+fn arrangements(truck: Truck, call: Call) -> Text {
+  claim asks_for_push(result) == needs_the_push(truck, call)
+  claim tells_of_taxi(result) == call.has(:taxi)
+  claim needs_the_push(truck, call) or call.has(:taxi) or result.is_empty()
+
+  proof certainty.verdicts_are_exact(truck, call.calling_off(:push))
+
+  var words = ""
+  if call.has(:push) and judge(truck, call.calling_off(:push)) != :will_work {
+    words += " Please have it pushed into the open before then."
+  }
+
+  if call.has(:taxi) { words += " A taxi will come for the riders." }
+  words
 }
 
 fn job(truck: Truck, call: Call) -> Text {
@@ -113,12 +133,12 @@ table excuse(question: Question) -> Text {
   :riders  => "its cab can't seat everyone"
 }
 
-spec fn tells_of_taxi(words: Str) -> Bool { words.ends_with(". A taxi will come for the riders.") }
+spec fn tells_of_taxi(words: Str) -> Bool { words.ends_with(" A taxi will come for the riders.") }
 
 spec fn asks_for_push(words: Str) -> Bool {
-  words.ends_with(". Please have it pushed into the open before then.")
+  words.ends_with(" Please have it pushed into the open before then.")
     or words.ends_with(
-      ". Please have it pushed into the open before then. A taxi will come for the riders."
+      " Please have it pushed into the open before then. A taxi will come for the riders."
     )
 }
 

@@ -13,6 +13,25 @@ test "a certain truck is promised, for the job that it will really do" {
     .ends_with("to fix it or else carry it to a shop, with a seat for you in the cab.")
 }
 
+test "a push is asked for only if the truck needs it, and a taxi is always mentioned" {
+  garage = "breakdown.suv.seven_feet.pavement.rolling.riders-1"
+  expect said_of("Pancake", "{garage}.push")
+    .ends_with("for you in the cab. Please have it pushed into the open before then.")
+  expect said_of("Dolly", "{garage}.push").ends_with("for you in the cab.")
+  expect said_of("Zip", "battery.pavement.taxi")
+    .ends_with("a jump start. A taxi will come for the riders.")
+
+  // Without the push, Dolly would be a maybe.
+  expect said_of("Dolly", "breakdown.suv.unsure-ceiling.pavement.rolling.riders-0.push")
+    .ends_with("to a shop. Please have it pushed into the open before then.")
+}
+
+test "a truck that isn't promised comes with no word of a push or a taxi" {
+  arranged = "breakdown.suv.six_feet.pavement.rolling.riders-5.taxi.push"
+  expect said_of("Captain Hook", arranged).ends_with("to know which wheels are driven.")
+  expect said_of("Limbo", arranged).ends_with("because it isn't built to tow your vehicle.")
+}
+
 test "any other truck isn't promised" {
   expect said_of("Zip", "")
     == "I may be able to send Zip, our coral scooter, but first I need to know what's wrong and what it's parked on."
