@@ -38,6 +38,40 @@ test "a family in a parking garage leaves one truck, and the rest say why not" {
   expect reasons_on(tab, 10) == ["Tows it to a shop."]
 }
 
+test "a motorhome with a flat is towed, and not put on a microvan's jack" {
+  tab = open_tab("/?call=flat.motorhome.open_sky.pavement")
+  expect group_sizes(tab) == ["0", "1", "13"] and maybes(tab) == ["Duchess"]
+  expect tab.texts(css("#truck-3 .reasons b")) == ["Flat, has a spare:", "Motorhome:"]
+  expect reasons_on(tab, 3).has("Motorhome: Can't change a motorhome's tire.")
+
+  pick(tab, ["Wheels roll", "2 riders"])
+  expect group_sizes(tab) == ["1", "0", "13"]
+  expect tab.texts(css(".overview p")) == ["Send Duchess. Tows it to a shop, and is 47 min away."]
+}
+
+test "a motorcycle with a flat is carried, and not given a new tire" {
+  tab = open_tab("/?call=no_spare.motorcycle.open_sky.pavement.rolling.rear.riders-1")
+  expect certain(tab) == ["Sidekick", "Pancake", "Waffle"] and excluded(tab).size == 11
+  expect reasons_on(tab, 4) == ["Motorcycle: Can't change a motorcycle's tire."]
+}
+
+test "nobody is promised a tire change until the vehicle is known" {
+  tab = open_tab("/?call=flat.open_sky.pavement")
+  expect group_sizes(tab) == ["0", "12", "2"] and reasons_on(tab, 3) == ["Depends on vehicle."]
+  expect tab.texts(css(".prompt h2")) == ["“What are you driving?”"]
+
+  tab.click("Car")
+  expect group_sizes(tab) == ["4", "7", "3"]
+  expect tab.texts(css(".overview b")) == ["Send Jimmy."]
+  tab.click("Open Jimmy")
+  expect tab.has_text(css(".details q"), "to put on your spare.")
+}
+
+test "a motorhome still gets a jump start" {
+  tab = open_tab("/?call=battery.motorhome.open_sky.pavement")
+  expect group_sizes(tab) == ["4", "1", "9"] and tab.texts(css(".overview b")) == ["Send Zip."]
+}
+
 test "a certain truck becomes a maybe again on “not sure”, or when the answer is cleared" {
   tab = open_tab("/")
   pick(tab, ["Dead battery", "Pavement"])
