@@ -54,6 +54,9 @@ pub proof fn a_certain_truck_does_no_harm(truck: Truck, call: Call, found: Situa
   claim if found.ceiling.inches is some(inches) { truck.inches_tall < inches }
   claim mends_it(truck, found) or found.riders.count <= truck.seats
   claim mends_it(truck, found) or found.vehicle.pounds <= truck.max_pounds
+  claim if found.trouble is :flat | :no_spare and found.vehicle is :motorcycle | :motorhome {
+    hauls_it(truck, found)
+  }
 
   a_verdict_comes_true(truck, call, found)
 }

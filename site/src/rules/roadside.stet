@@ -19,11 +19,14 @@ spec fn gets_there(truck: Truck, found: Situation) -> Bool {
 }
 
 pub spec fn mends_it(truck: Truck, found: Situation) -> Bool {
+  // This lists what a jack is good for, so a new kind of vehicle is towed unless it's added here.
+  gets_wheel_off = truck.has(:jack) and found.vehicle is :car | :suv
+
   (found.trouble == :battery and truck.has(:jump_pack))
     or (found.trouble == :lockout and truck.has(:lockout_kit))
     or (found.trouble == :fuel and truck.has(:fuel_can))
-    or (found.trouble == :flat and truck.has(:jack))
-    or (found.trouble == :no_spare and truck.has(:jack) and truck.has(:tire_rack))
+    or (found.trouble == :flat and gets_wheel_off)
+    or (found.trouble == :no_spare and gets_wheel_off and truck.has(:tire_rack))
 }
 
 pub spec fn hauls_it(truck: Truck, found: Situation) -> Bool {

@@ -76,6 +76,9 @@ fn job(truck: Truck, call: Call) -> Text {
   }
 
   claim result.starts_with("fix it or else ") == (judge_stage(truck, call, :fix) == :might_work)
+  claim if result == "put on your spare" or result == "fit a new tire" {
+    call.said(:vehicle) is some(:vehicle(:car | :suv))
+  }
 
   // No truck fixes a breakdown, so none is sure of a fix until the trouble is known.
   prove not truck.accepts(:trouble(:breakdown))
