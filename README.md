@@ -19,13 +19,14 @@ It's written in Stet, whose pages are experimental, and it has only been tried i
 
 - **Is a push too much to ask on soft ground?** The page assumes so, and doesn't offer one. But the ground is "the worst stretch between the road and the vehicle", so a paved garage up a snowy drive gets no push either. Allowing that would take another question.
 - **Should the ceiling have more choices?** There's none below 6 ft, so the four lowest trucks can be certain with the ceiling unknown. There's none between 10 ft and open sky, so a 14 ft canopy rules out Duchess, the only truck that tows a motorhome.
-- **Should a repair depend on the vehicle?** It doesn't, so Jimmy's jack is promised for a motorhome, and Donut's tires for a motorcycle.
 
 ## How it decides
 
 The brief left these to the builder. They're simplified for teaching, and aren't advice for a real tow.
 
 - A truck has to **get there** (ceiling, ground). Then it has to either **fix the trouble**, or **tow the vehicle** (its kind, whether it rolls, its driven wheels, its riders). So four riders don't rule out a van that only has to give a jump start, and a truck that both fixes and tows is excluded from the job only by an answer against each.
+- A flat, with or without a spare, is fixed on the spot only on a car or an SUV. A motorcycle or a motorhome with a flat needs a tow. The other repairs suit any vehicle.
+- A truck whose jack is no good for the vehicle blames the vehicle, unless the trouble is known not to be a flat. It blames the flat too if it could have fixed something else. So Jimmy blames both, and Donut, which only does tires, blames just the vehicle.
 - A truck has to be lower than the ceiling. For a height between two choices, the page says to pick the lower.
 - How many maybes a question settles depends on its answer, so "the most" means the most on average over its choices. A tie goes to the question that more maybes depend on, and then to the earlier one.
 - A question that got "Not sure" comes up again only when nothing else is worth asking and no truck is certain.
@@ -40,9 +41,9 @@ These hold for any fleet and any set of answers, with or without a taxi or a pus
 
 **Verdicts and reasons**
 
-- **A truck is never certain while an unknown answer could rule it out.** It's certain exactly when it can help however the unknowns turn out, and ruled out exactly when it can't however they turn out. A certain truck clears the ceiling, and unless it fixes the trouble, it has a seat for every rider and can take the weight.
+- **A truck is never certain while an unknown answer could rule it out.** It's certain exactly when it can help however the unknowns turn out, and ruled out exactly when it can't however they turn out. A certain truck clears the ceiling, and unless it fixes the trouble, it has a seat for every rider and can take the weight. One that's certain for a flat on a motorcycle or a motorhome can tow it.
 - Answering an open question only ever settles maybes, and saying "Not sure" to one changes no verdict.
-- **Every excluded truck has an answer to blame.** Each blamed answer is one that the caller gave, that's outside the truck's limits and that can matter to that truck. Together they'd exclude it whatever else was said. This supposes that the truck isn't excluded before any answer, which a test checks for all fourteen. That every broken limit is listed, where one would be enough, is only tested.
+- **Every excluded truck has an answer to blame.** Each blamed answer is one that the caller gave, that's outside the truck's limits (alone, or as a flat on a motorcycle or a motorhome) and that can matter to that truck. Together they'd exclude it whatever else was said. This supposes that the truck isn't excluded before any answer, which a test checks for all fourteen. That every broken limit is listed, where one would be enough, is only tested.
 - A maybe depends on an unknown exactly when that one answer could make the difference, for some way that the others might turn out.
 
 **Counts and order**
@@ -58,7 +59,7 @@ These hold for any fleet and any set of answers, with or without a taxi or a pus
 
 **What's promised**
 
-- The sentence begins "I'm sending" exactly when the truck is certain. It then names that truck, and ends with a job that it will do however the unknowns turn out: the right repair, or a tow that it can make, with the right number of seats if it mentions them. It hedges with "fix it or else" exactly when the fix is in doubt. A card's "Fixes it" or "Tows it" is true in the same way.
+- The sentence begins "I'm sending" exactly when the truck is certain. It then names that truck, and ends with a job that it will do however the unknowns turn out: the right repair, or a tow that it can make, with the right number of seats if it mentions them. It promises a tire change only to a caller who said car or SUV. It hedges with "fix it or else" exactly when the fix is in doubt. A card's "Fixes it" or "Tows it" is true in the same way.
 - **A caller who's promised a truck is told of any push that it needs, and of any taxi that's been called.** They're asked to push exactly when a push is arranged and the trip could be wasted without it. If their answers are true and they do just what they're told, the truck can help. That a maybe or a ruled-out truck comes with no word of either is only tested.
 - At a dead end, a taxi or a push is offered exactly when it's sure to be possible and would put a truck back in the running, and the two together when it takes both. Taking one changes none of the caller's answers.
 - A truck that's certain after a taxi or a push can help, however the unknowns turn out and whichever answers have changed since.
@@ -69,7 +70,7 @@ These hold for any fleet and any set of answers, with or without a taxi or a pus
 
 ## What's only tested
 
-Page tests compare the cards, their order and reasons, every count, the recommendation, the prompt and an opened truck with the proved rules, on 32 calls. They pick every choice and compare its counts with the cards that appear. They also read back the picture, each truck's drawn height and the practice debrief, and they try Back, reloads, bad links, double clicks, the keyboard, a phone's screen and random presses. In two small windows, each dialog has to open with its heading in sight, and keep the keyboard's focus in sight.
+Page tests compare the cards, their order and reasons, every count, the recommendation, the prompt and an opened truck with the proved rules, on 34 calls. They pick every choice and compare its counts with the cards that appear. They also read back the picture, each truck's drawn height and the practice debrief, and they try Back, reloads, bad links, double clicks, the keyboard, a phone's screen and random presses. In two small windows, each dialog has to open with its heading in sight, and keep the keyboard's focus in sight.
 
 Plain tests cover the rest of the wording (limits, excuses, the things to find out, which reply a caller gives and what a question would settle), that a ceiling's or a party's label matches its number, and that every practice caller can be helped.
 

@@ -10,8 +10,8 @@ The default question is drive, and each one takes about 20 minutes.
 
 A bug that's MISSED needs a test, unless that answer makes no difference there. With this fleet and
 these callers, the drive makes none to `outcome` or `must_pass_on`, and nor do the riders to the
-latter. Only the trouble makes any to `plan`. Only the vehicle, the ground and the wheels make any
-to what's arranged, or to a dead end's "If they can't find out".
+latter. Only the trouble and the vehicle make any to `plan`. Only the vehicle, the ground and the
+wheels make any to what's arranged, or to a dead end's "If they can't find out".
 """
 import re
 import subprocess

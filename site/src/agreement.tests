@@ -11,7 +11,7 @@ import ./rules/reasons { doubts, objections }
 import ./rules/script { sentence }
 import ./rules/step { next_step }
 import ./rules/truck { Truck }
-import ./rules/verdict { Verdict, judge, judge_limit }
+import ./rules/verdict { Verdict, judge, judge_listed_limit }
 import ./rules/wording
 import ./rules/workarounds { must_pass_on, question_before_push, ways_out }
 
@@ -44,6 +44,11 @@ test "the page agrees with the rules at the start of a call, and once there's a 
 
 test "the page agrees with the rules when only the trouble is left to check" {
   check_page(link.read("unsure-trouble.motorhome.six_feet.pavement"))
+}
+
+test "the page agrees with the rules when a flat turns on the vehicle" {
+  set_time_limit(120s)
+  check_page(link.read(each("flat.open_sky.pavement", "no_spare.motorcycle.gravel")))
 }
 
 test "the page agrees with the rules at a dead end" {
@@ -153,7 +158,7 @@ fn check_opened(tab: BrowserTab, call: Call, truck: Truck) {
   for verdict in Verdict.all {
     expect tab.texts(css(".limits .is-{verdict.name} p"))
       == questions
-        .filter(question => judge_limit(truck, call, question) == verdict)
+        .filter(question => judge_listed_limit(truck, call, question) == verdict)
         .map(question => wording.limit(truck, question))
   }
 }
@@ -179,6 +184,6 @@ fn reasons_for(truck: Truck, call: Call) -> List<Text> {
     :will_work => ["{wording.plan(truck, call)}."]
     :might_work => ["Depends on {wording.listing(topics, "and")}."]
     :ruled_out =>
-      objections(truck, call).map(fact => "{fact.label()}: {wording.limit(truck, fact.question())}")
+      objections(truck, call).map(fact => "{fact.label()}: {wording.complaint(truck, call, fact)}")
   }
 }

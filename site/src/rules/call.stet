@@ -1,5 +1,5 @@
 // What the caller has said so far, and what the dispatcher has arranged.
-import ./questions { Fact, Question, Situation }
+import ./questions { Fact, Question, Situation, Trouble, Vehicle }
 
 // "Not sure" tells us nothing about the breakdown, but it does mean that the question was asked.
 pub type Answer = known(Fact) | not_sure(Question)
@@ -171,6 +171,18 @@ pub fn Call.calling_off(self, canceled: Workaround) -> Call {
 
 // Whether this fact could be true when the driver arrives.
 pub fn Call.allows(self, fact: Fact) -> Bool { (@fact(fact.question()) else fact) == fact }
+
+pub fn Call.possible_troubles(self) -> List<Trouble> {
+  claim every trouble: Trouble { result.has(trouble) == @allows(:trouble(trouble)) }
+
+  if @fact(:trouble) is some(:trouble(trouble)) { [trouble] } else { Trouble.all }
+}
+
+pub fn Call.possible_vehicles(self) -> List<Vehicle> {
+  claim every vehicle: Vehicle { result.has(vehicle) == @allows(:vehicle(vehicle)) }
+
+  if @fact(:vehicle) is some(:vehicle(vehicle)) { [vehicle] } else { Vehicle.all }
+}
 
 // Whether the driver could find this situation, given what's been said and arranged.
 pub fn Call.could_be(self, situation: Situation) -> Bool {

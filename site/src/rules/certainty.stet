@@ -1,6 +1,6 @@
 // The proof that a verdict means what it says, for any truck and any call.
 import ./call { Answer, Call }
-import ./questions { Fact, Question, Situation }
+import ./questions { Fact, Question, Situation, Trouble, Vehicle }
 import ./roadside { can_help, hauls_it, mends_it }
 import ./truck { Truck }
 import ./verdict { Verdict, judge, judge_limit, judge_stage }
@@ -34,7 +34,7 @@ pub proof fn fixes_are_exact(truck: Truck, call: Call) {
   }
 
   prove every found: Situation {
-    mends_it(truck, found) == truck.accepts(found.fact(:trouble))
+    mends_it(truck, found) == truck.mends(found.trouble, found.vehicle)
   }
 
   the_extremes_decide(truck, call, true)
@@ -101,11 +101,13 @@ pub proof fn each_limit_comes_true(truck: Truck, call: Call, found: Situation) {
   claim every question: Question {
     foretells(judge_limit(truck, call, question), truck.accepts(found.fact(question)))
   }
+
+  claim foretells(judge_stage(truck, call, :fix), truck.mends(found.trouble, found.vehicle))
 }
 
 pub proof fn limits_match_the_roadside(truck: Truck, found: Situation) {
   spec reaches = truck.accepts(found.fact(:ceiling)) and truck.accepts(found.fact(:ground))
-  spec fixes = truck.accepts(found.fact(:trouble))
+  spec fixes = truck.mends(found.trouble, found.vehicle)
   spec tows = truck.accepts(found.fact(:vehicle))
     and truck.accepts(found.fact(:riders))
     and truck.accepts(found.fact(:wheels))
@@ -115,10 +117,11 @@ pub proof fn limits_match_the_roadside(truck: Truck, found: Situation) {
 }
 
 // A maybe works if every unknown goes its way, and fails if every one goes against it.
-proof fn the_extremes_decide(truck: Truck, call: Call, is_lucky: Bool) {
-  spec found = extreme(truck, call, is_lucky)
+pub proof fn the_extremes_decide(truck: Truck, call: Call, is_lucky: Bool) {
+  spec found = decisive(truck, call, is_lucky)
 
   claim call.could_be(found)
+  claim mends_it(truck, found) == outcome(judge_stage(truck, call, :fix), is_lucky)
   claim can_help(truck, found) == outcome(judge(truck, call), is_lucky)
 }
 
@@ -127,6 +130,36 @@ spec fn outcome(verdict: Verdict, is_lucky: Bool) -> Bool {
 }
 
 // The best or the worst situation for this truck, among those that the call allows.
+pub spec fn decisive(truck: Truck, call: Call, is_lucky: Bool) -> Situation {
+  (trouble, vehicle) = decisive_job(truck, call, is_lucky)
+  Situation { ..extreme(truck, call, is_lucky), trouble, vehicle }
+}
+
+// The vehicle bears on both fixing and towing, so it's chosen together with the trouble. A truck
+// that can't tow every vehicle fails on a motorcycle or a motorhome, and so does any jack.
+spec fn decisive_job(truck: Truck, call: Call, is_lucky: Bool) -> (Trouble, Vehicle) {
+  opaque
+
+  claim call.allows(:trouble(result.0)) and call.allows(:vehicle(result.1))
+  claim truck.mends(result.0, result.1) == outcome(judge_stage(truck, call, :fix), is_lucky)
+  claim (is_lucky and truck.mends(result.0, result.1))
+    or truck.accepts(:vehicle(result.1)) == outcome(judge_limit(truck, call, :vehicle), is_lucky)
+
+  vehicle = match call.fact(:vehicle) {
+    some(:vehicle(known)) => known
+    _ if is_lucky and judge_stage(truck, call, :fix) != :ruled_out => Vehicle.car
+    _ if is_lucky => extreme(truck, call, true).vehicle
+    else => if truck.accepts(:vehicle(:motorhome)) { Vehicle.motorcycle } else { Vehicle.motorhome }
+  }
+
+  troubles = call.possible_troubles()
+  (
+    troubles.first_where(trouble => truck.mends(trouble, vehicle) == is_lucky) else troubles[0],
+    vehicle,
+  )
+}
+
+// The situation that's best or worst for each of the truck's limits, taken one at a time.
 pub spec fn extreme(truck: Truck, call: Call, is_lucky: Bool) -> Situation {
   claim every question: Question {
     result.fact(question) == extreme_fact(truck, call, question, is_lucky)

@@ -21,6 +21,8 @@ pub table Trouble | label: Str {
   breakdown       | "Breakdown or crash"
 }
 
+pub fn Trouble.is_flat(self) -> Bool { self is :flat | :no_spare }
+
 // Each kind of vehicle is taken to weigh as much as the heaviest of its kind.
 pub table Vehicle | label: Str      | pounds: Int {
   motorcycle      | "Motorcycle"    | 1_000

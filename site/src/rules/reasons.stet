@@ -1,10 +1,10 @@
 // Why a truck got its verdict.
 import ./call { Call }
 import ./certainty
-import ./questions { Fact, Question, Situation }
+import ./questions { Fact, Question, Situation, Trouble, Vehicle }
 import ./roadside { can_help }
 import ./truck { Truck }
-import ./verdict { Stage, Verdict, judge, judge_job, judge_limit, judge_stage, stage_of }
+import ./verdict { Stage, judge, judge_job, judge_limit, judge_rest_of_tow, judge_stage, stage_of }
 
 part proofs/reasons
 
@@ -13,33 +13,73 @@ pub fn is_equipped(truck: Truck, stage: Stage) -> Bool {
   judge_stage(truck, Call(), stage) != :ruled_out
 }
 
-// Whether this question's verdict is `verdict`, and carries all the way up to the truck's own.
-fn leads_to(truck: Truck, call: Call, question: Question, verdict: Verdict) -> Bool {
+// Whether this answer is outside the truck's limit, at a stage that rules the truck out.
+pub fn breaks_limit(truck: Truck, call: Call, question: Question) -> Bool {
   stage = stage_of(question)
-  judge_limit(truck, call, question) == verdict
-    and judge_stage(truck, call, stage) == verdict
-    and (stage == :reach or judge_job(truck, call) == verdict)
-    and judge(truck, call) == verdict
+  judge_limit(truck, call, question) == :ruled_out
+    and (stage == :reach or judge_job(truck, call) == :ruled_out)
+    and is_equipped(truck, stage)
+}
+
+// The caller's vehicle, if the truck has a jack that's no good for it, and can't help otherwise.
+pub fn refused_tire(truck: Truck, call: Call) -> Vehicle? {
+  some(:vehicle(vehicle)) = call.fact(:vehicle) else return none
+  is_refused = truck.has(:jack)
+    and not truck.changes_tires_on(vehicle)
+    and call.possible_troubles().any(trouble => trouble.is_flat())
+  if is_refused and judge_job(truck, call) == :ruled_out { vehicle } else { none }
 }
 
 // The answers that rule the truck out. A van isn't faulted for its seats, since it never tows.
 pub fn objections(truck: Truck, call: Call) -> List<Fact> {
   claim every fact in result {
-    call.said(fact.question()) == fact and not truck.accepts(fact)
+    call.said(fact.question()) == fact and is_outside_limits(truck, call, fact)
   }
 
   claim every fact in result { call.workaround(fact.question()) is none }
+
+  // A truck that can't do the job, and whose jack is no good for the vehicle, blames the vehicle.
+  claim if defeats_jack(truck, call) and judge_job(truck, call) == :ruled_out {
+    any fact in result { fact is :vehicle(_) }
+  }
+
   claim if judge(truck, Call()) != :ruled_out {
     result.is_empty() == (judge(truck, call) != :ruled_out)
   }
+
+  proof an_excluded_truck_has_an_objection(truck, call)
 
   Question.all.filter_map(question => objection(truck, call, question))
 }
 
 fn objection(truck: Truck, call: Call, question: Question) -> Fact? {
-  is_to_blame =
-    leads_to(truck, call, question, :ruled_out) and is_equipped(truck, stage_of(question))
+  is_to_blame = breaks_limit(truck, call, question) or is_blamed_for_tire(truck, call, question)
   if is_to_blame { call.fact(question) } else { none }
+}
+
+// The flat shares the blame only if the truck could have fixed some other trouble on that vehicle.
+fn is_blamed_for_tire(truck: Truck, call: Call, question: Question) -> Bool {
+  vehicle = refused_tire(truck, call) else return false
+  question == :vehicle
+    or (question == :trouble and Trouble.all.any(trouble => truck.mends(trouble, vehicle)))
+}
+
+// Whether the truck has a jack, and the call may be for a flat that's beyond it.
+spec fn defeats_jack(truck: Truck, call: Call) -> Bool {
+  truck.has(:jack)
+    and call.said(:vehicle) is some(:vehicle(:motorcycle | :motorhome))
+    and (call.allows(:trouble(:flat)) or call.allows(:trouble(:no_spare)))
+}
+
+spec fn is_outside_limits(truck: Truck, call: Call, fact: Fact) -> Bool {
+  tows = any vehicle: Vehicle { truck.accepts(:vehicle(vehicle)) }
+  fixes_more = truck.has(:jump_pack) or truck.has(:lockout_kit) or truck.has(:fuel_can)
+
+  match fact {
+    :vehicle(_) => (tows and not truck.accepts(fact)) or defeats_jack(truck, call)
+    :trouble(_) => not truck.accepts(fact) or (defeats_jack(truck, call) and fixes_more)
+    else => not truck.accepts(fact)
+  }
 }
 
 // The answers that are blamed would rule the truck out whatever else the caller had said.
@@ -55,9 +95,7 @@ pub proof fn objections_are_enough(truck: Truck, call: Call, found: Situation) {
   }
 
   prove every question: Question {
-    if leads_to(truck, call, question, :ruled_out) and is_equipped(truck, stage_of(question)) {
-      not truck.accepts(found.fact(question))
-    }
+    if breaks_limit(truck, call, question) { not truck.accepts(found.fact(question)) }
   }
 
   prove every question: Question {
@@ -78,10 +116,7 @@ pub proof fn objections_are_fair(truck: Truck, call: Call, fact: Fact) {
 
   question = fact.question()
   prove objection(truck, call, question) == fact
-  prove judge_limit(truck, Call(), question) == :might_work
-  prove not truck.accepts(:trouble(:breakdown))
-  prove judge_limit(truck, Call(), :trouble) != :will_work
-  prove leads_to(truck, Call(), question, :might_work)
+  an_objection_was_once_a_doubt(truck, call, question)
   a_doubt_matters(truck, Call(), question)
 }
 
@@ -92,13 +127,69 @@ pub fn doubts(truck: Truck, call: Call) -> List<Question> {
   claim result.is_empty() == (judge(truck, call) != :might_work)
 
   prove every question: Question {
-    leads_to(truck, call, question, :might_work) == matters(truck, call, question)
+    is_doubt(truck, call, question) == matters(truck, call, question)
   } by {
     a_doubt_matters(truck, call, question)
     what_matters_is_a_doubt(truck, call, question)
   }
 
-  Question.all.filter(question => leads_to(truck, call, question, :might_work))
+  proof a_maybe_has_a_doubt(truck, call)
+
+  if judge(truck, call) != :might_work { return [] }
+  jobs = possible_jobs(truck, call)
+  Question.all.filter(question => hangs_on(truck, call, jobs, question))
+}
+
+// Whether a maybe, which could find any of these jobs, hangs on this question.
+fn hangs_on(truck: Truck, call: Call, jobs: [Job], question: Question) -> Bool {
+  if call.fact(question) is not none { return false }
+  if stage_of(question) == :reach { return judge_limit(truck, call, question) == :might_work }
+  jobs.any(job => can_do(truck, job) and could_spoil(truck, call, job, question))
+}
+
+// One way that things could be once the truck gets there. Fixing and towing both depend on the
+// vehicle, so they can't be weighed apart. For a flat, the riders don't matter to a wrecker that
+// would change the tire on anything that it could tow.
+data Job { trouble: Trouble, vehicle: Vehicle, rest_allows_tow: Bool }
+
+const all_jobs: List<Job> =
+  Trouble.all.flat_map(trouble => Vehicle.all.flat_map(vehicle => jobs_for(trouble, vehicle)))
+
+fn jobs_for(trouble: Trouble, vehicle: Vehicle) -> List<Job> {
+  [true, false].map(rest_allows_tow => Job { trouble, vehicle, rest_allows_tow })
+}
+
+fn possible_jobs(truck: Truck, call: Call) -> List<Job> {
+  claim every job: Job { result.has(job) == is_possible(truck, call, job) }
+
+  (troubles, vehicles) = (call.possible_troubles(), call.possible_vehicles())
+  rest = judge_rest_of_tow(truck, call)
+  all_jobs.filter(
+    job => troubles.has(job.trouble)
+      and vehicles.has(job.vehicle)
+      and rest != if job.rest_allows_tow { :ruled_out } else { :will_work }
+  )
+}
+
+spec fn is_possible(truck: Truck, call: Call, job: Job) -> Bool {
+  call.allows(:trouble(job.trouble))
+    and call.allows(:vehicle(job.vehicle))
+    and judge_rest_of_tow(truck, call) != if job.rest_allows_tow { :ruled_out } else { :will_work }
+}
+
+fn can_do(truck: Truck, job: Job) -> Bool {
+  truck.mends(job.trouble, job.vehicle)
+    or (job.rest_allows_tow and truck.accepts(:vehicle(job.vehicle)))
+}
+
+// Whether some answer to this open question would put the job beyond the truck.
+fn could_spoil(truck: Truck, call: Call, job: Job, question: Question) -> Bool {
+  match question {
+    :trouble => Trouble.all.any(trouble => not can_do(truck, Job { ..job, trouble }))
+    :vehicle => Vehicle.all.any(vehicle => not can_do(truck, Job { ..job, vehicle }))
+    else => not can_do(truck, Job { ..job, rest_allows_tow: false })
+      and judge_limit(truck, call, question) == :might_work
+  }
 }
 
 // Whether this one answer could make the difference between helping and a wasted trip.

@@ -2,11 +2,11 @@
 import ./call { Call }
 import ./certainty
 import ./questions { Question, Riders, Situation, Trouble }
-import ./reasons { doubts, objections }
+import ./reasons { breaks_limit, doubts, objections, refused_tire }
 import ./roadside { can_help, hauls_it, mends_it, once_pushed, once_taxied }
 import ./truck { Truck }
 import ./verdict { judge, judge_stage }
-import ./wording { listing }
+import ./wording { listing, vehicle_noun }
 import ./workarounds { is_as_said }
 
 pub fn sentence(truck: Truck, call: Call) -> Text {
@@ -28,7 +28,7 @@ pub fn sentence(truck: Truck, call: Call) -> Text {
       "I may be able to send {who}, but first I need to know {listing(unknowns, "and")}."
     }
     :ruled_out => {
-      excuses = objections(truck, call).map(fact => excuse(fact.question()))
+      excuses = objections(truck, call).flat_map(fact => excuses_for(truck, call, fact.question()))
       "I can't send {who}, because {listing(excuses, "and")}."
     }
   }
@@ -124,6 +124,17 @@ table thing_to_learn(question: Question) -> Text {
   :wheels  => "whether the wheels roll"
   :drive   => "which wheels are driven"
   :riders  => "how many need a lift"
+}
+
+// One excuse speaks for both the flat and the vehicle.
+fn excuses_for(truck: Truck, call: Call, question: Question) -> List<Text> {
+  var excuses = List<Text>()
+  if question == :vehicle and refused_tire(truck, call) is some(vehicle) {
+    excuses.push("it can't change {vehicle_noun(vehicle)}'s tire")
+  }
+
+  if breaks_limit(truck, call, question) { excuses.push(excuse(question)) }
+  excuses
 }
 
 table excuse(question: Question) -> Text {

@@ -39,6 +39,17 @@ test "any other truck isn't promised" {
     == "I can't send Pancake, our orange flatbed, because it's too tall for your ceiling and its cab can't seat everyone."
 }
 
+test "a truck that can't change the tire says so" {
+  expect said_of("Jimmy", "flat.motorhome")
+    == "I can't send Jimmy, our aqua van, because it can't change a motorhome's tire."
+  expect said_of("Donut", "motorcycle.mud")
+    .ends_with("because it can't change a motorcycle's tire and it would get stuck on the way in.")
+  expect said_of("Captain Hook", "flat.motorcycle").ends_with(
+    "because it can't change a motorcycle's tire and it isn't built to tow your vehicle."
+  )
+  expect said_of("Jimmy", "flat.pavement").ends_with("first I need to know what you're driving.")
+}
+
 test "each unknown and each excuse is put in its own words" {
   expect said_of("Captain Hook", "").ends_with(
     "know what's wrong, what you're driving, how low the ceiling is, what it's parked on, whether the wheels roll, which wheels are driven and how many need a lift."

@@ -38,7 +38,7 @@ fn scores(call: Call, questions: [Question]) -> List<(Int, Int)> {
 }
 
 test "a tie goes to the question that more maybes wait on, even if it's the later one" {
-  call = link.read("open_sky.pavement.riders-1")
+  call = link.read("open_sky.pavement.rolling.riders-2")
   expect scores(call, [:trouble, :vehicle]) == [(330, 7), (330, 9)]
   expect next_question(fleet.trucks, call) == some(:vehicle)
 

@@ -79,6 +79,15 @@ pub fn Truck.accepts(self, fact: Fact) -> Bool {
   }
 }
 
+// A flat is the one trouble whose repair depends on the vehicle too.
+pub fn Truck.mends(self, trouble: Trouble, vehicle: Vehicle) -> Bool {
+  @fixes(trouble) and (not trouble.is_flat() or @changes_tires_on(vehicle))
+}
+
+pub fn Truck.changes_tires_on(self, vehicle: Vehicle) -> Bool {
+  @has(:jack) and vehicle is :car | :suv
+}
+
 fn Truck.fixes(self, trouble: Trouble) -> Bool {
   match trouble {
     :battery => @has(:jump_pack)

@@ -1,7 +1,8 @@
 // The rules, put into words. A limit is worded from `accepts`, so that the two can't disagree.
 import ./call { Call }
 import ./certainty
-import ./questions { Question, Situation, Trouble, Vehicle }
+import ./questions { Fact, Question, Situation, Trouble, Vehicle }
+import ./reasons { breaks_limit, refused_tire }
 import ./roadside { hauls_it, mends_it }
 import ./suggestion { settled_by }
 import ./truck { Truck }
@@ -26,7 +27,7 @@ table trouble_noun(trouble: Trouble) -> Text {
   :breakdown => "a breakdown"
 }
 
-table vehicle_noun(vehicle: Vehicle) -> Text {
+pub table vehicle_noun(vehicle: Vehicle) -> Text {
   :motorcycle => "a motorcycle"
   :car        => "a car"
   :suv        => "an SUV"
@@ -36,6 +37,7 @@ table vehicle_noun(vehicle: Vehicle) -> Text {
 // The truck's limit on one question.
 pub fn limit(truck: Truck, question: Question) -> Text {
   match question {
+    :trouble if truck.has(:jack) => "{repairs(truck)} {tires(truck)}"
     :trouble => repairs(truck)
     :vehicle => loads(truck)
     :ceiling => "Stands {feet_and_inches(truck.inches_tall)} tall."
@@ -51,9 +53,26 @@ pub fn limit(truck: Truck, question: Question) -> Text {
   }
 }
 
+// What a card says against an answer that rules the truck out.
+pub fn complaint(truck: Truck, call: Call, fact: Fact) -> Text {
+  match fact {
+    :trouble(_) => if truck.accepts(fact) { tires(truck) } else { repairs(truck) }
+    :vehicle(vehicle) if refused_tire(truck, call) is not none => {
+      refusal = "Can't change {vehicle_noun(vehicle)}'s tire."
+      if breaks_limit(truck, call, :vehicle) { "{refusal} {loads(truck)}" } else { refusal }
+    }
+    else => limit(truck, fact.question())
+  }
+}
+
 fn repairs(truck: Truck) -> Text {
   fixed = Trouble.all.filter(trouble => truck.accepts(:trouble(trouble))).map(trouble_noun)
   if fixed.is_empty() { "Makes no repairs." } else { "Fixes only {listing(fixed, "or")}." }
+}
+
+fn tires(truck: Truck) -> Text {
+  served = Vehicle.all.filter(vehicle => truck.changes_tires_on(vehicle)).map(vehicle_noun)
+  "Changes tires only on {listing(served, "or")}."
 }
 
 fn loads(truck: Truck) -> Text {

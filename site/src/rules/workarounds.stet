@@ -4,7 +4,7 @@ import ./certainty
 import ./questions { Fact, Question, Situation }
 import ./roadside { can_help, once_pushed, once_taxied }
 import ./truck { Truck }
-import ./verdict { judge, judge_limit }
+import ./verdict { judge, judge_limit, judge_stage }
 
 part proofs/workarounds
 

@@ -62,7 +62,7 @@ pub view Reasons(truck: Truck, call: Call) {
       }
       :ruled_out => {
         for fact in objections(truck, call) key fact.question() {
-          <p><b>"{fact.label()}: "</b>{wording.limit(truck, fact.question())}</p>
+          <p><b>"{fact.label()}: "</b>{wording.complaint(truck, call, fact)}</p>
         }
       }
     }

@@ -8,7 +8,7 @@ import ../rules/questions { Question }
 import ../rules/reasons { is_equipped }
 import ../rules/script
 import ../rules/truck { Truck }
-import ../rules/verdict { Stage, judge, judge_limit, stage_of }
+import ../rules/verdict { Stage, judge, judge_listed_limit, stage_of }
 import ../rules/wording
 import ./catalog { Reasons }
 import ./marks { VerdictBadge, VerdictIcon }
@@ -89,7 +89,7 @@ view Limits(truck: Truck, stage: Stage) {
 }
 
 view Limit(truck: Truck, question: Question) {
-  verdict = judge_limit(truck, desk.current, question)
+  verdict = judge_listed_limit(truck, desk.current, question)
 
   <li class="is-{verdict.name}">
     <VerdictIcon verdict={verdict}/>

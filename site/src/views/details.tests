@@ -29,6 +29,19 @@ test "a van's limits say nothing of seats or wheels" {
   ]
 }
 
+test "a van's limits say which vehicles it changes tires on, and whether this is one" {
+  (call, verdict) = each(
+    ("flat.suv", "will_work"),
+    ("flat", "might_work"),
+    ("flat.motorhome", "ruled_out"),
+    ("fuel.motorhome", "will_work"),
+  )
+  tab = open_tab("/?call={call}&truck=3")
+  expect tab.texts(css(".limits .is-{verdict} p")).has(
+    "Fixes only a lockout, an empty tank or a flat with a spare. Changes tires only on a car or an SUV."
+  )
+}
+
 test "Close, Escape and Back each close a truck, and keep the answers" {
   tab = open_tab("/")
   tab.click("Pavement")

@@ -1,38 +1,70 @@
-// The proof that a truck's doubts are just the unknowns that matter.
+// The proof that a truck's doubts are just the unknowns that matter, and that its objections do.
 part of reasons
 
-proof fn a_doubt_matters(truck: Truck, call: Call, question: Question) {
-  claim if leads_to(truck, call, question, :might_work) { matters(truck, call, question) }
+spec fn is_doubt(truck: Truck, call: Call, question: Question) -> Bool {
+  judge(truck, call) == :might_work and hangs_on(truck, call, possible_jobs(truck, call), question)
+}
 
-  // Every unknown goes the truck's way, except those that would let it do the job another way.
+proof fn a_doubt_matters(truck: Truck, call: Call, question: Question) {
+  claim if is_doubt(truck, call, question) { matters(truck, call, question) }
+
+  if is_doubt(truck, call, question) and stage_of(question) == :reach {
+    good = certainty.decisive(truck, call, true)
+    bad = changed(good, certainty.extreme(truck, call, false).fact(question))
+    certainty.the_extremes_decide(truck, call, true)
+    certainty.limits_match_the_roadside(truck, bad)
+    prove makes_the_difference(truck, call, question, good, bad)
+  } else if is_doubt(truck, call, question) {
+    job = possible_jobs(truck, call)
+        .first_where(job => can_do(truck, job) and could_spoil(truck, call, job, question))
+      else return
+    a_spoiled_job_matters(truck, call, question, job)
+  }
+}
+
+proof fn a_spoiled_job_matters(truck: Truck, call: Call, question: Question, job: Job) {
+  require call.fact(question) is none and stage_of(question) != :reach
+  require judge_stage(truck, call, :reach) != :ruled_out and is_possible(truck, call, job)
+  require can_do(truck, job) and could_spoil(truck, call, job, question)
+
+  claim matters(truck, call, question)
+
+  // The truck gets there and finds this job, and then the one answer changes for the worse.
   lucky = certainty.extreme(truck, call, true)
-  unlucky = certainty.extreme(truck, call, false)
-  good = match stage_of(question) {
-    :reach => lucky
-    :fix => Situation {
-      ..unlucky,
-      trouble: lucky.trouble,
-      ceiling: lucky.ceiling,
-      ground: lucky.ground,
-    }
-    :tow => Situation { ..lucky, trouble: unlucky.trouble }
+  good = Situation {
+    ..certainty.extreme(truck, call, job.rest_allows_tow),
+    trouble: job.trouble,
+    vehicle: job.vehicle,
+    ceiling: lucky.ceiling,
+    ground: lucky.ground,
   }
 
-  bad = changed(good, unlucky.fact(question))
+  worse = match question {
+    :trouble => Fact.trouble(:breakdown)
+    :vehicle => Fact.vehicle(
+      Vehicle.all.first_where(vehicle => not can_do(truck, Job { ..job, vehicle })) else job.vehicle
+    )
+    else => certainty.extreme(truck, call, false).fact(question)
+  }
 
-  if leads_to(truck, call, question, :might_work) {
-    // Both situations are judged limit by limit, and differ in just one.
-    certainty.limits_match_the_roadside(truck, good)
-    certainty.limits_match_the_roadside(truck, bad)
-    prove every other: Question {
-      good.fact(other) == lucky.fact(other) or good.fact(other) == unlucky.fact(other)
-    }
+  bad = changed(good, worse)
+  certainty.limits_match_the_roadside(truck, good)
+  certainty.limits_match_the_roadside(truck, bad)
+  prove job_in(truck, good) == job
+  prove call.could_be(good)
+  prove call.could_be(bad)
+  prove can_help(truck, good)
+  prove not can_help(truck, bad)
+  prove makes_the_difference(truck, call, question, good, bad)
+}
 
-    prove call.could_be(good)
-    prove call.could_be(bad)
-    prove can_help(truck, good)
-    prove not can_help(truck, bad)
-    prove makes_the_difference(truck, call, question, good, bad)
+spec fn job_in(truck: Truck, found: Situation) -> Job {
+  Job {
+    trouble: found.trouble,
+    vehicle: found.vehicle,
+    rest_allows_tow: truck.accepts(found.fact(:wheels))
+      and truck.accepts(found.fact(:drive))
+      and truck.accepts(found.fact(:riders)),
   }
 }
 
@@ -53,13 +85,11 @@ spec fn changed(found: Situation, fact: Fact) -> Situation {
 }
 
 proof fn what_matters_is_a_doubt(truck: Truck, call: Call, question: Question) {
-  claim if matters(truck, call, question) { leads_to(truck, call, question, :might_work) }
+  claim if matters(truck, call, question) { is_doubt(truck, call, question) }
 
   prove every good: Situation {
     every bad: Situation {
-      if makes_the_difference(truck, call, question, good, bad) {
-        leads_to(truck, call, question, :might_work)
-      }
+      if makes_the_difference(truck, call, question, good, bad) { is_doubt(truck, call, question) }
     }
   } by {
     a_difference_is_a_doubt(truck, call, question, good, bad)
@@ -74,7 +104,7 @@ proof fn a_difference_is_a_doubt(
   bad: Situation,
 ) {
   claim if makes_the_difference(truck, call, question, good, bad) {
-    leads_to(truck, call, question, :might_work)
+    is_doubt(truck, call, question)
   }
 
   if makes_the_difference(truck, call, question, good, bad) {
@@ -82,5 +112,107 @@ proof fn a_difference_is_a_doubt(
     certainty.limits_match_the_roadside(truck, bad)
     certainty.each_limit_comes_true(truck, call, good)
     certainty.each_limit_comes_true(truck, call, bad)
+    prove call.fact(question) is none
+    prove judge(truck, call) == :might_work
+    if stage_of(question) != :reach {
+      a_spoiled_job_is_a_doubt(truck, call, question, job_in(truck, good))
+    }
+  }
+}
+
+// Going from a job that can be done to one that can't, a part at a time, some step spoils it.
+proof fn a_maybe_has_a_doubt(truck: Truck, call: Call) {
+  claim if judge(truck, call) == :might_work {
+    any question: Question { is_doubt(truck, call, question) }
+  }
+
+  if judge(truck, call) != :might_work { return }
+  if judge_stage(truck, call, :reach) == :might_work {
+    prove is_doubt(truck, call, :ceiling) or is_doubt(truck, call, :ground)
+    return
+  }
+
+  good = the_decisive_job(truck, call, true)
+  bad = the_decisive_job(truck, call, false)
+  with_trouble = Job { ..good, trouble: bad.trouble }
+  with_vehicle = Job { ..with_trouble, vehicle: bad.vehicle }
+  if not can_do(truck, with_trouble) {
+    a_spoiled_job_is_a_doubt(truck, call, :trouble, good)
+  } else if not can_do(truck, with_vehicle) {
+    a_spoiled_job_is_a_doubt(truck, call, :vehicle, with_trouble)
+  } else if judge_limit(truck, call, :wheels) == :might_work {
+    a_spoiled_job_is_a_doubt(truck, call, :wheels, with_vehicle)
+  } else if judge_limit(truck, call, :drive) == :might_work {
+    a_spoiled_job_is_a_doubt(truck, call, :drive, with_vehicle)
+  } else {
+    a_spoiled_job_is_a_doubt(truck, call, :riders, with_vehicle)
+  }
+}
+
+spec fn the_decisive_job(truck: Truck, call: Call, is_lucky: Bool) -> Job {
+  opaque
+
+  claim is_possible(truck, call, result)
+  claim if judge_job(truck, call) == :might_work { can_do(truck, result) == is_lucky }
+
+  job_in(truck, certainty.decisive(truck, call, is_lucky))
+}
+
+proof fn a_spoiled_job_is_a_doubt(truck: Truck, call: Call, question: Question, job: Job) {
+  require call.fact(question) is none and stage_of(question) != :reach
+  require judge(truck, call) == :might_work and is_possible(truck, call, job)
+  require can_do(truck, job) and could_spoil(truck, call, job, question)
+
+  claim is_doubt(truck, call, question)
+
+  prove possible_jobs(truck, call).has(job)
+}
+
+proof fn an_objection_was_once_a_doubt(truck: Truck, call: Call, question: Question) {
+  require judge(truck, Call()) != :ruled_out and objection(truck, call, question) is not none
+
+  claim is_doubt(truck, Call(), question)
+
+  // No truck fixes a breakdown, or seats a crowd.
+  prove not truck.mends(:breakdown, :car) and not truck.accepts(:riders(:crowd))
+  prove judge(truck, Call()) == :might_work
+
+  if stage_of(question) == :reach { return }
+
+  if question == :vehicle and refused_tire(truck, call) is not none {
+    a_spoiled_job_is_a_doubt(truck, Call(), question, Job {
+      trouble: :flat,
+      vehicle: :car,
+      rest_allows_tow: false,
+    })
+  } else if question == :trouble {
+    lucky = certainty.decisive(truck, Call(), true)
+    a_spoiled_job_is_a_doubt(truck, Call(), question, Job {
+      trouble: lucky.trouble,
+      vehicle: lucky.vehicle,
+      rest_allows_tow: false,
+    })
+  } else {
+    vehicle = certainty.extreme(truck, Call(), true).vehicle
+    a_spoiled_job_is_a_doubt(truck, Call(), question, Job {
+      trouble: :breakdown,
+      vehicle,
+      rest_allows_tow: true,
+    })
+  }
+}
+
+proof fn an_excluded_truck_has_an_objection(truck: Truck, call: Call) {
+  claim if judge(truck, Call()) != :ruled_out and judge(truck, call) == :ruled_out {
+    any question: Question { objection(truck, call, question) is not none }
+  }
+
+  if judge(truck, Call()) == :ruled_out or judge(truck, call) != :ruled_out { return }
+  prove every question: Question {
+    if breaks_limit(truck, call, question) { call.fact(question) is not none }
+  }
+
+  prove if judge_job(truck, call) == :ruled_out and is_equipped(truck, :fix) {
+    breaks_limit(truck, call, :trouble) or refused_tire(truck, call) is not none
   }
 }

@@ -22,11 +22,13 @@ proof fn a_supposed_verdict_is_exact(truck: Truck, call: Call, way: WayOut, next
     if call.could_be(found) { next.could_be(supposing(way, found)) }
   }
 
-  lucky = certainty.extreme(truck, call, true)
+  lucky = certainty.decisive(truck, call, true)
   prove call.could_be(lucky)
   certainty.limits_match_the_roadside(truck, supposing(way, lucky))
+  prove judge_stage(truck, next, :fix) == judge_stage(truck, call, :fix)
   prove every question: Question {
-    judge_limit(truck, next, question) == :ruled_out
+    question is :trouble | :vehicle
+      or judge_limit(truck, next, question) == :ruled_out
       or truck.accepts(supposing(way, lucky).fact(question))
   }
 
