@@ -38,6 +38,19 @@ test "the asking stops when no maybes are left" {
   expect tab.texts(css(".prompt h2")) == ["No truck can do this one."]
 }
 
+test "a motorhome under a tall canopy gets Duchess, and one under a low canopy is passed on" {
+  tab = open_tab("/?call=breakdown.motorhome.pavement.rolling.riders-2")
+  expect tab.texts(css("#facet-ceiling .choice > span:first-of-type"))[..3]
+    == ["Open sky", "12 ft canopy", "10 ft canopy"]
+  tab.click("12 ft canopy")
+  tab.reload()
+  expect tab.address() == "/?call=breakdown.motorhome.twelve_feet.pavement.rolling.riders-2"
+  expect group_sizes(tab) == ["1", "0", "13"] and tab.has_text(css(".prompt q"), "sending Duchess")
+
+  tab.click("10 ft canopy")
+  expect group_sizes(tab) == ["0", "0", "14"] and tab.has_text(css(".prompt"), "another company")
+}
+
 test "once a truck is certain, a caller who isn't sure is left in peace" {
   tab = open_tab("/?call=breakdown.car.open_sky.pavement.riders-2.unsure-wheels.unsure-drive")
   expect group_sizes(tab) == ["3", "3", "8"]
