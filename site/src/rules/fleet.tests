@@ -1,4 +1,4 @@
-import ./questions { Fact }
+import ./questions { Ceiling, Fact }
 
 fn accepting(fact: Fact) -> List<Text> {
   trucks.filter(truck => truck.accepts(fact)).map(truck => truck.name)
@@ -31,4 +31,11 @@ test "an SUV is too heavy for two of the trucks that take a car" {
 test "a truck that's exactly as tall as the ceiling doesn't fit" {
   expect not Truck { ..trucks[0], inches_tall: 84 }.accepts(:ceiling(:seven_feet))
   expect Truck { ..trucks[0], inches_tall: 83 }.accepts(:ceiling(:seven_feet))
+}
+
+// Any higher roof has to be entered as the highest choice, so that one mustn't stop any truck.
+test "no truck is ruled out by a roof that's higher than every choice" {
+  roofs = Ceiling.all.filter(ceiling => ceiling.inches is not none)
+  highest = roofs.max_by(ceiling => ceiling.inches else 0) else panic("no roofs")
+  expect trucks.filter(truck => not truck.accepts(:ceiling(highest))).map(truck => truck.name) == []
 }
