@@ -15,11 +15,6 @@ It's written in Stet, whose pages are experimental, and it has only been tried i
     stet prove          # proves the claims
     stet release        # writes the site to site/dist
 
-## Questions for the owner
-
-- **Is a push too much to ask on soft ground?** The page assumes so, and doesn't offer one. But the ground is "the worst stretch between the road and the vehicle", so a paved garage up a snowy drive gets no push either. Allowing that would take another question.
-- **Should the ceiling have more choices?** There's none below 6 ft, so the four lowest trucks can be certain with the ceiling unknown. There's none between 10 ft and open sky, so a 14 ft canopy rules out Duchess, the only truck that tows a motorhome.
-
 ## How it decides
 
 The brief left these to the builder. They're simplified for teaching, and aren't advice for a real tow.
@@ -34,6 +29,12 @@ The brief left these to the builder. They're simplified for teaching, and aren't
 - When every truck is ruled out, the page offers a taxi or a push into the open, if that would put a truck back in the running, or both if neither would alone. A push needs wheels that are known to roll, a vehicle that's known not to be a motorhome, and ground that's known not to be mud, sand or snow. Until then, the page asks.
 - A taxi or a push is shown beside the caller's answers, goes with the link, and can be called off. A push lapses as soon as the answers no longer allow it, and the ceiling then counts again.
 - What's read for a certain truck goes on to ask for the push, if that truck wouldn't be certain without it, and then to tell of any taxi. What's read for any other truck mentions neither.
+
+## Limits
+
+- There's no ceiling choice below 6 ft, so the four lowest trucks can be certain with the ceiling unknown.
+- A push needs firm ground all the way. The ground is the worst stretch between the road and the vehicle, so even a paved garage gets no push if it's up a snowy drive.
+- Picking the lower choice can rule out a truck that would just fit. A 9 ft roof counts as 8 ft, which stops Pancake and Mudlark.
 
 ## What's proved
 
@@ -72,7 +73,7 @@ These hold for any fleet and any set of answers, with or without a taxi or a pus
 
 Page tests compare the cards, their order and reasons, every count, the recommendation, the prompt and an opened truck with the proved rules, on 34 calls. They pick every choice and compare its counts with the cards that appear. They also read back the picture, each truck's drawn height and the practice debrief, and they try Back, reloads, bad links, double clicks, the keyboard, a phone's screen and random presses. In two small windows, each dialog has to open with its heading in sight, and keep the keyboard's focus in sight.
 
-Plain tests cover the rest of the wording (limits, excuses, the things to find out, which reply a caller gives and what a question would settle), that a ceiling's or a party's label matches its number, and that every practice caller can be helped.
+Plain tests cover the rest of the wording (limits, excuses, the things to find out, which reply a caller gives and what a question would settle), that a ceiling's or a party's label matches its number, that every truck fits under the highest roof on offer, and that every practice caller can be helped.
 
 slow/forgotten_answers.py tests the page tests. At each place where the page reads the call, it plants a bug that forgets one answer, and checks that a test fails. Run it after you change how a view uses the call.
 

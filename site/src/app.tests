@@ -90,7 +90,7 @@ test "each choice gives exactly the cards that its counts promise, even if it's 
   start: List<Text> = ["Out of gas", "Car", "8 ft garage", "Pavement", "Wheels roll", "1 rider"]
   pick(tab, start)
   for (name, size) in [
-    ("trouble", 7), ("vehicle", 5), ("ceiling", 6), ("ground", 4), ("wheels", 3), ("drive", 4),
+    ("trouble", 7), ("vehicle", 5), ("ceiling", 7), ("ground", 4), ("wheels", 3), ("drive", 4),
     ("riders", 7),
   ] {
     expect tab.count(css("#facet-{name} .choice")) == size

@@ -76,9 +76,10 @@ view Landscape() {
 
 view Roof(ceiling: Ceiling) {
   inches = ceiling.inches else return
+  is_canopy = ceiling is :twelve_feet | :ten_feet
 
   <g transform="translate({entrance} {-inches})">
-    if ceiling == :ten_feet {
+    if is_canopy {
       <path class="white" d="M 10 0 h 9 v {inches} h -9 z M 296 0 h 9 v {inches} h -9 z"/>
     } else {
       <rect class="wall" x="6" y="-84" width="420" height={inches + 84}/>
@@ -89,7 +90,7 @@ view Roof(ceiling: Ceiling) {
       <rect class="paint" color="#3b82ee" x="17" y="-66" width="30" height="30" rx="6"/>
       <text class="parking" x="32" y="-43">"P"</text>
     }
-    <rect class="roof" class.canopy={ceiling == :ten_feet} y="-22" width="430" height="22"/>
+    <rect class="roof" class.canopy={is_canopy} y="-22" width="430" height="22"/>
     <rect class="beacon" y="-22" width="150" height="22"/>
     <text class="sign" x="75" y="-6">"Clearance {feet_and_inches(inches)}"</text>
   </g>

@@ -172,7 +172,7 @@ pub const trucks: List<Truck> = [
     max_pounds: 30_000,
     minutes_away: 47,
     gear: [:wheel_lift, :shaft_tools, :knobby_tires],
-    lore: "Nothing else moves a motorhome. Even a gas station's canopy is too low for it.",
+    lore: "Nothing else moves a motorhome. It clears a 12 ft canopy, but not a 10 ft one.",
   },
 ]
 

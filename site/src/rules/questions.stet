@@ -33,6 +33,7 @@ pub table Vehicle | label: Str      | pounds: Int {
 
 pub table Ceiling | label: Str      | inches: Int? {
   open_sky        | "Open sky"      | none
+  twelve_feet     | "12 ft canopy"  | 144
   ten_feet        | "10 ft canopy"  | 120
   eight_feet      | "8 ft garage"   | 96
   seven_feet      | "7 ft garage"   | 84

@@ -7,7 +7,7 @@ test "on a new call, the ground settles the most, ahead of the ceiling" {
   settled = Question.all.map(
     question => question.facts().map(fact => settled_by(fleet.trucks, Call(), fact))
   )
-  expect settled[Int(Question.ceiling)] == [0, 1, 5, 7, 10]
+  expect settled[Int(Question.ceiling)] == [0, 0, 1, 5, 7, 10]
   expect settled[Int(Question.ground)] == [0, 8, 12]
   expect next_question(fleet.trucks, Call()) == some(:ground)
 }

@@ -1,5 +1,6 @@
 import test_tabs { css, open_tab }
 import ../reading { pick }
+import ../rules/questions { Ceiling }
 
 with test_tabs
 
@@ -31,4 +32,13 @@ test "the picture shows what the caller said" {
   expect tab.attribute(css(".driven > g"), "transform") == "translate(118 -14)"
   tab.click("Rear-wheel drive")
   expect tab.attribute(css(".driven > g"), "transform") == "translate(32 -14)"
+}
+
+test "each roof is drawn as its label says, with its sign inside the picture" {
+  ceiling = each(Ceiling.all[1..])
+  tab = open_tab("/?call={ceiling.name}")
+  expect tab.texts(css(".sign")) == ["Clearance {ceiling.label.cut_text(" ft ").0} ft"]
+  expect tab.count(css(".canopy")) == Int(ceiling.label.ends_with("canopy"))
+  expect tab.count(css(".wall")) == Int(not ceiling.label.ends_with("canopy"))
+  expect tab.bounding_box(css(".sign")).y >= tab.bounding_box(css(".scene")).y
 }

@@ -13,7 +13,7 @@ test "the most useful question is asked, and highlighted among the facets" {
   tab.click("Answer: Gravel or dirt")
   expect group_sizes(tab) == ["0", "6", "8"] and tab.is_checked("Gravel or dirt")
   expect tab.texts(css(".suggested legend")) == ["How low is the ceiling?"]
-  expect tab.texts(css(".payoff")) == ["Settles 0 to 6 of 6 maybes, or 2.8 on average."]
+  expect tab.texts(css(".payoff")) == ["Settles 0 to 6 of 6 maybes, or 2.3 on average."]
 }
 
 test "a double click answers only one question" {
