@@ -12,7 +12,6 @@ proof fn a_doubt_matters(truck: Truck, call: Call, question: Question) {
     good = certainty.decisive(truck, call, true)
     bad = changed(good, certainty.extreme(truck, call, false).fact(question))
     certainty.the_extremes_decide(truck, call, true)
-    certainty.limits_match_the_roadside(truck, bad)
     prove makes_the_difference(truck, call, question, good, bad)
   } else if is_doubt(truck, call, question) {
     job = possible_jobs(truck, call)
@@ -48,11 +47,11 @@ proof fn a_spoiled_job_matters(truck: Truck, call: Call, question: Question, job
   }
 
   bad = changed(good, worse)
-  certainty.limits_match_the_roadside(truck, good)
   certainty.limits_match_the_roadside(truck, bad)
   prove job_in(truck, good) == job
   prove call.could_be(good)
-  prove call.could_be(bad)
+
+  // So that one answer turns a good call into a wasted trip.
   prove can_help(truck, good)
   prove not can_help(truck, bad)
   prove makes_the_difference(truck, call, question, good, bad)
@@ -128,6 +127,7 @@ proof fn a_maybe_has_a_doubt(truck: Truck, call: Call) {
 
   if judge(truck, call) != :might_work { return }
   if judge_stage(truck, call, :reach) == :might_work {
+    // The doubt is then about getting there.
     prove is_doubt(truck, call, :ceiling) or is_doubt(truck, call, :ground)
     return
   }
@@ -164,8 +164,6 @@ proof fn a_spoiled_job_is_a_doubt(truck: Truck, call: Call, question: Question, 
   require can_do(truck, job) and could_spoil(truck, call, job, question)
 
   claim is_doubt(truck, call, question)
-
-  prove possible_jobs(truck, call).has(job)
 }
 
 proof fn an_objection_was_once_a_doubt(truck: Truck, call: Call, question: Question) {
