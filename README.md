@@ -5,6 +5,7 @@ A catalog of fourteen invented tow trucks and service vans, for new roadside dis
 - The yellow card has the most useful question to ask next. You can also answer the questions in any order.
 - The three numbers beside a choice are the sizes that the three groups will have if you pick it.
 - Open a truck to see it beside the caller's ceiling, with its gear, its limits and a sentence to read out.
+- **The board** lists the trucks that you've sent, and the callers who are on hold for one. It's kept in the browser, and never in a link.
 - **Practice** has six callers who answer in their own words. Send each a truck, and see what the driver finds.
 - The call is kept in the address. Back undoes an answer, and a link hands the call to someone else.
 
@@ -24,11 +25,36 @@ The brief left these to the builder. They're simplified for teaching, and aren't
 - A truck whose jack is no good for the vehicle blames the vehicle, unless the trouble is known not to be a flat. It blames the flat too if it could have fixed something else. So Jimmy blames both, and Donut, which only does tires, blames just the vehicle.
 - A truck has to be lower than the ceiling. For a height between two choices, the page says to pick the lower.
 - How many maybes a question settles depends on its answer, so "the most" means the most on average over its choices. A tie goes to the question that more maybes depend on, and then to the earlier one.
-- A question that got "Not sure" comes up again only when nothing else is worth asking and no truck is certain.
-- Among certain trucks, the page recommends one that's sure to fix the trouble on the spot, and then the nearest.
+- A question that got "Not sure" comes up again only when nothing else is worth asking and no free truck is certain.
+- Among the free trucks that are certain, the page recommends one that's sure to fix the trouble on the spot, and then the nearest.
 - When every truck is ruled out, the page offers a taxi or a push into the open, if that would put a truck back in the running, or both if neither would alone. A push needs wheels that are known to roll, a vehicle that's known not to be a motorhome, and ground that's known not to be mud, sand or snow. Until then, the page asks.
 - A taxi or a push is shown beside the caller's answers, goes with the link, and can be called off. A push lapses as soon as the answers no longer allow it, and the ceiling then counts again.
 - What's read for a certain truck goes on to ask for the push, if that truck wouldn't be certain without it, and then to tell of any taxi. What's read for any other truck mentions neither.
+
+## The board
+
+These must always hold:
+
+- Only a truck that will work is sent, and never while it's out or kept for another caller.
+- A held caller is never without a truck while one that will work for them is free, or is kept for a later caller.
+- The board changes no verdict, reason or count.
+
+And these are its rules:
+
+- **Sending.** A free truck that will work has a button beside its sentence, which lists the job and starts a new call. "Zip is back" ends the job.
+- **A truck is busy** if it's out or kept for a held call. It's marked, follows the free trucks in its group, and is never recommended or promised to the caller on the desk.
+- **The prompt** asks about every maybe, busy or not. With nothing left to ask, it does the first of these that applies:
+  1. If a free truck will work, it recommends the best.
+  2. If a free truck might work, it revisits the "Not sure" that does most for the free trucks.
+  3. If a busy truck will work, it offers any taxi or push that would put a free truck in the running, and never says to pass the call on.
+  4. Otherwise it goes by the whole fleet, as if the board were empty.
+- Every number in the prompt covers the whole fleet, including how many maybes a revisited question would settle.
+- **Holding** is offered exactly when some truck will work and all such trucks are busy. It takes a number to call back, which is any text of 1 to 40 characters (Unicode code points) once trimmed. Two held calls may have the same number.
+- Oldest first, each held call has kept for it the best truck that will work and that's neither out nor kept for an older one. That's worked out afresh whenever the board changes, so a kept truck can give way to a better one. Sending it leaves the call on the desk alone.
+- **Reopen** takes a job or a held call off the board, and puts its answers, taxi and push on the desk. Back returns to the call that it replaced, and doesn't change the board.
+- The board is the same in every tab. A press is checked against the newest saved board, and is refused with a notice if another tab got there first.
+- A saved board counts as empty if any of it can't be read, or if it has a truck out twice or on a job that it isn't certain for.
+- **Practice** treats every truck as free, and neither shows nor changes the board. Its Send buttons lead to the debrief.
 
 ## Limits
 
