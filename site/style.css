@@ -5,6 +5,7 @@
 @import "./styles/facets.css";
 @import "./styles/stage.css";
 @import "./styles/catalog.css";
+@import "./styles/board.css";
 @import "./styles/details.css";
 @import "./styles/training.css";
 @import "./styles/narrow.css";

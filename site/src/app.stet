@@ -2,6 +2,7 @@ import icons { Icon }
 import site
 import widgets/toasts
 import ./desk
+import ./views/board { Board }
 import ./views/catalog { Catalog }
 import ./views/details { Details }
 import ./views/facets { Facets }
@@ -17,7 +18,7 @@ view Page() {
   <main class="desk">
     <div class="stage"><Banner/><Overview/><Prompt/></div>
     <Facets/>
-    <div class="fleet"><Catalog/></div>
+    <div class="fleet" tabindex="-1"><Board/><Catalog/></div>
   </main>
   if desk.caller is some(caller) and desk.sent is some(truck) {
     <Debrief caller={caller} truck={truck}/>

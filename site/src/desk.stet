@@ -1,6 +1,10 @@
 // The dispatcher's desk. Its state is kept in the address, so Back undoes an answer, a reload loses
-// nothing, and a link hands the call to someone else.
+// nothing, and a link hands the call to someone else. The board is kept in the browser instead.
+import page
 import router
+import storage
+import widgets/toasts
+import ./rules/board { Board }
 import ./rules/call { Answer, Call, Workaround }
 import ./rules/callers
 import ./rules/fleet
@@ -8,6 +12,12 @@ import ./rules/link
 import ./rules/questions { Question }
 import ./rules/step { next_step }
 import ./rules/truck { Truck }
+
+live saved = storage.slot("board", Board())
+
+// Practice has the whole fleet to itself.
+pub live board = if @practice_number is none { @saved.value } else { Board() }
+pub live free = @board.free(fleet.trucks)
 
 pub live current = link.read(router.query("call") else "")
 pub live opened = truck_in_address("truck")
@@ -56,8 +66,31 @@ pub fn next_practice() {
   if next > callers.all.size { start_new_call() } else { router.push("?practice={next}&call=") }
 }
 
-// The debrief takes the opened truck's place in the history, so closing it returns to the call.
 pub fn send(truck: Truck) {
-  number = @practice_number else return
-  router.replace("?practice={number}&call={link.write(@current)}&sent={truck.number}")
+  if @practice_number is some(number) { return debrief(number, truck) }
+
+  (id, call) = (page.uuid(), @current)
+  if change_board(it => it.send(fleet.trucks, id, truck, call)) { start_new_call() }
+}
+
+// The debrief takes any opened truck's place in the history, so closing it returns to the call.
+fn debrief(number: Int, truck: Truck) {
+  address: Href = "?practice={number}&call={link.write(@current)}&sent={truck.number}"
+  if @opened is none { router.step(address) } else { router.replace(address) }
+}
+
+pub fn end_job(id: Str) { _ = change_board(it => it.remove(id)) }
+
+pub fn reopen(id: Str, call: Call) {
+  if change_board(it => it.remove(id)) { router.push(address_of(call)) }
+}
+
+// A change is tried on the newest saved board, which this tab may not have drawn yet.
+fn change_board(change: pure fn(edit Board) -> Bool) -> Bool {
+  is_made = @saved.change(change)
+  if not is_made {
+    toasts.show("The board had changed, so that wasn't done.", kind: :error)
+  }
+
+  is_made
 }

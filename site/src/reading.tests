@@ -1,5 +1,6 @@
 // Helpers that read the page back.
-import test_tabs { BrowserTab, css }
+import test_tabs { BrowserTab, css, wait }
+import ./rules/helpers { named }
 
 pub fn pick(tab: BrowserTab, labels: [Text]) {
   for label in labels { tab.click(label) }
@@ -16,3 +17,18 @@ pub fn excluded(tab: BrowserTab) -> List<Text> { tab.texts(css(".group.is-ruled_
 pub fn reasons_on(tab: BrowserTab, number: Int) -> List<Text> {
   tab.texts(css("#truck-{number} .reasons p"))
 }
+
+// A person pauses between presses, so the page doesn't take any two for a double click.
+pub fn press_slowly(tab: BrowserTab, labels: [Text]) {
+  for label in labels {
+    tab.click(label)
+    wait(1s)
+  }
+}
+
+pub fn send(tab: BrowserTab, name: Str, call: Str) {
+  tab.visit("/?call={call}&truck={named(name).number}")
+  press_slowly(tab, [css(".details button", text: "Send {name}")])
+}
+
+pub fn jobs(tab: BrowserTab) -> List<Text> { tab.texts(css(".jobs h3")) }

@@ -25,7 +25,7 @@ h2[tabindex] { outline: none }
   grid-template: "facets stage" auto "facets fleet" 1fr / 21rem minmax(0, 1fr);
 }
 
-.fleet { grid-area: fleet; padding: 0 var(--gutter) 3rem }
+.fleet { grid-area: fleet; padding: 0 var(--gutter) 3rem; outline: none }
 
 .pill {
   display: inline-flex;

@@ -1,4 +1,5 @@
 // What the caller has said so far, and what the dispatcher has arranged.
+import ./link
 import ./questions { Fact, Question, Situation, Trouble, Vehicle }
 
 // "Not sure" tells us nothing about the breakdown, but it does mean that the question was asked.
@@ -13,6 +14,11 @@ pub fn Answer.question(self) -> Question {
 
 pub fn Answer.label(self) -> Text {
   if self is :known(fact) { fact.label() } else { "Not sure" }
+}
+
+// A label that makes sense away from its question.
+pub fn Answer.full_label(self) -> Text {
+  if self is :not_sure(question) { "{question.topic}: Not sure" } else { @label() }
 }
 
 // The choices that the page offers for a question.
@@ -43,6 +49,16 @@ fn is_sure_to_be_possible(way: Workaround, answers: Map<Question, Answer>) -> Bo
 pub type Call { answers: Map<Question, Answer>, workarounds: Set<Workaround> = Set() }
   claim every question, answer in @answers { answer.question() == question }
   claim every way in @workarounds { is_sure_to_be_possible(way, @answers) }
+
+// A call is saved as it's written in an address. Unlike an address, it has to read back whole.
+pub Call is StandIn {
+  fn stand_in(self) -> Text { link.write(self) }
+
+  fn from_stand_in(take words: Text) -> Call? {
+    call = link.read(words)
+    if link.write(call) == words { call } else { none }
+  }
+}
 
 // A workaround lapses unless the answers still allow it.
 fn keeping_possible(take answers: Map<Question, Answer>, wanted: Set<Workaround>) -> Call {

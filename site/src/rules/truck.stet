@@ -1,4 +1,5 @@
 // A truck, and what its size and its gear let it cope with.
+import ./fleet
 import ./questions { Drive, Fact, Ground, Trouble, Vehicle }
 
 pub table Gear     | label: Str          | purpose: Str {
@@ -62,6 +63,13 @@ pub data Truck {
   gear: List<Gear>,
   // What an old hand would tell a new dispatcher about it.
   lore: Text,
+}
+
+// A truck is saved as its number in the fleet.
+pub Truck is StandIn {
+  fn stand_in(self) -> Int { @number }
+
+  fn from_stand_in(take number: Int) -> Truck? { fleet.numbered(number) }
 }
 
 pub fn Truck.has(self, gear: Gear) -> Bool { @gear.has(gear) }

@@ -31,10 +31,7 @@ pub view Details(truck: Truck) {
     <p class="muted">"{truck.role}, {truck.minutes_away} min away. {truck.lore}"</p>
     <Scene call={desk.current} truck={copy truck}/>
     <Reasons truck={truck} call={desk.current}/>
-    <Script truck={truck}/>
-    if desk.caller is not none {
-      <button class="primary" on.click={desk.send(truck)}>"Send {truck.name}"</button>
-    }
+    <Offer truck={truck}/>
     <div class="specs">
       <section>
         <h3>"Limits"</h3>
@@ -52,13 +49,23 @@ pub view Details(truck: Truck) {
   </dialog.Dialog>
 }
 
-pub view Script(truck: Truck) {
-  live sentence = script.sentence(truck, desk.current)
+// What to say of a truck, and the button that sends it. A trainee may send any truck.
+pub view Offer(truck: Truck) {
+  is_ready = desk.free.has(truck) and judge(truck, desk.current) == :will_work
 
+  <Script sentence={script.sentence(truck, desk.current)}/>
+  if is_ready or desk.caller is not none {
+    <button key={truck.number} class="primary" on.click={desk.send(truck)}>
+      "Send {truck.name}"
+    </button>
+  }
+}
+
+pub view Script(sentence: Text) {
   <div class="script">
     <p class="eyebrow"><Icon name={icons.headset}/>"Read to the caller"</p>
-    <button class="small" on.click={await copy_sentence(@sentence)}>"Copy"</button>
-    <q>{@sentence}</q>
+    <button class="small" on.click={await copy_sentence(sentence)}>"Copy"</button>
+    <q>{sentence}</q>
   </div>
 }
 

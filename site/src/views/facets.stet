@@ -75,9 +75,7 @@ view Choice(answer: Answer, counts_id: HtmlName) {
     <input
       type="radio"
       name="answer-{question.name}"
-      aria-label={
-        if answer is :not_sure(_) { "{question.topic}: Not sure" } else { answer.label() }
-      }
+      aria-label={answer.full_label()}
       aria-describedby={counts_id}
       checked={desk.current.answer(question) == answer}
       on.change={desk.record(answer)}

@@ -8,7 +8,7 @@ import ../rules/truck { Truck }
 import ../rules/verdict { Verdict }
 import ../rules/wording
 import ../rules/workarounds
-import ./details { Script }
+import ./details { Offer }
 import ./marks { Counts, CountsKey, GroupSizes, QuestionIcon }
 import ./training { CallerSays }
 
@@ -85,7 +85,7 @@ view Ready(best: Truck) {
   } else {
     <p>"The remaining maybes hang on what the caller isn't sure of."</p>
   }
-  <Script truck={best}/>
+  <Offer truck={best}/>
 }
 
 view DeadEnd() {

@@ -1,15 +1,7 @@
-import test_tabs { css, open_tab, role, wait }
-import ../reading { group_sizes, pick }
+import test_tabs { css, open_tab, role }
+import ../reading { group_sizes, jobs, pick, press_slowly, send }
 
 with test_tabs
-
-// A person pauses between presses, so the page doesn't take any two for a double click.
-fn press_slowly(tab: test_tabs.BrowserTab, labels: [Text]) {
-  for label in labels {
-    tab.click(label)
-    wait(1s)
-  }
-}
 
 test "a trainee hears a caller out, sends the right truck and takes the next call" {
   tab = open_tab("/?call=mud")
@@ -86,4 +78,26 @@ test "a link to a caller who doesn't exist is an ordinary call" {
 test "a dead end in practice sends the trainee back to the answers, and not for a taxi" {
   tab = open_tab("/?practice=1&call=breakdown.car.pavement.riders-5")
   expect tab.has_text(css(".prompt"), "check your answers") and tab.count(css(".replies")) == 0
+}
+
+test "practice treats every truck as free, and neither shows nor changes the board" {
+  tab = open_tab("/")
+  send(tab, "Zip", "battery.open_sky.pavement")
+  saved = tab.stored(:local, "board")
+  press_slowly(tab, ["Practice", "Skip", "Dead battery", "6 ft basement", "Pavement"])
+  expect tab.count(css(".board")) == 0 and tab.texts(css(".overview b")) == ["Send Zip."]
+  press_slowly(tab, ["Open Zip", "Send Zip"])
+  expect tab.texts(css("dialog h2")) == ["Good call!"]
+
+  press_slowly(tab, ["Back to this call", "Leave practice"])
+  expect jobs(tab) == ["Zip"] and tab.stored(:local, "board") == saved
+}
+
+test "in practice, the prompt's button leads to the debrief, and Back leads out of it" {
+  address = "/?practice=1&call=breakdown.car.eight_feet.pavement.riders-4"
+  tab = open_tab(address)
+  tab.click("Send Mother Goose")
+  expect tab.texts(css("dialog h2")) == ["Good call!"] and tab.stored(:local, "board") is none
+  tab.back()
+  expect tab.address() == address
 }

@@ -1,0 +1,95 @@
+import test_tabs { css, open_blank_tab, open_tab, role, wait }
+import ../reading { group_sizes, jobs, press_slowly, send }
+
+with test_tabs
+
+const dead_battery = "battery.open_sky.pavement"
+
+test "a double click sends one truck, lists its job and starts a new call" {
+  tab = open_tab("/?call={dead_battery}.unsure-drive")
+  expect tab.count(css(".board")) == 0
+  press_slowly(tab, ["Open Zip"])
+  tab.double_click("Send Zip")
+  expect tab.address() == "/?call=" and group_sizes(tab) == ["0", "14", "0"]
+  expect tab.texts(css(".board h2")) == ["Out on jobs"] and jobs(tab) == ["Zip"]
+  expect tab.count(css(".jobs .side-view")) == 1
+  expect tab.texts(css(".jobs .answers"))
+    == ["Dead battery · Open sky · Pavement · Driven wheels: Not sure"]
+  expect tab.texts(css(".jobs q")) == [
+    "I'm sending Zip, our coral scooter, which will be there in about 9 minutes to give you a jump start.",
+  ]
+}
+
+test "a maybe or a ruled-out truck has no button to send it" {
+  tab = open_tab("/")
+  for (number, name, can_go) in [(2, "Sparky", true), (12, "Pancake", false), (3, "Jimmy", false)] {
+    tab.visit("/?call={dead_battery}&truck={number}")
+    expect tab.is_visible("Send {name}") == can_go
+  }
+}
+
+test "a double click ends or reopens only one job" {
+  set_time_limit(120s)
+  tab = open_tab("/")
+  for name in ["Zip", "Sparky", "Billy Goat"] { send(tab, name, dead_battery) }
+  tab.double_click("Zip is back")
+  expect jobs(tab) == ["Sparky", "Billy Goat"]
+  wait(1s)
+  tab.double_click(css(".jobs li:first-child button", text: "Reopen"))
+  expect jobs(tab) == ["Billy Goat"] and tab.address() == "/?call={dead_battery}"
+}
+
+test "Back and “New call” leave a job alone, and “Reopen” brings back its whole call" {
+  call = "breakdown.suv.six_feet.pavement.rolling.all_wheel.riders-5"
+  tab = open_tab("/?call={call}")
+  press_slowly(tab, ["Call a taxi, and push it into the open", "Send Pancake"])
+  expect tab.has_text(css(".jobs .answers"), "riders · Riders go by taxi · Pushed into the open")
+  tab.back()
+  expect tab.address() == "/?call={call}.taxi.push" and jobs(tab) == ["Pancake"]
+
+  press_slowly(tab, ["New call", "Reopen"])
+  expect tab.count(css(".board")) == 0 and tab.address() == "/?call={call}.taxi.push"
+  expect tab.texts(css(".overview b")) == ["Send Pancake."]
+}
+
+test "a truck that's sent in one tab can't be sent in another, and no link has the board" {
+  set_time_limit(120s)
+  address = "/?call={dead_battery}&truck=1"
+  (first, second) = (open_tab(address), open_tab(address))
+  expect second.is_visible(role(:button, "Send Zip"))
+  first.click("Send Zip")
+  expect not second.is_visible(role(:button, "Send Zip")) and jobs(second) == ["Zip"]
+  first.reload()
+  expect jobs(first) == ["Zip"]
+  expect jobs(open_tab(second.address(), browser: "colleague")).is_empty()
+}
+
+const zips_job = `{"jobs":[{"id":"a","truck":1,"call":"lockout.pavement"}]}`
+const refusal = "The board had changed, so that wasn't done."
+
+test "a tab that hasn't heard of a job can't send its truck again" {
+  tab = open_tab("/?call={dead_battery}&truck=1")
+  tab.store(:local, "board", zips_job, is_heard: false)
+  tab.click("Send Zip")
+  expect tab.is_visible(refusal) and tab.address() == "/?call={dead_battery}&truck=1"
+  expect tab.texts(css(".jobs .answers")) == ["Locked out · Pavement"]
+}
+
+test "a tab that's out of date can't end or reopen the same truck's next job" {
+  set_time_limit(120s)
+  tab = open_tab("/")
+  send(tab, "Zip", "lockout.pavement")
+  tab.store(:local, "board", zips_job, is_heard: false)
+  tab.click(each("Zip is back", "Reopen"))
+  expect tab.is_visible(refusal) and jobs(tab) == ["Zip"] and tab.address() == "/?call="
+}
+
+test "a saved board that can't be read counts as empty" {
+  set_time_limit(120s)
+  tab = open_blank_tab()
+  tab.store(:local, "board", each("", "null", zips_job[..20], zips_job.replace("1", "99")))
+  tab.visit("/?call={dead_battery}")
+  expect tab.count(css(".board")) == 0
+  send(tab, "Zip", dead_battery)
+  expect jobs(tab) == ["Zip"]
+}
