@@ -104,7 +104,12 @@ fn check_facets(tab: BrowserTab, call: Call) {
     expect tab.texts(css("#facet-{way.fact.question().name} .arranged")) == [way.status]
   }
 
-  highlighted: List<Text> = if next_step(trucks, call) is :ask(next) { [next.wording] } else { [] }
+  highlighted: List<Text> = if next_step(trucks, trucks, call) is :ask(next) {
+    [next.wording]
+  } else {
+    []
+  }
+
   expect tab.texts(css(".suggested legend")) == highlighted
 }
 
@@ -121,7 +126,7 @@ fn check_overview(tab: BrowserTab, call: Call) {
 
 fn check_prompt(tab: BrowserTab, call: Call) {
   expect tab.texts(css(".prompt .arranged b")) == call.arranged().map(way => "{way.status}")
-  match next_step(trucks, call) {
+  match next_step(trucks, trucks, call) {
     :ask(question) | :revisit(question) => {
       expect tab.texts(css(".prompt h2")) == ["“{question.wording}”"]
       expect tab.texts(css(".payoff")) == [wording.payoff(trucks, call, question)]
@@ -134,6 +139,7 @@ fn check_prompt(tab: BrowserTab, call: Call) {
       expect tab.has_text(css(".prompt"), "No maybes are left") == not has_maybes(call)
       expect tab.texts(css(".prompt q")) == [sentence(truck, call)]
     }
+    :all_busy => expect false
     :dead_end => {
       var counts = ways_out(trucks, call).flat_map(way => sizes(call.arranging(way.workarounds)))
       if question_before_push(trucks, call) is some(question) {

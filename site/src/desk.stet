@@ -8,6 +8,7 @@ import ./rules/board { Board }
 import ./rules/call { Answer, Call, Workaround }
 import ./rules/callers
 import ./rules/fleet
+import ./rules/lineup
 import ./rules/link
 import ./rules/questions { Question }
 import ./rules/step { next_step }
@@ -21,7 +22,8 @@ pub live free = @board.free(fleet.trucks)
 
 pub live current = link.read(router.query("call") else "")
 pub live opened = truck_in_address("truck")
-pub live advice = next_step(fleet.trucks, @current)
+pub live advice = next_step(fleet.trucks, @free, @current)
+pub live must_wait = lineup.must_wait(fleet.trucks, @free, @current)
 pub live suggested = if @advice is :ask(question) { some(question) } else { none }
 
 pub live practice_number = practice_in_address()

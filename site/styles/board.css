@@ -29,3 +29,16 @@
 .board .backdrop { flex: none; width: 5.5rem; padding: 0; border-bottom-width: 4px; border-radius: 8px }
 .board .answers { font-size: 0.8rem }
 .board footer { display: flex; flex-wrap: wrap; gap: 0.4rem; margin-top: auto }
+
+.busy-mark {
+  width: fit-content;
+  padding: 0.1rem 0.5rem;
+  border-radius: 7px;
+  color: white;
+  background: light-dark(var(--navy), #4b587c);
+  font-size: 0.8rem;
+  font-weight: 600;
+  overflow-wrap: anywhere;
+}
+
+.truck > .busy-mark { margin: 0 0.75rem 0.4rem; padding-inline: 0.5rem }

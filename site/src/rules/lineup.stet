@@ -23,6 +23,27 @@ pub fn group(trucks: [Truck], call: Call, verdict: Verdict) -> List<Truck> {
   found
 }
 
+// A group as its cards are shown. The busy trucks follow the free ones.
+pub fn free_first(members: [Truck], free: [Truck]) -> List<Truck> {
+  claim is_permutation(result, members)
+  claim every later in 0..result.size {
+    every earlier in 0..later {
+      if free.has(result[later]) { free.has(result[earlier]) }
+    }
+  }
+
+  members.filter(truck => free.has(truck)) + members.filter(truck => not free.has(truck))
+}
+
+// Whether some truck will work, but none that's free will.
+pub fn must_wait(trucks: [Truck], free: [Truck], call: Call) -> Bool {
+  claim result
+    == (trucks.any(truck => judge(truck, call) == :will_work)
+      and free.all(truck => judge(truck, call) != :will_work))
+
+  best(trucks, call) is not none and best(free, call) is none
+}
+
 // The truck to recommend.
 pub fn best(trucks: [Truck], call: Call) -> Truck? {
   claim if result is some(truck) { trucks.has(truck) and judge(truck, call) == :will_work }

@@ -20,7 +20,7 @@ pub fn sentence(truck: Truck, call: Call) -> Text {
       and result.ends_with(" to {job(truck, call)}.{arrangements(truck, call)}")
   }
 
-  who = "{truck.name}, our {truck.paint.name} {truck.body.label}"
+  who = introduction(truck)
   match judge(truck, call) {
     :will_work => "I'm sending {who}, which will be there in about {truck.minutes_away} minutes to {job(truck, call)}.{arrangements(truck, call)}"
     :might_work => {
@@ -33,6 +33,21 @@ pub fn sentence(truck: Truck, call: Call) -> Text {
     }
   }
 }
+
+// What to read to the caller who's on the line, who mustn't be promised someone else's truck.
+pub fn offer(truck: Truck, free: [Truck], call: Call) -> Text {
+  claim if judge(truck, call) == :will_work and not free.has(truck) {
+    result.starts_with("{truck.name}, our ")
+      and result.ends_with(", can do this, but is busy with another call.")
+  } else {
+    result == sentence(truck, call)
+  }
+
+  if free.has(truck) or judge(truck, call) != :will_work { return sentence(truck, call) }
+  "{introduction(truck)}, can do this, but is busy with another call."
+}
+
+fn introduction(truck: Truck) -> Text { "{truck.name}, our {truck.paint.name} {truck.body.label}" }
 
 // The caller only knows what's read to them. If they do just that, the promised truck can help.
 pub proof fn doing_as_told_is_enough(truck: Truck, call: Call, stranded: Situation) {

@@ -58,3 +58,12 @@ test "each unknown and each excuse is put in its own words" {
     "because it can't fix that at the roadside, it isn't built to tow your vehicle, it's too tall for your ceiling, it would get stuck on the way in, it needs wheels that roll, its tow would harm your transmission and its cab can't seat everyone."
   )
 }
+
+test "a busy truck isn't promised, and what's said of one that isn't certain doesn't change" {
+  zip = named("Zip")
+  expect offer(zip, [], link.read("battery.pavement.taxi"))
+    == "Zip, our coral scooter, can do this, but is busy with another call."
+  for call in ["battery", "mud"] {
+    expect offer(zip, [], link.read(call)) == said_of("Zip", call)
+  }
+}

@@ -1,25 +1,32 @@
 // What the dispatcher should do next.
 import ./call { Call }
-import ./lineup { best }
+import ./lineup { best, must_wait }
 import ./questions { Question }
 import ./reasons { doubts }
 import ./suggestion { is_useful, next_question, question_to_revisit }
 import ./truck { Truck }
 import ./verdict { judge }
 
-pub type Step = ask(Question) | send(Truck) | revisit(Question) | dead_end
+pub type Step = ask(Question) | send(Truck) | revisit(Question) | all_busy | dead_end
 
-pub fn next_step(trucks: [Truck], call: Call) -> Step {
+pub fn next_step(trucks: [Truck], free: [Truck], call: Call) -> Step {
+  require every truck in free { trucks.has(truck) }
+
   spec has_nothing_to_ask = next_question(trucks, call) is none
+  spec has_free_hope = any truck in free { judge(truck, call) != :ruled_out }
 
   claim never panics
   claim terminates
   claim match result {
     :ask(question) => next_question(trucks, call) == question
-    :send(truck) => has_nothing_to_ask and best(trucks, call) == truck
+    :send(truck) => has_nothing_to_ask and best(free, call) == truck
+    :revisit(question) if has_free_hope => has_nothing_to_ask
+      and best(free, call) is none
+      and question_to_revisit(free, call) == question
     :revisit(question) => has_nothing_to_ask
       and best(trucks, call) is none
       and question_to_revisit(trucks, call) == question
+    :all_busy => has_nothing_to_ask and not has_free_hope and must_wait(trucks, free, call)
     :dead_end => has_nothing_to_ask
   }
 
@@ -44,7 +51,9 @@ pub fn next_step(trucks: [Truck], call: Call) -> Step {
   }
 
   if next_question(trucks, call) is some(question) { return :ask(question) }
-  if best(trucks, call) is some(truck) { return :send(truck) }
+  if best(free, call) is some(truck) { return :send(truck) }
+  if question_to_revisit(free, call) is some(question) { return :revisit(question) }
+  if must_wait(trucks, free, call) { return :all_busy }
   if question_to_revisit(trucks, call) is some(question) { return :revisit(question) }
 
   prove every question: Question {

@@ -1,5 +1,5 @@
-import test_tabs { css, open_blank_tab, open_tab, role, wait }
-import ../reading { group_sizes, jobs, press_slowly, send }
+import test_tabs { BrowserTab, css, open_blank_tab, open_tab, role, wait }
+import ../reading { certain, group_sizes, jobs, press_slowly, send }
 
 with test_tabs
 
@@ -18,6 +18,31 @@ test "a double click sends one truck, lists its job and starts a new call" {
   expect tab.texts(css(".jobs q")) == [
     "I'm sending Zip, our coral scooter, which will be there in about 9 minutes to give you a jump start.",
   ]
+}
+
+test "a truck that's out keeps its verdict, but goes last and isn't recommended until it's back" {
+  set_time_limit(120s)
+  first = open_tab("/")
+  send(first, "Zip", dead_battery)
+  press_slowly(first, ["Dead battery", "Open sky", "Pavement", "Zip"])
+  check_zip_is_out(first)
+  first.reload()
+  check_zip_is_out(first)
+  second = open_tab(first.address())
+  check_zip_is_out(second)
+
+  press_slowly(first, ["Close", "Zip is back"])
+  for tab in [first, second] { expect tab.texts(css(".overview b")) == ["Send Zip."] }
+}
+
+fn check_zip_is_out(tab: BrowserTab) {
+  expect group_sizes(tab) == ["4", "8", "2"] and tab.texts(css(".overview b")) == ["Send Sparky."]
+  expect tab.texts(css(".prompt h2")) == ["“What are you driving?”"]
+  expect certain(tab) == ["Sparky", "Captain Hook", "Billy Goat", "Zip"]
+  expect tab.texts(css("#truck-1 .busy-mark")) == ["Out on a job"]
+  expect tab.count(css(".truck .busy-mark")) == 1 and tab.count(css(".details .primary")) == 0
+  expect tab.texts(css(".details q"))
+    == ["Zip, our coral scooter, can do this, but is busy with another call."]
 }
 
 test "a maybe or a ruled-out truck has no button to send it" {
@@ -46,6 +71,7 @@ test "Back and “New call” leave a job alone, and “Reopen” brings back it
   expect tab.has_text(css(".jobs .answers"), "riders · Riders go by taxi · Pushed into the open")
   tab.back()
   expect tab.address() == "/?call={call}.taxi.push" and jobs(tab) == ["Pancake"]
+  expect tab.texts(css(".overview b")) == ["Send Dolly."]
 
   press_slowly(tab, ["New call", "Reopen"])
   expect tab.count(css(".board")) == 0 and tab.address() == "/?call={call}.taxi.push"
@@ -59,6 +85,7 @@ test "a truck that's sent in one tab can't be sent in another, and no link has t
   expect second.is_visible(role(:button, "Send Zip"))
   first.click("Send Zip")
   expect not second.is_visible(role(:button, "Send Zip")) and jobs(second) == ["Zip"]
+  expect second.texts(css(".details .busy-mark")) == ["Out on a job"]
   first.reload()
   expect jobs(first) == ["Zip"]
   expect jobs(open_tab(second.address(), browser: "colleague")).is_empty()

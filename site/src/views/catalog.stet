@@ -8,7 +8,7 @@ import ../rules/reasons { doubts, objections }
 import ../rules/truck { Truck }
 import ../rules/verdict { Verdict, judge }
 import ../rules/wording
-import ./marks { VerdictIcon }
+import ./marks { BusyMark, VerdictIcon }
 
 table meaning(verdict: Verdict, is_empty: Bool) -> Str {
   :will_work  | false => "Whatever the other answers turn out to be."
@@ -24,7 +24,7 @@ pub view Catalog() {
 }
 
 view Group(verdict: Verdict) {
-  live trucks = lineup.group(fleet.trucks, desk.current, verdict)
+  live trucks = lineup.free_first(lineup.group(fleet.trucks, desk.current, verdict), desk.free)
 
   <section class="group is-{verdict.name}">
     <header>
@@ -48,6 +48,7 @@ view Card(truck: Truck) {
       </button>
     </h3>
     <p class="role muted">"{truck.role} · {truck.minutes_away} min"</p>
+    <BusyMark truck={truck}/>
     <Reasons truck={truck} call={desk.current}/>
   </li>
 }

@@ -11,7 +11,7 @@ import ../rules/truck { Truck }
 import ../rules/verdict { Stage, judge, judge_listed_limit, stage_of }
 import ../rules/wording
 import ./catalog { Reasons }
-import ./marks { VerdictBadge, VerdictIcon }
+import ./marks { BusyMark, VerdictBadge, VerdictIcon }
 
 pub view Details(truck: Truck) {
   live verdict = judge(truck, desk.current)
@@ -28,6 +28,7 @@ pub view Details(truck: Truck) {
         <Icon name={icons.x}/>
       </button>
     </header>
+    <BusyMark truck={truck}/>
     <p class="muted">"{truck.role}, {truck.minutes_away} min away. {truck.lore}"</p>
     <Scene call={desk.current} truck={copy truck}/>
     <Reasons truck={truck} call={desk.current}/>
@@ -53,7 +54,7 @@ pub view Details(truck: Truck) {
 pub view Offer(truck: Truck) {
   is_ready = desk.free.has(truck) and judge(truck, desk.current) == :will_work
 
-  <Script sentence={script.sentence(truck, desk.current)}/>
+  <Script sentence={script.offer(truck, desk.free, desk.current)}/>
   if is_ready or desk.caller is not none {
     <button key={truck.number} class="primary" on.click={desk.send(truck)}>
       "Send {truck.name}"

@@ -5,6 +5,7 @@ import ../rules/call { Answer }
 import ../rules/fleet
 import ../rules/lineup { count_after }
 import ../rules/questions { Question }
+import ../rules/truck { Truck }
 import ../rules/verdict { Verdict }
 
 pub view VerdictIcon(verdict: Verdict) {
@@ -17,6 +18,10 @@ pub view VerdictIcon(verdict: Verdict) {
 
 pub view VerdictBadge(verdict: Verdict) {
   <span class="pill is-{verdict.name}"><VerdictIcon verdict={verdict}/>{verdict.label}</span>
+}
+
+pub view BusyMark(truck: Truck) {
+  if desk.board.is_out(truck) { <p class="busy-mark">"Out on a job"</p> }
 }
 
 pub view QuestionIcon(question: Question) {

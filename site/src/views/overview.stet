@@ -1,4 +1,4 @@
-// The picture of the call, with the truck to send once one is certain.
+// The picture of the call, with the truck to send once a free one is certain.
 import ../art/scene { Scene }
 import ../desk
 import ../rules/fleet
@@ -6,7 +6,7 @@ import ../rules/lineup
 import ../rules/wording
 
 pub view Overview() {
-  live best = lineup.best(fleet.trucks, desk.current)
+  live best = lineup.best(desk.free, desk.current)
 
   <figure class="overview">
     <Scene call={desk.current} truck={@best}/>
@@ -15,6 +15,8 @@ pub view Overview() {
         if @best is some(truck) {
           <b>"Send {truck.name}. "</b>
           "{wording.plan(truck, desk.current)}, and is {truck.minutes_away} min away."
+        } else if desk.must_wait {
+          <b>"Every truck that will work is busy."</b>
         } else if lineup.group(fleet.trucks, desk.current, :might_work).is_empty() {
           <b>"Every truck is ruled out."</b>
         } else {

@@ -31,6 +31,7 @@ pub view Prompt() {
         question={question}
         lead="They weren't sure. Help them check"
       />
+      :all_busy => <AllBusy/>
       :dead_end => <DeadEnd/>
     }
   </section>
@@ -88,6 +89,12 @@ view Ready(best: Truck) {
   <Offer truck={best}/>
 }
 
+view AllBusy() {
+  <p class="eyebrow">"Nothing more to ask"</p>
+  <h2>"No free truck can do this one."</h2>
+  <WaysOut trucks={desk.free}/>
+}
+
 view DeadEnd() {
   live ways = workarounds.ways_out(fleet.trucks, desk.current)
   live unknown = workarounds.question_before_push(fleet.trucks, desk.current)
@@ -101,7 +108,19 @@ view DeadEnd() {
 
   if workarounds.must_pass_on(fleet.trucks, desk.current) {
     <p>"Check the answers with the caller. If they're right, pass the call to another company."</p>
-  } else if not @ways.is_empty() {
+  }
+
+  <WaysOut trucks={fleet.trucks}/>
+  if @ways.is_empty() and @unknown is some(question) and desk.current.answer(question) is not none {
+    <p>"If they can't find out, pass the call to another company."</p>
+  }
+}
+
+// What would put one of these trucks back in the running. The counts cover the whole fleet.
+view WaysOut(trucks: List<Truck>) {
+  live ways = workarounds.ways_out(trucks, desk.current)
+
+  if not @ways.is_empty() {
     <p>"But the situation could be changed:"</p>
     <div class="replies ways">
       for way in @ways {
@@ -119,11 +138,8 @@ view DeadEnd() {
     </div>
   }
 
-  if @unknown is some(question) {
+  if workarounds.question_before_push(trucks, desk.current) is some(question) {
     <p>"If it can be pushed into the open, that would help. Ask: "<q>{question.wording}</q></p>
     <Replies key={question} question={question}/>
-    if @ways.is_empty() and desk.current.answer(question) is not none {
-      <p>"If they can't find out, pass the call to another company."</p>
-    }
   }
 }

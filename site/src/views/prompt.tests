@@ -1,5 +1,5 @@
 import test_tabs { css, open_tab, wait }
-import ../reading { certain, group_sizes, pick }
+import ../reading { certain, group_sizes, pick, press_slowly, send }
 
 with test_tabs
 
@@ -154,4 +154,50 @@ test "the keyboard keeps its place from one question to the next" {
   tab.press_in("Answer: Pavement", "enter")
   tab.press("tab")
   expect tab.is_focused("Answer: Open sky")
+}
+
+test "when the one truck that will work is out, a taxi lets a free one go" {
+  call = "breakdown.suv.open_sky.pavement.rolling.all_wheel.riders-4"
+  tab = open_tab("/?call={call}")
+  press_slowly(tab, ["Send Waffle"])
+  tab.back()
+  expect group_sizes(tab) == ["1", "0", "13"] and tab.count(css(".scene .side-view")) == 0
+  expect tab.texts(css(".overview p")) == ["Every truck that will work is busy."]
+  expect tab.texts(css(".ways b")) == ["5", "0", "9"]
+
+  tab.click("Call a taxi for the riders")
+  expect tab.texts(css(".prompt q")) == [
+    "I'm sending Pancake, our orange flatbed, which will be there in about 23 minutes to carry it to a shop. A taxi will come for the riders.",
+  ]
+}
+
+test "when the one truck that will work is out, a “not sure” is revisited for a free one" {
+  set_time_limit(120s)
+  call = "breakdown.car.eight_feet.pavement.rolling.unsure-drive.riders-2"
+  tab = open_tab("/")
+  send(tab, "Mother Goose", call)
+  tab.visit("/?call={call}")
+  expect group_sizes(tab) == ["1", "1", "12"]
+  expect tab.texts(css(".prompt h2")) == ["“Which wheels are driven?”"]
+
+  tab.click("Front-wheel drive")
+  expect tab.texts(css(".overview b")) == ["Send Captain Hook."]
+  expect tab.texts(css(".prompt h2")) == ["2 trucks will work."]
+  tab.click("All-wheel drive")
+  expect tab.is_visible("Call a taxi for the riders") and tab.is_visible("Push it into the open")
+}
+
+test "a caller whom a busy truck can help is never passed on" {
+  set_time_limit(120s)
+  call = "breakdown.car.eight_feet.pavement.unsure-wheels.all_wheel.riders-4"
+  tab = open_tab("/")
+  send(tab, "Mother Goose", call)
+  send(tab, "Dolly", "breakdown.car.open_sky.pavement.riders-1")
+  tab.visit("/?call={call}")
+  expect tab.has_text(css(".prompt"), "Do the wheels roll?") and tab.count(css(".ways")) == 0
+  expect not tab.has_text(css(".prompt"), "another company")
+
+  tab.click("Answer: Wheels won't roll")
+  expect tab.texts(css(".prompt h2")) == ["No free truck can do this one."]
+  expect tab.count(css(".replies")) == 0 and not tab.has_text(css(".prompt"), "another company")
 }

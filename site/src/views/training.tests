@@ -48,6 +48,7 @@ test "a long debrief opens at its verdict" {
 }
 
 test "a good call would have been only luck without any answer that it needed" {
+  set_time_limit(120s)
   tab = open_tab("/")
   for (caller, call, truck) in [
     (3, "motorhome.open_sky.gravel.rolling.riders-2", 14),
@@ -81,11 +82,13 @@ test "a dead end in practice sends the trainee back to the answers, and not for 
 }
 
 test "practice treats every truck as free, and neither shows nor changes the board" {
+  set_time_limit(120s)
   tab = open_tab("/")
   send(tab, "Zip", "battery.open_sky.pavement")
   saved = tab.stored(:local, "board")
   press_slowly(tab, ["Practice", "Skip", "Dead battery", "6 ft basement", "Pavement"])
-  expect tab.count(css(".board")) == 0 and tab.texts(css(".overview b")) == ["Send Zip."]
+  expect tab.count(css(".board, .busy-mark")) == 0
+    and tab.texts(css(".overview b")) == ["Send Zip."]
   press_slowly(tab, ["Open Zip", "Send Zip"])
   expect tab.texts(css("dialog h2")) == ["Good call!"]
 
