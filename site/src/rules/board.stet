@@ -1,14 +1,18 @@
-// The trucks that are out on jobs.
+// The trucks that are out on jobs, and the callers who are on hold for one.
 import json { Json }
 import ./call { Call }
+import ./callback
+import ./lineup { best, must_wait }
 import ./truck { Truck }
 import ./verdict { judge }
 
 // The id lets a tab that's out of date tell this job from the same truck's next one.
-pub data Job is Json { key id: Text, truck: Truck, call: Call }
+pub data Job is Json { key id: Text, truck: Truck, call: Call, number: callback.Number? = none }
 
-// A saved board that breaks one of these claims can't be read.
-pub type Board { pub readonly jobs: List<Job> }
+pub data Held is Json { key id: Text, number: callback.Number, call: Call }
+
+// Both lists have the oldest first. A saved board that breaks one of these claims can't be read.
+pub type Board { pub readonly jobs: List<Job>, pub readonly held: List<Held> = [] }
   claim every job in @jobs { judge(job.truck, job.call) == :will_work }
   // allow(slow-guard): Jobs don't outnumber trucks, and a longer list fails at its first repeat.
   claim every later in 0..@jobs.size {
@@ -16,27 +20,75 @@ pub type Board { pub readonly jobs: List<Job> }
       @jobs[earlier].truck != @jobs[later].truck and @jobs[earlier].id != @jobs[later].id
     }
   }
+  // allow(slow-guard): Each held call is one that the dispatcher took by hand.
+  claim every later in 0..@held.size {
+    every earlier in 0..later { @held[earlier].id != @held[later].id }
+  }
+  // allow(slow-guard): Jobs don't outnumber trucks.
+  claim every job in @jobs {
+    every waiting in @held { job.id != waiting.id }
+  }
 
 pub Board is Json
 
 pub fn Board.new() -> Board {
-  claim result.is_empty()
+  claim result.jobs.is_empty() and result.held.is_empty()
 
   Board { jobs: [] }
 }
 
-pub fn Board.is_empty(self) -> Bool { @jobs.is_empty() }
-
 pub fn Board.is_out(self, truck: Truck) -> Bool { @jobs.any(job => job.truck == truck) }
 
-fn Board.has(self, id: Str) -> Bool { @jobs.any(job => job.id == id) }
+fn Board.has(self, id: Str) -> Bool {
+  @jobs.any(job => job.id == id) or @held.any(waiting => waiting.id == id)
+}
+
+// The truck that's kept for each held call. It isn't saved, so it can't fall out of date.
+pub fn Board.kept(self, trucks: [Truck]) -> List<Truck?> {
+  claim result.size == @held.size
+  claim every place in 0..result.size {
+    is_fair_pick(result[place], @held[place].call, trucks, self, result[..place])
+  }
+
+  var left = trucks.filter(truck => not @is_out(truck)), kept = List<Truck?>()
+  for waiting in @held {
+    pick = best(left, waiting.call)
+    left.retain(truck => pick != truck)
+    kept.push(pick)
+  }
+
+  kept
+}
+
+// Whether this is the best truck that will work and is neither out nor kept for an older call.
+spec fn is_fair_pick(
+  pick: Truck?,
+  call: Call,
+  trucks: [Truck],
+  board: Board,
+  older: [Truck?],
+) -> Bool {
+  truck = pick else return every other in trucks { not could_go(other, call, board, older) }
+
+  trucks.has(truck) and could_go(truck, call, board, older) and every other in trucks {
+    if could_go(other, call, board, older) { not lineup.is_better(other, truck, call) }
+  }
+}
+
+spec fn could_go(truck: Truck, call: Call, board: Board, older: [Truck?]) -> Bool {
+  judge(truck, call) == :will_work
+    and not older.has(some(truck))
+    and every job in board.jobs { job.truck != truck }
+}
 
 pub fn Board.free(self, trucks: [Truck]) -> List<Truck> {
   claim every truck: Truck {
-    result.has(truck) == (trucks.has(truck) and not @is_out(truck))
+    result.has(truck)
+      == (trucks.has(truck) and not @is_out(truck) and not @kept(trucks).has(some(truck)))
   }
 
-  trucks.filter(truck => not @is_out(truck))
+  kept = @kept(trucks)
+  trucks.filter(truck => not @is_out(truck) and kept.all(pick => pick != truck))
 }
 
 // Each change returns whether it was made.
@@ -44,7 +96,7 @@ pub fn Board.send(edit self, trucks: [Truck], id: Str, truck: Truck, call: Call)
   claim result
     == (judge(truck, call) == :will_work and old @free(trucks).has(truck) and not old @has(id))
   claim if result {
-    identical(@jobs, old @jobs + [Job { id, truck, call }])
+    identical(@jobs, old @jobs + [Job { id, truck, call }]) and identical(@held, old @held)
   } else {
     identical(self, old self)
   }
@@ -54,11 +106,55 @@ pub fn Board.send(edit self, trucks: [Truck], id: Str, truck: Truck, call: Call)
   true
 }
 
+pub fn Board.hold(
+  edit self,
+  trucks: [Truck],
+  id: Str,
+  number: callback.Number,
+  call: Call,
+) -> Bool {
+  claim result == (must_wait(trucks, old @free(trucks), call) and not old @has(id))
+  claim if result {
+    identical(@held, old @held + [Held { id, number, call }]) and identical(@jobs, old @jobs)
+  } else {
+    identical(self, old self)
+  }
+
+  if not must_wait(trucks, @free(trucks), call) or @has(id) { return false }
+  @held.push(Held { id, number, call })
+  true
+}
+
+// The dispatcher has read out this truck's name, so no other will do.
+pub fn Board.send_kept(edit self, trucks: [Truck], id: Str, truck: Truck) -> Bool {
+  spec was = old self
+
+  claim result == any place in 0..was.held.size {
+    was.held[place].id == id and was.kept(trucks)[place] == truck
+  }
+
+  claim result or identical(self, was)
+  claim every place, waiting in was.held {
+    if result and waiting.id == id {
+      identical(@jobs, was.jobs + [Job { id, truck, call: waiting.call, number: waiting.number }])
+        and identical(@held, was.held.without(place))
+    }
+  }
+
+  place = @held.find_where(waiting => waiting.id == id) else return false
+  if @kept(trucks)[place] != truck { return false }
+  waiting = @held.remove(place)
+  @jobs.push(Job { id, truck, call: waiting.call, number: waiting.number })
+  true
+}
+
 pub fn Board.remove(edit self, id: Str) -> Bool {
   claim result == old @has(id)
   claim identical(@jobs, old @jobs.filter(job => job.id != id))
+  claim identical(@held, old @held.filter(waiting => waiting.id != id))
 
   was_listed = @has(id)
   @jobs.retain(job => job.id != id)
+  @held.retain(waiting => waiting.id != id)
   was_listed
 }

@@ -19,11 +19,12 @@ test "only a free truck that will work is sent" {
   expect board.send(trucks, "b", named("Zip"), call)
 }
 
-const saved = `{"jobs":[{"id":"a","truck":1,"call":"battery.pavement.unsure-drive.taxi"}]}`
+const saved = `{"jobs":[{"id":"a","truck":1,"call":"battery.pavement.unsure-drive.taxi"}],"held":[{"id":"b","number":"555","call":"battery.six_feet.pavement"}]}`
 
 test "a board is saved by its trucks' numbers and its calls' words" {
-  expect json.encode(with_zip_out()) == saved
-  expect json.try_decode<Board>(saved) == with_zip_out()
+  var board = with_zip_out()
+  expect board.hold(trucks, "b", "555", link.read("battery.six_feet.pavement"))
+  expect json.encode(board) == saved and json.try_decode<Board>(saved) == board
 }
 
 test "a saved board that's damaged, or that breaks a rule, can't be read" {
@@ -32,8 +33,111 @@ test "a saved board that's damaged, or that breaks a rule, can't be read" {
     (`"truck":1`, `"truck":3`),
     ("taxi", "tax"),
     (".pavement", ""),
-    ("}]", `},{"id":"b","truck":1,"call":"lockout.pavement"}]`),
-    ("}]", `},{"id":"a","truck":2,"call":"fuel.open_sky.pavement"}]`),
+    ("}],", `},{"id":"c","truck":1,"call":"lockout.pavement"}],`),
+    ("}],", `},{"id":"a","truck":2,"call":"fuel.open_sky.pavement"}],`),
+    ("}]}", `},{"id":"b","number":"556","call":"battery.pavement"}]}`),
+    (`"b"`, `"a"`),
+    ("555", ""),
   )
   expect json.try_decode<Board>(saved.replace(part, damage)) is none
+}
+
+test "a kept truck goes only to its own caller, and a call is held only if it has to wait" {
+  var board = with_zip_out()
+  (zip, basement) = (named("Zip"), link.read("battery.six_feet.pavement"))
+  for call in ["battery.open_sky.pavement", "battery", "breakdown.motorhome.mud"] {
+    expect not board.hold(trucks, "b", "555", link.read(call))
+  }
+
+  expect board.hold(trucks, "b", "555", basement) and board.hold(trucks, "c", "555", basement)
+  expect board.kept(trucks) == [none, none] and not board.send_kept(trucks, "b", zip)
+
+  expect board.remove("a") and board.kept(trucks) == [some(zip), none]
+  expect not board.send(trucks, "d", zip, basement) and not board.send_kept(trucks, "c", zip)
+  expect board.send_kept(trucks, "b", zip) and not board.send_kept(trucks, "b", zip)
+  expect board.jobs == [Job { id: "b", truck: zip, call: basement, number: "555" }]
+}
+
+// The model knows nothing of verdicts. Each call lists the trucks that will work, the best first.
+table Story | words: Str                                       | able: List<Text> {
+  stuck_suv | "breakdown.suv.open_sky.pavement.stuck.riders-3" | ["Waffle", "Mudlark"]
+  in_mud    | "breakdown.car.open_sky.mud.riders-1"            | ["Mudlark"]
+  family    | "breakdown.car.open_sky.pavement.riders-4"       | ["Mother Goose", "Waffle"]
+  no_tire   | "no_spare.suv.open_sky.pavement.stuck.riders-3"  | ["Donut", "Waffle", "Mudlark"]
+  hopeless  | "breakdown.motorhome.open_sky.mud"               | []
+}
+
+type Slot = Int where 0 <= it <= 3
+
+type Move =
+  | take_call(Story)
+  | try_truck(Story, Slot)
+  | call_back(Slot, Slot)
+  | end(Slot)
+  | reopen(Slot)
+
+const crew: List<Text> = ["Waffle", "Mudlark", "Mother Goose", "Donut"]
+
+type Model { out: List<(Text, Text)> = [], waiting: List<(Text, Story)> = [] }
+
+fn Model.kept(self) -> List<Text?> {
+  var kept = List<Text?>()
+  for (_, story) in @waiting {
+    kept.push(
+      story.able.first_where(name => @out.all(job => job.1 != name) and not kept.has(some(name)))
+    )
+  }
+
+  kept
+}
+
+fn Model.is_free(self, name: Text) -> Bool {
+  @out.all(job => job.1 != name) and not @kept().has(some(name))
+}
+
+fn make_move(edit board: Board, edit model: Model, id: Text, move: Move) {
+  match move {
+    :take_call(story) => {
+      free = story.able.first_where(name => model.is_free(name))
+      waits = free is none and not story.able.is_empty()
+      expect board.hold(trucks, id, "555", link.read(story.words)) == waits
+      if waits { model.waiting.push((id, story)) }
+      if free is some(name) {
+        expect board.send(trucks, id, named(name), link.read(story.words))
+        model.out.push((id, name))
+      }
+    }
+    :try_truck(story, slot) => {
+      goes = story.able.has(crew[slot]) and model.is_free(crew[slot])
+      expect board.send(trucks, id, named(crew[slot]), link.read(story.words)) == goes
+      if goes { model.out.push((id, crew[slot])) }
+    }
+    :call_back(place, slot) if place < model.waiting.size => {
+      goes = model.kept()[place] == crew[slot]
+      expect board.send_kept(trucks, model.waiting[place].0, named(crew[slot])) == goes
+      if goes { model.out.push((model.waiting.remove(place).0, crew[slot])) }
+    }
+    :end(place) if place < model.out.size => expect board.remove(model.out.remove(place).0)
+    :reopen(place) if place < model.waiting.size =>
+      expect board.remove(model.waiting.remove(place).0)
+    else => expect not board.remove(id)
+  }
+}
+
+test "the board agrees with a plain model, and reads back once it's saved" (moves: List<Move>) {
+  set_time_limit(120s)
+  var board = Board(), model = Model {}
+
+  // A rush of calls comes first, so that even a few moves meet a queue.
+  rush =
+    [Story.stuck_suv, :in_mud, :family, :stuck_suv, :in_mud].map(story => Move.take_call(story))
+  for turn, move in rush + moves {
+    make_move(edit board, edit model, "{turn}", move)
+    expect board.jobs.map(job => (job.id, job.truck.name)) == model.out
+    expect board.held.map(waiting => waiting.id) == model.waiting.map(waiting => waiting.0)
+    expect board.kept(trucks).map(pick => pick?.name) == model.kept()
+    expect board.free(trucks) == trucks.filter(truck => model.is_free(truck.name))
+  }
+
+  expect json.try_decode<Board>(json.encode(board)) == board
 }

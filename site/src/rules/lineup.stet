@@ -58,7 +58,7 @@ pub fn best(trucks: [Truck], call: Call) -> Truck? {
   group(trucks, call, :will_work).first()
 }
 
-spec fn is_better(truck: Truck, other: Truck, call: Call) -> Bool {
+pub spec fn is_better(truck: Truck, other: Truck, call: Call) -> Bool {
   if is_sure_to_fix(truck, call) != is_sure_to_fix(other, call) {
     return is_sure_to_fix(truck, call)
   }
