@@ -6,6 +6,7 @@ import storage
 import widgets/toasts
 import ./rules/board { Board }
 import ./rules/call { Answer, Call, Workaround }
+import ./rules/callback
 import ./rules/callers
 import ./rules/fleet
 import ./rules/lineup
@@ -18,7 +19,11 @@ live saved = storage.slot("board", Board())
 
 // Practice has the whole fleet to itself.
 pub live board = if @practice_number is none { @saved.value } else { Board() }
+pub live kept = @board.kept(fleet.trucks)
 pub live free = @board.free(fleet.trucks)
+
+// A reopened call replaces the one on the desk, and mustn't inherit a number that was typed for it.
+pub var calls_reopened = 0
 
 pub live current = link.read(router.query("call") else "")
 pub live opened = truck_in_address("truck")
@@ -81,10 +86,21 @@ fn debrief(number: Int, truck: Truck) {
   if @opened is none { router.step(address) } else { router.replace(address) }
 }
 
+pub fn hold(number: callback.Number) {
+  (id, call) = (page.uuid(), @current)
+  if change_board(it => it.hold(fleet.trucks, id, number, call)) { start_new_call() }
+}
+
+pub fn send_kept(id: Str, truck: Truck) {
+  _ = change_board(it => it.send_kept(fleet.trucks, id, truck))
+}
+
 pub fn end_job(id: Str) { _ = change_board(it => it.remove(id)) }
 
 pub fn reopen(id: Str, call: Call) {
-  if change_board(it => it.remove(id)) { router.push(address_of(call)) }
+  if not change_board(it => it.remove(id)) { return }
+  @calls_reopened += 1
+  router.push(address_of(call))
 }
 
 // A change is tried on the newest saved board, which this tab may not have drawn yet.

@@ -1,5 +1,6 @@
 // Text can be on the page and still be out of sight, so these tests measure where things are.
 import test_tabs { BrowserTab, css, open_tab, wait }
+import ./reading { hold, press_slowly, send }
 
 with test_tabs
 
@@ -64,4 +65,31 @@ test "every control that the keyboard reaches in a dialog is in sight" {
 
     tab.press("tab")
   }
+}
+
+fn has_question_in_sight(tab: BrowserTab, height: F64) -> Bool {
+  (question, replies) = (tab.bounding_box(css(".prompt h2")), tab.bounding_box(css(".replies")))
+  question.y >= 0.0 and replies.y + replies.height <= height
+}
+
+test "on a phone, the board and the hold never push the question off the first screen" {
+  set_time_limit(120s)
+  basement = "battery.six_feet.pavement"
+  tab = open_tab("/?call={basement}")
+  tab.resize(360, 640)
+  press_slowly(tab, ["Zip", "Send Zip"])
+  expect has_question_in_sight(tab, 640.0)
+
+  hold(tab, "W".repeat(40), basement)
+  expect has_question_in_sight(tab, 640.0)
+  send(tab, "Sparky", "battery.open_sky.pavement")
+  press_slowly(tab, ["Zip is back"])
+  tab.visit("/?call={basement}")
+  expect tab.is_visible("Put on hold") and has_question_in_sight(tab, 640.0)
+  expect not tab.overflows_horizontally(css("html"))
+
+  press_slowly(tab, [css(".jobs button", text: "Reopen")])
+  expect has_question_in_sight(tab, 640.0)
+  tab.click("Zip")
+  expect not tab.overflows_horizontally(css(".details"))
 }

@@ -32,3 +32,11 @@ pub fn send(tab: BrowserTab, name: Str, call: Str) {
 }
 
 pub fn jobs(tab: BrowserTab) -> List<Text> { tab.texts(css(".jobs h3")) }
+
+pub fn hold(tab: BrowserTab, number: Str, call: Str) {
+  tab.visit("/?call={call}")
+  tab.type("Number to call back", number)
+  press_slowly(tab, ["Put on hold"])
+}
+
+pub fn on_hold(tab: BrowserTab) -> List<Text> { tab.texts(css(".held h3")) }

@@ -22,13 +22,31 @@
   background: var(--panel);
   font-size: 0.88rem;
   line-height: 1.35;
+  overflow-wrap: anywhere;
 }
+
+.board li.ready { border-color: #3fa85a; box-shadow: 0 0 0 1px #3fa85a }
 
 .board header { display: flex; align-items: center; gap: 0.75rem }
 .board h3 { font-size: 1.05rem; font-weight: 800 }
 .board .backdrop { flex: none; width: 5.5rem; padding: 0; border-bottom-width: 4px; border-radius: 8px }
 .board .answers { font-size: 0.8rem }
 .board footer { display: flex; flex-wrap: wrap; gap: 0.4rem; margin-top: auto }
+.board footer button { max-width: 100%; height: auto; padding-block: 0.35rem; white-space: normal }
+.board .script q, .hold .script q { font-size: 0.92rem }
+
+.hold {
+  display: grid;
+  grid-template-columns: minmax(0, 1fr) auto;
+  gap: 0.4rem;
+  margin-top: auto;
+  padding-top: 0.4rem;
+}
+
+.hold > * { align-self: end; margin: 0 }
+.hold > :is(.script, p) { grid-column: 1 / -1 }
+.hold > p { font-size: 0.85rem }
+.asking .hold .script { background: var(--panel) }
 
 .busy-mark {
   width: fit-content;

@@ -1,12 +1,23 @@
-// The jobs that trucks are out on.
+// The callers who are on hold, and the jobs that trucks are out on.
 import icons { Icon }
 import ../art/side_view { Portrait }
 import ../desk
-import ../rules/board { Job }
+import ../rules/board { Held, Job }
 import ../rules/call { Call }
+import ../rules/callback
 import ../rules/script
+import ../rules/truck { Truck }
+import ./details { Script }
 
 pub view Board() {
+  if not desk.board.held.is_empty() {
+    <section class="board held" aria-label="On hold">
+      <h2><Icon name={icons.phone_call}/>"On hold"</h2>
+      <ul>
+        for place, held in desk.board.held { <HeldCard held={held} kept={desk.kept[place]}/> }
+      </ul>
+    </section>
+  }
   if not desk.board.jobs.is_empty() {
     <section class="board jobs" aria-label="Out on jobs">
       <h2><Icon name={icons.truck}/>"Out on jobs"</h2>
@@ -17,11 +28,34 @@ pub view Board() {
   }
 }
 
+view HeldCard(held: Held, kept: Truck?) {
+  <li class.ready={kept is not none}>
+    <h3>{held.number}</h3>
+    <Answers call={held.call}/>
+    if kept is some(truck) {
+      <Script sentence={script.sentence(truck, held.call)}/>
+    } else {
+      <p>"Waiting for a truck."</p>
+    }
+    <footer>
+      if kept is some(truck) {
+        <button key={truck.number} class="primary" on.click={desk.send_kept(held.id, truck)}>
+          "Send {truck.name} to {held.number}"
+        </button>
+      }
+      <button on.click={desk.reopen(held.id, held.call)}>"Reopen"</button>
+    </footer>
+  </li>
+}
+
 view JobCard(job: Job) {
   <li>
     <header>
       <div class="backdrop" style.color={job.truck.paint.color}><Portrait truck={job.truck}/></div>
-      <h3>{job.truck.name}</h3>
+      <div>
+        <h3>{job.truck.name}</h3>
+        if job.number is some(number) { <p class="sent-to">"Sent to {number}"</p> }
+      </div>
     </header>
     <Answers call={job.call}/>
     <q>{script.sentence(job.truck, job.call)}</q>
@@ -37,4 +71,37 @@ view Answers(call: Call) {
     call.given().map(answer => answer.full_label()) + call.arranged().map(way => "{way.status}")
 
   <p class="answers muted">{words.join(" · ")}</p>
+}
+
+pub view HoldForm() {
+  var typed = ""
+  var refusal: callback.Refusal? = none
+
+  fn hold() {
+    number = callback.read(@typed) catch problem {
+      @refusal = problem
+      return Window.focus("callback")
+    }
+
+    desk.hold(number)
+  }
+
+  <form class="hold" on.submit={hold()}>
+    <Script sentence={script.on_hold}/>
+    <label>
+      "Number to call back"
+      <input
+        id="callback"
+        autocomplete="off"
+        aria-invalid={@refusal is not none}
+        aria-describedby="callback-refusal"
+        value={edit @typed}
+        on.input={@refusal = none}
+      />
+    </label>
+    <button class="primary">"Put on hold"</button>
+    <p id="callback-refusal" class="danger" role="alert">
+      if @refusal is some(problem) { {problem.reason} }
+    </p>
+  </form>
 }

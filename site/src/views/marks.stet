@@ -21,7 +21,11 @@ pub view VerdictBadge(verdict: Verdict) {
 }
 
 pub view BusyMark(truck: Truck) {
-  if desk.board.is_out(truck) { <p class="busy-mark">"Out on a job"</p> }
+  if desk.board.is_out(truck) {
+    <p class="busy-mark">"Out on a job"</p>
+  } else if desk.kept.find_where(pick => pick == truck) is some(place) {
+    <p class="busy-mark">"Kept for {desk.board.held[place].number}"</p>
+  }
 }
 
 pub view QuestionIcon(question: Question) {

@@ -8,6 +8,7 @@ import ../rules/truck { Truck }
 import ../rules/verdict { Verdict }
 import ../rules/wording
 import ../rules/workarounds
+import ./board { HoldForm }
 import ./details { Offer }
 import ./marks { Counts, CountsKey, GroupSizes, QuestionIcon }
 import ./training { CallerSays }
@@ -34,6 +35,7 @@ pub view Prompt() {
       :all_busy => <AllBusy/>
       :dead_end => <DeadEnd/>
     }
+    if desk.must_wait { <HoldForm key={desk.calls_reopened}/> }
   </section>
 }
 

@@ -163,9 +163,10 @@ test "when the one truck that will work is out, a taxi lets a free one go" {
   tab.back()
   expect group_sizes(tab) == ["1", "0", "13"] and tab.count(css(".scene .side-view")) == 0
   expect tab.texts(css(".overview p")) == ["Every truck that will work is busy."]
-  expect tab.texts(css(".ways b")) == ["5", "0", "9"]
+  expect tab.texts(css(".ways b")) == ["5", "0", "9"] and tab.is_visible("Put on hold")
 
   tab.click("Call a taxi for the riders")
+  expect not tab.is_visible("Put on hold")
   expect tab.texts(css(".prompt q")) == [
     "I'm sending Pancake, our orange flatbed, which will be there in about 23 minutes to carry it to a shop. A taxi will come for the riders.",
   ]
@@ -179,11 +180,14 @@ test "when the one truck that will work is out, a “not sure” is revisited fo
   tab.visit("/?call={call}")
   expect group_sizes(tab) == ["1", "1", "12"]
   expect tab.texts(css(".prompt h2")) == ["“Which wheels are driven?”"]
+  expect tab.is_visible("Put on hold")
 
   tab.click("Front-wheel drive")
   expect tab.texts(css(".overview b")) == ["Send Captain Hook."]
   expect tab.texts(css(".prompt h2")) == ["2 trucks will work."]
+    and not tab.is_visible("Put on hold")
   tab.click("All-wheel drive")
+  expect tab.is_visible("Put on hold")
   expect tab.is_visible("Call a taxi for the riders") and tab.is_visible("Push it into the open")
 }
 

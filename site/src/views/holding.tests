@@ -1,0 +1,122 @@
+import test_tabs { BrowserTab, css, open_tab }
+import ../reading { group_sizes, hold, jobs, on_hold, press_slowly, send }
+
+with test_tabs
+
+const stuck_suv = "breakdown.suv.open_sky.pavement.stuck.riders-3"
+const in_mud = "breakdown.car.open_sky.mud.riders-1"
+const basement = "battery.six_feet.pavement"
+
+fn ready_to_send(tab: BrowserTab) -> List<Text> { tab.texts(css(".held .primary")) }
+
+fn with_zip_out() -> BrowserTab {
+  tab = open_tab("/?call={basement}&truck=1")
+  press_slowly(tab, ["Send Zip"])
+  tab
+}
+
+test "a truck that's back is kept for the oldest held call, until a better one is back too" {
+  set_time_limit(120s)
+  tab = open_tab("/")
+  send(tab, "Waffle", stuck_suv)
+  send(tab, "Mudlark", in_mud)
+  hold(tab, "555-0101", stuck_suv)
+  hold(tab, "555-0102", in_mud)
+  expect on_hold(tab) == ["555-0101", "555-0102"] and ready_to_send(tab).is_empty()
+  expect tab.address() == "/?call="
+  expect tab.texts(css(".held .answers"))[1]
+    == "Breakdown or crash · Car · Open sky · Mud, sand or snow · 1 rider"
+
+  press_slowly(tab, ["Mudlark is back"])
+  expect ready_to_send(tab) == ["Send Mudlark to 555-0101"] and tab.count(css(".held q")) == 1
+  tab.visit("/?call={in_mud}")
+  expect group_sizes(tab) == ["1", "0", "13"]
+  expect tab.texts(css("#truck-11 .busy-mark")) == ["Kept for 555-0101"]
+  expect tab.texts(css(".prompt button")) == ["Copy", "Put on hold"]
+
+  press_slowly(tab, ["Waffle is back"])
+  expect ready_to_send(tab) == ["Send Waffle to 555-0101", "Send Mudlark to 555-0102"]
+  expect tab.texts(css("#truck-11 .busy-mark")) == ["Kept for 555-0102"]
+  tab.double_click("Send Mudlark to 555-0102")
+  expect jobs(tab) == ["Mudlark"] and tab.texts(css(".sent-to")) == ["Sent to 555-0102"]
+  expect on_hold(tab) == ["555-0101"] and ready_to_send(tab) == ["Send Waffle to 555-0101"]
+  expect tab.address() == "/?call={in_mud}"
+}
+
+test "only a call that a busy truck will work for can be held, and it keeps its taxi" {
+  set_time_limit(120s)
+  tab = open_tab("/?call=breakdown.motorhome.open_sky.pavement.rolling.riders-2")
+  press_slowly(tab, ["Send Duchess"])
+  tab.back()
+  tab.click("10 ft canopy")
+  expect group_sizes(tab) == ["0", "0", "14"] and tab.has_text(css(".prompt"), "another company")
+  expect not tab.is_visible("Put on hold")
+
+  press_slowly(tab, ["Open sky", "4 riders"])
+  expect tab.is_visible("A dead end") and not tab.is_visible("Put on hold")
+  press_slowly(tab, ["Call a taxi for the riders"])
+  tab.type("Number to call back", "   ")
+  press_slowly(tab, ["Put on hold"])
+  expect tab.is_visible("Enter a number to call back.") and on_hold(tab).is_empty()
+  expect tab.address() == "/?call=breakdown.motorhome.open_sky.pavement.rolling.riders-4.taxi"
+
+  tab.type("Number to call back", " 555-0103 ")
+  expect not tab.is_visible("Enter a number to call back.")
+  press_slowly(tab, ["Put on hold", "Duchess is back"])
+  expect on_hold(tab) == ["555-0103"]
+    and tab.texts(css(".held q")) == [
+      "I'm sending Duchess, our purple heavy wrecker, which will be there in about 47 minutes to tow it to a shop. A taxi will come for the riders.",
+    ]
+}
+
+test "a call can be held while the page is still asking, and a double click holds it once" {
+  set_time_limit(120s)
+  tab = with_zip_out()
+  tab.visit("/?call={basement}")
+  expect tab.is_visible(css(".prompt.asking"))
+    and tab.texts(css(".hold q"))
+      == ["The trucks that can do this are all busy. I'll call you back as soon as one is free."]
+  tab.type("Number to call back", "9".repeat(41))
+  press_slowly(tab, ["Put on hold"])
+  expect tab.is_visible("That's too long. Use 40 characters at most.")
+
+  tab.type("Number to call back", "555-0104")
+  press_slowly(tab, ["Motorhome"])
+  tab.double_click("Put on hold")
+  expect on_hold(tab) == ["555-0104"] and tab.address() == "/?call="
+}
+
+test "reopening a held call passes its truck on, and forgets a number that was half typed" {
+  set_time_limit(120s)
+  tab = with_zip_out()
+  hold(tab, "555-0105", "{basement}.taxi")
+  hold(tab, "555-0106", basement)
+  tab.visit("/?call={basement}")
+  press_slowly(tab, ["Zip is back"])
+  tab.type("Number to call back", "555-99")
+  press_slowly(tab, [css(".held li:first-child button", text: "Reopen")])
+  expect tab.address() == "/?call={basement}.taxi" and tab.value("Number to call back") == ""
+  expect on_hold(tab) == ["555-0106"] and ready_to_send(tab) == ["Send Zip to 555-0106"]
+}
+
+test "a tab that's out of date can't send a truck that's now kept for an older call" {
+  set_time_limit(120s)
+  tab = with_zip_out()
+  hold(tab, "555-0107", basement)
+  press_slowly(tab, ["Zip is back"])
+  saved = tab.stored(:local, "board") else ""
+  older = `"held":[{"id":"a","number":"555-0100","call":"battery.pavement"},`
+  tab.store(:local, "board", saved.replace(`"held":[`, older), is_heard: false)
+  tab.click("Send Zip to 555-0107")
+  expect jobs(tab).is_empty() and ready_to_send(tab) == ["Send Zip to 555-0100"]
+}
+
+test "practice neither shows a held call nor loses a truck to it" {
+  set_time_limit(120s)
+  tab = with_zip_out()
+  hold(tab, "555-0108", basement)
+  press_slowly(tab, ["Zip is back"])
+  tab.visit("/?practice=2&call={basement}")
+  expect tab.count(css(".board, .busy-mark, .hold")) == 0
+  expect tab.texts(css(".overview b")) == ["Send Zip."]
+}
