@@ -1,14 +1,16 @@
 // No claim says what a view draws, or that it gives the rules the whole call. So these tests read
 // the page back and compare it with the proved rules.
-import test_tabs { BrowserTab, css, open_tab }
+import json
+import test_tabs { BrowserTab, css, open_blank_tab }
+import ./rules/board { Board }
 import ./rules/call { Answer, Call, Workaround, answers_to }
 import ./rules/fleet { trucks }
 import ./rules/helpers { named }
-import ./rules/lineup { best, group }
+import ./rules/lineup { best, group, must_wait }
 import ./rules/link
 import ./rules/questions { Question }
 import ./rules/reasons { doubts, objections }
-import ./rules/script { sentence }
+import ./rules/script { offer, sentence }
 import ./rules/step { next_step }
 import ./rules/truck { Truck }
 import ./rules/verdict { Verdict, judge, judge_listed_limit }
@@ -77,26 +79,67 @@ test "the page agrees with the rules once a workaround is arranged" {
   check_page(call.arranging([each(Workaround.all)]))
 }
 
-fn check_page(call: Call) {
-  hook = named("Captain Hook")
-  tab = open_tab("/?call={link.write(call)}&truck={hook.number}")
-  check_cards(tab, call)
-  check_facets(tab, call)
-  check_overview(tab, call)
-  check_prompt(tab, call)
-  check_opened(tab, call, hook)
+// Dolly and Mother Goose are out. Captain Hook is kept for one held call, and the other waits.
+fn crowded_board() -> Board {
+  var board = Board()
+  (tight, family) = (link.read(tight_fit), link.read("breakdown.car.eight_feet.pavement.riders-4"))
+  expect board.send(trucks, "a", named("Captain Hook"), tight)
+  expect board.send(trucks, "b", named("Dolly"), link.read("car.open_sky.pavement.riders-1"))
+  expect board.send(trucks, "c", named("Mother Goose"), family)
+  expect board.hold(trucks, "d", "555-0101", family) and board.hold(trucks, "e", "555-0102", tight)
+  expect board.remove("a")
+  board
 }
 
-fn check_cards(tab: BrowserTab, call: Call) {
+test "the page agrees with the rules when trucks are out or kept" {
+  set_time_limit(120s)
+  call = each(
+    "",
+    tight_fit,
+    "breakdown.car.open_sky.pavement.rolling.rear.riders-1",
+    "breakdown.car.unsure-ceiling.pavement.rolling.unsure-drive.riders-1",
+    "breakdown.car.eight_feet.pavement.rolling.unsure-drive.riders-1",
+    "breakdown.car.eight_feet.gravel.rolling.unsure-drive.riders-2",
+    "breakdown.car.eight_feet.pavement.unsure-wheels.rear.riders-3",
+    "breakdown.suv.seven_feet.pavement.stuck.rear.riders-4",
+  )
+  check_page(link.read(call), board: crowded_board())
+}
+
+fn check_page(call: Call, board: Board = Board()) {
+  (hook, free) = (named("Captain Hook"), board.free(trucks))
+  tab = open_blank_tab()
+  tab.store(:local, "board", json.encode(board))
+  tab.visit("/?call={link.write(call)}&truck={hook.number}")
+  check_cards(tab, free, call)
+  check_facets(tab, free, call)
+  check_overview(tab, free, call)
+  check_prompt(tab, free, call)
+  check_opened(tab, free, call, hook)
+  check_board(tab, board)
+}
+
+fn check_board(tab: BrowserTab, board: Board) {
+  expect tab.texts(css(".jobs q")) == board.jobs.map(job => sentence(job.truck, job.call))
+  expect tab.texts(css(".held h3")) == board.held.map(held => "{held.number}")
+  expect tab.texts(css(".truck:has(.busy-mark) h3")).sorted()
+    == trucks.filter(truck => not board.free(trucks).has(truck)).map(truck => truck.name).sorted()
+  for place, kept in board.kept(trucks) {
+    words = kept.map(truck => sentence(truck, board.held[place].call))
+    expect tab.texts(css(".held li:nth-child({place + 1}) q")).first() == words
+  }
+}
+
+fn check_cards(tab: BrowserTab, free: [Truck], call: Call) {
   for verdict in Verdict.all {
-    members = group(trucks, call, verdict)
+    members = group(trucks, call, verdict).sorted_by(truck => not free.has(truck))
     expect tab.texts(css(".group.is-{verdict.name} h2")) == ["{verdict.label} {members.size}"]
     expect tab.texts(css(".group.is-{verdict.name} :is(h3, .reasons p)"))
       == members.flat_map(truck => [truck.name] + reasons_for(truck, call))
   }
 }
 
-fn check_facets(tab: BrowserTab, call: Call) {
+fn check_facets(tab: BrowserTab, free: [Truck], call: Call) {
   expect tab.texts(css(".facet .counts b")) == counts_for(call, Question.all.flat_map(answers_to))
   expect tab.texts(css(".facet :checked + span")) == call.given().map(answer => answer.label())
   expect tab.count(css(".facet button.corner")) == call.given().size
@@ -104,7 +147,7 @@ fn check_facets(tab: BrowserTab, call: Call) {
     expect tab.texts(css("#facet-{way.fact.question().name} .arranged")) == [way.status]
   }
 
-  highlighted: List<Text> = if next_step(trucks, trucks, call) is :ask(next) {
+  highlighted: List<Text> = if next_step(trucks, free, call) is :ask(next) {
     [next.wording]
   } else {
     []
@@ -113,10 +156,11 @@ fn check_facets(tab: BrowserTab, call: Call) {
   expect tab.texts(css(".suggested legend")) == highlighted
 }
 
-fn check_overview(tab: BrowserTab, call: Call) {
-  caption = match best(trucks, call) {
+fn check_overview(tab: BrowserTab, free: [Truck], call: Call) {
+  caption = match best(free, call) {
     some(truck) =>
       "Send {truck.name}. {wording.plan(truck, call)}, and is {truck.minutes_away} min away."
+    none if must_wait(trucks, free, call) => "Every truck that will work is busy."
     none if has_maybes(call) => "No truck is certain yet. Each answer fills in the picture."
     none => "Every truck is ruled out."
   }
@@ -124,9 +168,10 @@ fn check_overview(tab: BrowserTab, call: Call) {
   expect tab.texts(css(".overview p")) == [caption]
 }
 
-fn check_prompt(tab: BrowserTab, call: Call) {
+fn check_prompt(tab: BrowserTab, free: [Truck], call: Call) {
   expect tab.texts(css(".prompt .arranged b")) == call.arranged().map(way => "{way.status}")
-  match next_step(trucks, trucks, call) {
+  expect tab.count(css(".hold")) == Int(must_wait(trucks, free, call))
+  match next_step(trucks, free, call) {
     :ask(question) | :revisit(question) => {
       expect tab.texts(css(".prompt h2")) == ["“{question.wording}”"]
       expect tab.texts(css(".payoff")) == [wording.payoff(trucks, call, question)]
@@ -138,25 +183,27 @@ fn check_prompt(tab: BrowserTab, call: Call) {
       expect tab.texts(css(".prompt h2")) == ["{certain} will work."]
       expect tab.has_text(css(".prompt"), "No maybes are left") == not has_maybes(call)
       expect tab.texts(css(".prompt q")) == [sentence(truck, call)]
+      expect tab.texts(css(".prompt .primary")) == ["Send {truck.name}"]
     }
-    :all_busy => expect false
+    :all_busy => {
+      expect tab.texts(css(".prompt h2")) == ["No free truck can do this one."]
+      expect tab.texts(css(".replies b")) == counts_for_ways_out(free, call)
+      expect not tab.has_text(css(".prompt"), "another company")
+    }
     :dead_end => {
-      var counts = ways_out(trucks, call).flat_map(way => sizes(call.arranging(way.workarounds)))
-      if question_before_push(trucks, call) is some(question) {
-        counts += counts_for(call, answers_to(question))
-      }
-
       expect tab.texts(css(".prompt h2")) == ["No truck can do this one."]
-      expect tab.texts(css(".replies b")) == counts
+      expect tab.texts(css(".replies b")) == counts_for_ways_out(trucks, call)
       expect tab.has_text(css(".prompt"), "If they're right, pass") == must_pass_on(trucks, call)
     }
   }
 }
 
-fn check_opened(tab: BrowserTab, call: Call, truck: Truck) {
+fn check_opened(tab: BrowserTab, free: [Truck], call: Call, truck: Truck) {
   expect tab.texts(css(".details > header .pill")) == [judge(truck, call).label]
   expect tab.texts(css(".details .reasons p")) == reasons_for(truck, call)
-  expect tab.texts(css(".details q")) == [sentence(truck, call)]
+  expect tab.texts(css(".details q")) == [offer(truck, free, call)]
+  expect tab.count(css(".details .primary"))
+    == Int(free.has(truck) and judge(truck, call) == :will_work)
 
   questions = [Question.ceiling, :ground, :trouble, :vehicle, :wheels, :drive, :riders]
   expect tab.texts(css(".limits .pill"))
@@ -173,6 +220,15 @@ fn has_maybes(call: Call) -> Bool { not group(trucks, call, :might_work).is_empt
 
 fn counts_for(call: Call, answers: [Answer]) -> List<Text> {
   answers.flat_map(answer => sizes(call.after(answer)))
+}
+
+fn counts_for_ways_out(counted: [Truck], call: Call) -> List<Text> {
+  var counts = ways_out(counted, call).flat_map(way => sizes(call.arranging(way.workarounds)))
+  if question_before_push(counted, call) is some(question) {
+    counts += counts_for(call, answers_to(question))
+  }
+
+  counts
 }
 
 fn sizes(call: Call) -> List<Text> {
