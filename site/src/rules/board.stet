@@ -51,7 +51,16 @@ pub fn Board.kept(self, trucks: [Truck]) -> List<Truck?> {
   }
 
   var left = trucks.filter(truck => not @is_out(truck)), kept = List<Truck?>()
-  for waiting in @held {
+  for place, waiting in @held {
+    invariant kept.size == place
+    invariant every truck: Truck {
+      left.has(truck) == (trucks.has(truck) and not @is_out(truck) and not kept.has(some(truck)))
+    }
+
+    invariant every older in 0..place {
+      is_fair_pick(kept[older], @held[older].call, trucks, self, kept[..older])
+    }
+
     pick = best(left, waiting.call)
     left.retain(truck => pick != truck)
     kept.push(pick)
@@ -157,4 +166,23 @@ pub fn Board.remove(edit self, id: Str) -> Bool {
   @jobs.retain(job => job.id != id)
   @held.retain(waiting => waiting.id != id)
   was_listed
+}
+
+// What a held caller most needs: nobody who rang later, or who's on the desk, gets ahead of them.
+pub proof fn nobody_is_passed_over(board: Board, trucks: [Truck], place: Int, truck: Truck) {
+  require 0 <= place < board.held.size and board.kept(trucks)[place] is none
+  require trucks.has(truck) and judge(truck, board.held[place].call) == :will_work
+
+  claim not board.free(trucks).has(truck)
+  claim every later in place..board.held.size { board.kept(trucks)[later] != truck }
+}
+
+// A truck that's kept for a caller can help them, and is theirs alone.
+pub proof fn no_truck_is_promised_twice(board: Board, trucks: [Truck], place: Int, truck: Truck) {
+  require 0 <= place < board.held.size and board.kept(trucks)[place] == truck
+
+  claim judge(truck, board.held[place].call) == :will_work
+  claim every job in board.jobs { job.truck != truck }
+  claim every other in 0..board.held.size { other == place or board.kept(trucks)[other] != truck }
+  claim not board.free(trucks).has(truck)
 }

@@ -26,6 +26,8 @@ pub fn group(trucks: [Truck], call: Call, verdict: Verdict) -> List<Truck> {
 // A group as its cards are shown. The busy trucks follow the free ones.
 pub fn free_first(members: [Truck], free: [Truck]) -> List<Truck> {
   claim is_permutation(result, members)
+  claim result.filter(truck => free.has(truck)) == members.filter(truck => free.has(truck))
+  claim result.filter(truck => not free.has(truck)) == members.filter(truck => not free.has(truck))
   claim every later in 0..result.size {
     every earlier in 0..later {
       if free.has(result[later]) { free.has(result[earlier]) }

@@ -34,7 +34,8 @@ pub fn sentence(truck: Truck, call: Call) -> Text {
   }
 }
 
-pub const on_hold = "The trucks that can do this are all busy. I'll call you back as soon as one is free."
+pub const on_hold =
+  "The trucks that can do this are all busy. I'll call you back as soon as one is free."
 
 // What to read to the caller who's on the line, who mustn't be promised someone else's truck.
 pub fn offer(truck: Truck, free: [Truck], call: Call) -> Text {

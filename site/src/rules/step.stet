@@ -50,9 +50,27 @@ pub fn next_step(trucks: [Truck], free: [Truck], call: Call) -> Step {
     suggestion.usefulness_follows_the_maybes(trucks, call, question)
   }
 
+  prove every question: Question {
+    if is_useful(free, call, question) {
+      any truck in free { judge(truck, call) == :might_work }
+    } else {
+      every truck in free { not doubts(truck, call).has(question) }
+    }
+  } by {
+    suggestion.usefulness_follows_the_maybes(free, call, question)
+  }
+
   if next_question(trucks, call) is some(question) { return :ask(question) }
   if best(free, call) is some(truck) { return :send(truck) }
   if question_to_revisit(free, call) is some(question) { return :revisit(question) }
+
+  prove every question: Question {
+    if call.fact(question) is none {
+      every truck in free { not doubts(truck, call).has(question) }
+    }
+  }
+
+  prove every truck in free { doubts(truck, call).first() is none }
   if must_wait(trucks, free, call) { return :all_busy }
   if question_to_revisit(trucks, call) is some(question) { return :revisit(question) }
 
