@@ -48,12 +48,10 @@ proof fn a_spoiled_job_matters(truck: Truck, call: Call, question: Question, job
 
   bad = changed(good, worse)
   certainty.limits_match_the_roadside(truck, bad)
-  prove job_in(truck, good) == job
   prove call.could_be(good)
 
   // So that one answer turns a good call into a wasted trip.
-  prove can_help(truck, good)
-  prove not can_help(truck, bad)
+  prove can_help(truck, good) and not can_help(truck, bad)
   prove makes_the_difference(truck, call, question, good, bad)
 }
 
