@@ -88,14 +88,15 @@ test "a call can be held while the page is still asking, and a double click hold
 
 test "reopening a held call passes its truck on, and forgets a number that was half typed" {
   set_time_limit(120s)
+  whole_call = "battery.car.six_feet.pavement.rolling.rear.riders-1.taxi"
   tab = with_zip_out()
-  hold(tab, "555-0105", "{basement}.taxi")
+  hold(tab, "555-0105", whole_call)
   hold(tab, "555-0106", basement)
   tab.visit("/?call={basement}")
   press_slowly(tab, ["Zip is back"])
   tab.type("Number to call back", "555-99")
   press_slowly(tab, [css(".held li:first-child button", text: "Reopen")])
-  expect tab.address() == "/?call={basement}.taxi" and tab.value("Number to call back") == ""
+  expect tab.address() == "/?call={whole_call}" and tab.value("Number to call back") == ""
   expect on_hold(tab) == ["555-0106"] and ready_to_send(tab) == ["Send Zip to 555-0106"]
 }
 
@@ -119,4 +120,13 @@ test "practice neither shows a held call nor loses a truck to it" {
   tab.visit("/?practice=2&call={basement}")
   expect tab.count(css(".board, .busy-mark, .hold")) == 0
   expect tab.texts(css(".overview b")) == ["Send Zip."]
+}
+
+test "random presses never break a page that has a board, or lose a truck" {
+  set_time_limit(120s)
+  tab = with_zip_out()
+  hold(tab, "555-0109", basement)
+  tab.visit("/?call={basement}")
+  tab.run_random_steps(40)
+  expect tab.count(css(".truck")) == 14
 }
