@@ -16,6 +16,11 @@ It's written in Stet, whose pages are experimental, and it has only been tried i
     stet prove          # proves the claims
     stet release        # writes the site to site/dist
 
+## Questions for the owner
+
+- **Should "Reopen" keep the number to call back?** The ticket puts back only the answers, the taxi and the push, so the number and the place in line are dropped. Note the number first.
+- **Should a revisited question's "Settles 1 of 2 maybes" count only free trucks?** The question is chosen for them, but the line counts every truck, since the board is to change no count.
+
 ## How it decides
 
 The brief left these to the builder. They're simplified for teaching, and aren't advice for a real tow.
@@ -48,7 +53,7 @@ And these are its rules:
   2. If a free truck might work, it revisits the "Not sure" that does most for the free trucks.
   3. If a busy truck will work, it offers any taxi or push that would put a free truck in the running, and never says to pass the call on.
   4. Otherwise it goes by the whole fleet, as if the board were empty.
-- Every number in the prompt covers the whole fleet, including how many maybes a revisited question would settle.
+- Every number in the prompt covers the whole fleet.
 - **Holding** is offered exactly when some truck will work and all such trucks are busy. It takes a number to call back, which is any text of 1 to 40 characters (Unicode code points) once trimmed. Two held calls may have the same number.
 - Oldest first, each held call has kept for it the best truck that will work and that's neither out nor kept for an older one. That's worked out afresh whenever the board changes, so a kept truck can give way to a better one. Sending it leaves the call on the desk alone.
 - **Reopen** takes a job or a held call off the board, and puts its answers, taxi and push on the desk. Back returns to the call that it replaced, and doesn't change the board.
@@ -61,6 +66,8 @@ And these are its rules:
 - There's no ceiling choice below 6 ft, so the four lowest trucks can be certain with the ceiling unknown.
 - A push needs firm ground all the way. The ground is the worst stretch between the road and the vehicle, so even a paved garage gets no push if it's up a snowy drive.
 - Picking the lower choice can rule out a truck that would just fit. A 9 ft roof counts as 8 ft, which stops Pancake and Mudlark.
+- There's no clock, so a truck's minutes are the same however lately it came back.
+- A browser has no lock on its storage. If two tabs change the board within a few milliseconds, one change can be lost, and so can the last minute's if the browser is killed. If a save fails, the page says so.
 
 ## What's proved
 
@@ -76,40 +83,53 @@ These hold for any fleet and any set of answers, with or without a taxi or a pus
 **Counts and order**
 
 - **The count for a choice is the size of the group that picking it gives,** and each group holds just the trucks with its verdict. Every call reads back whole from the text that's written for its address.
-- In each group, the trucks that are sure to fix the trouble come first, and then the nearest. A truck is recommended whenever one is certain, and no certain truck beats it in that order.
+- In each group, the free trucks come before the busy ones. Within each part, those that are sure to fix the trouble come first, and then the nearest. A truck is recommended whenever a free one is certain, and no free, certain truck beats it in that order.
 
 **What to ask**
 
 - The suggested question is unanswered, and no other unanswered one settles more maybes on average, or wins either tie-break. The same holds for the question to revisit, among those that got "Not sure".
 - What an answer settles is the drop from the present number of maybes to the count beside that choice. The maybes that wait on a question are those that depend on it, as above.
-- The asking stops only when no maybe depends on an unanswered question. A "Not sure" comes up again only then, and only if no truck is certain. A call is at a dead end exactly when every truck is ruled out.
+- The asking stops only when no maybe depends on an unanswered question. The prompt then follows the four rules under "The board", so a "Not sure" comes up again only if no free truck is certain. A call is at a dead end exactly when every truck is ruled out.
 
 **What's promised**
 
-- The sentence begins "I'm sending" exactly when the truck is certain. It then names that truck, and ends with a job that it will do however the unknowns turn out: the right repair, or a tow that it can make, with the right number of seats if it mentions them. It promises a tire change only to a caller who said car or SUV. It hedges with "fix it or else" exactly when the fix is in doubt. A card's "Fixes it" or "Tows it" is true in the same way.
+- A free truck's sentence begins "I'm sending" exactly when the truck is certain. It then names that truck, and ends with a job that it will do however the unknowns turn out: the right repair, or a tow that it can make, with the right number of seats if it mentions them. It promises a tire change only to a caller who said car or SUV. It hedges with "fix it or else" exactly when the fix is in doubt. A card's "Fixes it" or "Tows it" is true in the same way.
 - **A caller who's promised a truck is told of any push that it needs, and of any taxi that's been called.** They're asked to push exactly when a push is arranged and the trip could be wasted without it. If their answers are true and they do just what they're told, the truck can help. That a maybe or a ruled-out truck comes with no word of either is only tested.
-- At a dead end, a taxi or a push is offered exactly when it's sure to be possible and would put a truck back in the running, and the two together when it takes both. Taking one changes none of the caller's answers.
+- At a dead end, a taxi or a push is offered exactly when it's sure to be possible and would put a truck back in the running, and the two together when it takes both. The same goes for the free trucks, when only busy ones will work. Taking one changes none of the caller's answers.
 - A truck that's certain after a taxi or a push can help, however the unknowns turn out and whichever answers have changed since.
 - When there's no way out and nothing to ask about one, no truck could help, even with a taxi, a push or both.
 - A practice trip is wasted exactly when the truck can't help. It's a good call exactly when the truck was certain from the answers that were heard right.
 
-**Where the proofs stop.** Reading a link and choosing the next step always return. The other claims are about what a rule returns, and don't say that it never panics. They take the fleet, the numbers behind each choice and what people can push as given. They don't cover desk.stet, the browser's address or anything that's drawn.
+**The board**
+
+- **Every job's truck is certain for its call, and no truck is on two jobs.** A truck can be sent from the desk exactly when it's certain, and neither out nor kept. One can be sent to a held call exactly when it's the one that's kept for that call, and the job then has the call's answers and number.
+- Each held call has kept for it the best certain truck that's neither out nor kept for an older call, and has none only if there's no such truck. No truck is kept for two calls, or while it's out.
+- **A held caller is never without a truck while one that will work for them is free, or is kept for a later caller.**
+- A call can be held exactly when some truck is certain and no free one is, and it joins the end of the line.
+- Sending, holding, ending and reopening leave every other job and held call as it was, and in its order. A change that's refused changes nothing. Sending and holding also refuse an id that's already on the board, which the page avoids by making random ones.
+- To the caller on the desk, a busy truck that's certain is said to be busy, in place of the promise.
+
+The rules for verdicts, reasons and counts aren't given the board. That the page shows the same ones with trucks busy is only tested.
+
+**Where the proofs stop.** Reading a link and choosing the next step always return. The other claims are about what a rule returns, and don't say that it never panics. They take the fleet, the numbers behind each choice and what people can push as given. They don't cover desk.stet, the browser's address, saving the board or anything that's drawn.
 
 ## What's only tested
 
-Page tests compare the cards, their order and reasons, every count, the recommendation, the prompt and an opened truck with the proved rules, on 34 calls. They pick every choice and compare its counts with the cards that appear. They also read back the picture, each truck's drawn height and the practice debrief, and they try Back, reloads, bad links, double clicks, the keyboard, a phone's screen and random presses. In two small windows, each dialog has to open with its heading in sight, and keep the keyboard's focus in sight.
+Page tests compare the cards, their order and reasons, every count, the recommendation, the prompt and an opened truck with the proved rules, on 42 calls, eight of them with trucks out and kept. They pick every choice and compare its counts with the cards that appear. They also read back the picture, each truck's drawn height and the practice debrief, and they try Back, reloads, bad links, double clicks, the keyboard, a phone's screen and random presses. In two small windows, each dialog has to open with its heading in sight, and keep the keyboard's focus in sight.
 
-Plain tests cover the rest of the wording (limits, excuses, the things to find out, which reply a caller gives and what a question would settle), that a ceiling's or a party's label matches its number, that every truck fits under the highest roof on offer, and that every practice caller can be helped.
+The board is compared with a plain model on random moves, and has to read back once it's saved. Page tests cover its buttons and marks, two tabs, a tab that's out of date, a damaged save, practice, and the question's place on a phone. They also check that a caller whom a busy truck can help isn't passed on.
+
+Plain tests cover which numbers to call back are taken, the rest of the wording (limits, excuses, the things to find out, which reply a caller gives and what a question would settle), that a ceiling's or a party's label matches its number, that every truck fits under the highest roof on offer, and that every practice caller can be helped.
 
 slow/forgotten_answers.py tests the page tests. At each place where the page reads the call, it plants a bug that forgets one answer, and checks that a test fails. Run it after you change how a view uses the call.
 
 ## The code
 
-In site/src, rules/ has the fleet and the rules, with no vars or views. desk.stet has the state, views/ has the page's parts, and art/ has the drawings. The styles are in site/styles.
+In site/src, rules/ has the fleet and the rules, with no vars or views. desk.stet has the state, views/ has the page's parts, and art/ has the drawings. The styles are in site/styles. saved/ records how the board is saved, so after a change to the fleet or its verdicts, `stet check` asks whether saved boards will still be read. One won't if a job's truck has gone, or is no longer certain for it.
 
 It uses Stet's look, icons, dialogs, sheet, toasts and avatar. It leaves out these parts:
 
-- extra/data_table, since the fleet is picture cards in three groups, and a table's filters hide the rows that this page has to explain.
+- extra/data_table, since the fleet is picture cards in three groups, and a table's filters hide the rows that this page has to explain. The board is cards too, each with a sentence to read, and its order mustn't be changed, which also rules out extra/sortable.
 - Tabs, since the point is to see trucks move between the groups.
 - Tooltips, since the tips and the key to the counts are shown in plain sight.
 - Shortcuts, since the choices are ordinary buttons and radio buttons, which have their own keys.
