@@ -6,7 +6,7 @@ right about the call that they were given. The bugs go into a copy of the last c
 
     python3 slow/forgotten_answers.py [QUESTION ...]
 
-The default question is drive, and each one takes about 20 minutes.
+The default question is drive, and each one takes about an hour and a half.
 
 A bug that's MISSED needs a test, unless that answer makes no difference there. With this fleet and
 these callers, the drive makes none to `outcome` or `must_pass_on`, and nor do the riders to the

@@ -205,3 +205,11 @@ test "a caller whom a busy truck can help is never passed on" {
   expect tab.texts(css(".prompt h2")) == ["No free truck can do this one."]
   expect tab.count(css(".replies")) == 0 and not tab.has_text(css(".prompt"), "another company")
 }
+
+test "at a dead end, a caller who can't say whether it rolls is passed on only if no taxi helps" {
+  tab = open_tab("/?call=breakdown.car.six_feet.pavement.unsure-wheels.rear.riders-5")
+  expect tab.is_visible("If they can't find out, pass the call to another company.")
+  tab.click("Front-wheel drive")
+  expect tab.is_visible("Call a taxi for the riders")
+  expect not tab.has_text(css(".prompt"), "another company")
+}
