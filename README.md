@@ -18,8 +18,8 @@ It's written in Stet, whose pages are experimental, and it has only been tried i
 
 ## Questions for the owner
 
-- **Should "Reopen" keep the number to call back?** The ticket puts back only the answers, the taxi and the push, so the number and the place in line are dropped. Note the number first.
-- **Should a revisited question's "Settles 1 of 2 maybes" count only free trucks?** The question is chosen for them, but the line counts every truck, since the board is to change no count.
+- **What should "Undo" do once the job's truck has gone out on another job?** Putting the job back would have the truck out twice, and Undo may take no other job off. So the line stays, says why, and has Undo disabled. Ending or reopening the newer job replaces the line, so the older one can't be got back.
+- **Should "Undo" put a job back if its truck has since been kept for a held caller?** It does, and that caller gets the next best truck or waits again. Undo says that the truck never came back, so it doesn't count as sending it.
 
 ## How it decides
 
@@ -43,6 +43,8 @@ These must always hold:
 - Only a truck that will work is sent, and never while it's out or kept for another caller.
 - A held caller is never without a truck while one that will work for them is free, or is kept for a later caller.
 - The board changes no verdict, reason or count.
+- What Undo puts back has the same truck, answers, taxi, push and number that it had.
+- Undo takes no other job or held call off the board, and leaves them in their order.
 
 And these are its rules:
 
@@ -53,10 +55,12 @@ And these are its rules:
   2. If a free truck might work, it revisits the "Not sure" that does most for the free trucks.
   3. If a busy truck will work, it offers any taxi or push that would put a free truck in the running, and never says to pass the call on.
   4. Otherwise it goes by the whole fleet, as if the board were empty.
-- Every number in the prompt covers the whole fleet.
+- Every number in the prompt covers the whole fleet, even a revisited question's "Settles 1 of 2 maybes".
 - **Holding** is offered exactly when some truck will work and all such trucks are busy. It takes a number to call back, which is any text of 1 to 40 characters (Unicode code points) once trimmed. Two held calls may have the same number.
 - Oldest first, each held call has kept for it the best truck that will work and that's neither out nor kept for an older one. That's worked out afresh whenever the board changes, so a kept truck can give way to a better one. Sending it leaves the call on the desk alone.
-- **Reopen** takes a job or a held call off the board, and puts its answers, taxi and push on the desk. Back returns to the call that it replaced, and doesn't change the board.
+- **Reopen** takes a job or a held call off the board, and puts its answers, taxi and push on the desk. It drops the number and the place in line. Back returns to the call that it replaced, and doesn't change the board.
+- **The line** at the top of the board says what the last "is back" or "Reopen" took off, with its number if it had one. It's part of the board, and shows even when both lists are empty. It stays until "Undo" or "Dismiss" is pressed, or the next "is back" or "Reopen" replaces it.
+- **Undo** puts that job or held call back, after those in its list that were listed before it, and ahead of the rest. It's refused only for a job whose truck is out again. Neither it nor "Dismiss" touches the call on the desk.
 - The board is the same in every tab. A press is checked against the newest saved board, and is refused with a notice if another tab got there first.
 - A saved board counts as empty if any of it can't be read, or if it has a truck out twice or on a job that it isn't certain for.
 - **Practice** treats every truck as free, and neither shows nor changes the board. Its Send buttons lead to the debrief.
