@@ -4,7 +4,7 @@ import page
 import router
 import storage
 import widgets/toasts
-import ./rules/board { Board }
+import ./rules/board { Board, Removal }
 import ./rules/call { Answer, Call, Workaround }
 import ./rules/callback
 import ./rules/callers
@@ -95,13 +95,15 @@ pub fn send_kept(id: Str, truck: Truck) {
   _ = change_board(it => it.send_kept(fleet.trucks, id, truck))
 }
 
-pub fn end_job(id: Str) { _ = change_board(it => it.remove(id)) }
+pub fn end_job(id: Str) { _ = change_board(it => it.end(id)) }
 
 pub fn reopen(id: Str, call: Call) {
-  if not change_board(it => it.remove(id)) { return }
+  if not change_board(it => it.reopen(id)) { return }
   @calls_reopened += 1
   router.push(address_of(call))
 }
+
+pub fn dismiss(shown: Removal) { _ = change_board(it => it.dismiss(shown)) }
 
 // A change is tried on the newest saved board, which this tab may not have drawn yet.
 fn change_board(change: pure fn(edit Board) -> Bool) -> Bool {

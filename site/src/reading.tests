@@ -40,3 +40,5 @@ pub fn hold(tab: BrowserTab, number: Str, call: Str) {
 }
 
 pub fn on_hold(tab: BrowserTab) -> List<Text> { tab.texts(css(".held h3")) }
+
+pub fn line(tab: BrowserTab) -> List<Text> { tab.texts(css(".taken-off [role=status]")) }

@@ -35,6 +35,21 @@
 .board footer button { max-width: 100%; height: auto; padding-block: 0.35rem; white-space: normal }
 .board .script q, .hold .script q { font-size: 0.92rem }
 
+.taken-off {
+  display: flex;
+  flex-wrap: wrap;
+  align-items: center;
+  gap: 0.4rem 1rem;
+  padding: 0.5rem 0.75rem;
+  border: 1px solid var(--edge);
+  border-radius: 14px;
+  background: var(--panel);
+  overflow-wrap: anywhere;
+}
+
+.taken-off [role="status"] { font-weight: 600 }
+.board.taken-off footer { margin: 0 }
+
 .hold {
   display: grid;
   grid-template-columns: minmax(0, 1fr) auto;

@@ -11,8 +11,19 @@ pub data Job is Json { key id: Text, truck: Truck, call: Call, number: callback.
 
 pub data Held is Json { key id: Text, number: callback.Number, call: Call }
 
+// What "is back" or "Reopen" took off the board.
+pub type Removal = ended(Job) | reopened(Job) | reopened_call(Held)
+pub Removal is Json
+
+// The place is how many of those that were listed before it are still in its list.
+pub data Last is Json { removal: Removal, place: Size }
+
 // Both lists have the oldest first. A saved board that breaks one of these claims can't be read.
-pub type Board { pub readonly jobs: List<Job>, pub readonly held: List<Held> = [] }
+pub type Board {
+  pub readonly jobs: List<Job>,
+  pub readonly held: List<Held> = [],
+  pub readonly last: Last? = none,
+}
   claim every job in @jobs { judge(job.truck, job.call) == :will_work }
   // allow(slow-guard): Jobs don't outnumber trucks, and a longer list fails at its first repeat.
   claim every later in 0..@jobs.size {
@@ -28,19 +39,41 @@ pub type Board { pub readonly jobs: List<Job>, pub readonly held: List<Held> = [
   claim every job in @jobs {
     every waiting in @held { job.id != waiting.id }
   }
+  claim if @last is some(last) { fits(last, @jobs, @held) }
 
 pub Board is Json
 
+fn Removal.id(self) -> Str {
+  match self {
+    :ended(job) | :reopened(job) => job.id
+    :reopened_call(waiting) => waiting.id
+  }
+}
+
+// Whether this could have come off these lists.
+fn fits(last: Last, jobs: [Job], held: [Held]) -> Bool {
+  id = last.removal.id()
+  jobs.all(job => job.id != id) and held.all(waiting => waiting.id != id) and match last.removal {
+    :ended(job) | :reopened(job) =>
+      last.place <= jobs.size and judge(job.truck, job.call) == :will_work
+    :reopened_call(_) => last.place <= held.size
+  }
+}
+
 pub fn Board.new() -> Board {
-  claim result.jobs.is_empty() and result.held.is_empty()
+  claim result.jobs.is_empty() and result.held.is_empty() and result.last is none
 
   Board { jobs: [] }
 }
 
 pub fn Board.is_out(self, truck: Truck) -> Bool { @jobs.any(job => job.truck == truck) }
 
-fn Board.has(self, id: Str) -> Bool {
+fn Board.lists(self, id: Str) -> Bool {
   @jobs.any(job => job.id == id) or @held.any(waiting => waiting.id == id)
+}
+
+fn Board.has(self, id: Str) -> Bool {
+  @lists(id) or (@last is some(last) and last.removal.id() == id)
 }
 
 // The truck that's kept for each held call. It isn't saved, so it can't fall out of date.
@@ -104,6 +137,7 @@ pub fn Board.free(self, trucks: [Truck]) -> List<Truck> {
 pub fn Board.send(edit self, trucks: [Truck], id: Str, truck: Truck, call: Call) -> Bool {
   claim result
     == (judge(truck, call) == :will_work and old @free(trucks).has(truck) and not old @has(id))
+  claim identical(@last, old @last)
   claim if result {
     identical(@jobs, old @jobs + [Job { id, truck, call }]) and identical(@held, old @held)
   } else {
@@ -123,6 +157,7 @@ pub fn Board.hold(
   call: Call,
 ) -> Bool {
   claim result == (must_wait(trucks, old @free(trucks), call) and not old @has(id))
+  claim identical(@last, old @last)
   claim if result {
     identical(@held, old @held + [Held { id, number, call }]) and identical(@jobs, old @jobs)
   } else {
@@ -150,22 +185,71 @@ pub fn Board.send_kept(edit self, trucks: [Truck], id: Str, truck: Truck) -> Boo
     }
   }
 
+  claim identical(@last?.removal, was.last?.removal)
+
   place = @held.find_where(waiting => waiting.id == id) else return false
   if @kept(trucks)[place] != truck { return false }
+  if edit @last is some(last) and last.removal is :reopened_call(_) and place < last.place {
+    last.place -= 1
+  }
+
   waiting = @held.remove(place)
   @jobs.push(Job { id, truck, call: waiting.call, number: waiting.number })
   true
 }
 
-pub fn Board.remove(edit self, id: Str) -> Bool {
-  claim result == old @has(id)
-  claim identical(@jobs, old @jobs.filter(job => job.id != id))
-  claim identical(@held, old @held.filter(waiting => waiting.id != id))
+pub fn Board.end(edit self, id: Str) -> Bool {
+  spec was = old self
 
-  was_listed = @has(id)
-  @jobs.retain(job => job.id != id)
-  @held.retain(waiting => waiting.id != id)
-  was_listed
+  claim result == was.jobs.any(job => job.id == id)
+  claim result or identical(self, was)
+  claim identical(@jobs, was.jobs.filter(job => job.id != id)) and identical(@held, was.held)
+  claim every place, job in was.jobs {
+    if job.id == id { identical(@last, some(Last { removal: :ended(job), place })) }
+  }
+
+  place = @jobs.find_where(job => job.id == id) else return false
+  @last = Last { removal: :ended(@jobs.remove(place)), place }
+  true
+}
+
+pub fn Board.reopen(edit self, id: Str) -> Bool {
+  spec was = old self
+
+  claim result == was.lists(id)
+  claim result or identical(self, was)
+  claim identical(@jobs, was.jobs.filter(job => job.id != id))
+  claim identical(@held, was.held.filter(waiting => waiting.id != id))
+  claim every place, job in was.jobs {
+    if job.id == id {
+      identical(@last, some(Last { removal: :reopened(job), place }))
+    }
+  }
+
+  claim every place, waiting in was.held {
+    if waiting.id == id {
+      identical(@last, some(Last { removal: :reopened_call(waiting), place }))
+    }
+  }
+
+  if @jobs.find_where(job => job.id == id) is some(place) {
+    @last = Last { removal: :reopened(@jobs.remove(place)), place }
+    return true
+  }
+
+  place = @held.find_where(waiting => waiting.id == id) else return false
+  @last = Last { removal: :reopened_call(@held.remove(place)), place }
+  true
+}
+
+// A tab that's out of date may show a removal that has since been replaced.
+pub fn Board.dismiss(edit self, shown: Removal) -> Bool {
+  claim result == (old @last?.removal == shown)
+  claim identical(self, if result { Board { ..old self, last: none } } else { old self })
+
+  if @last?.removal != shown { return false }
+  @last = none
+  true
 }
 
 // What a held caller most needs: nobody who rang later, or who's on the desk, gets ahead of them.

@@ -15,7 +15,7 @@ test "only a free truck that will work is sent" {
   for name in ["Zip", "Pancake", "Jimmy"] { expect not board.send(trucks, "b", named(name), call) }
   expect board == with_zip_out() and board.free(trucks) == trucks[1..]
 
-  expect board.remove("a") and not board.remove("a")
+  expect board.end("a") and not board.end("a")
   expect board.send(trucks, "b", named("Zip"), call)
 }
 
@@ -42,6 +42,25 @@ test "a saved board that's damaged, or that breaks a rule, can't be read" {
   expect json.try_decode<Board>(saved.replace(part, damage)) is none
 }
 
+const saved_with_line = `{"jobs":[],"held":[{"id":"b","number":"555","call":"battery.six_feet.pavement"}],"last":{"removal":{"ended":{"id":"a","truck":1,"call":"battery.pavement.unsure-drive.taxi"}},"place":0}}`
+
+test "what was last taken off is saved with the board" {
+  var board = json.decode<Board>(saved)
+  expect board.end("a")
+  expect json.encode(board) == saved_with_line and json.try_decode<Board>(saved_with_line) == board
+}
+
+test "a saved board can't be read if its line couldn't have come off it" {
+  (part, damage) = each(
+    (`"truck":1`, `"truck":3`),
+    (`"place":0`, `"place":1`),
+    (`"place":0`, `"place":-1`),
+    (`"a"`, `"b"`),
+    ("ended", "lost"),
+  )
+  expect json.try_decode<Board>(saved_with_line.replace(part, damage)) is none
+}
+
 test "a kept truck goes only to its own caller, and a call is held only if it has to wait" {
   var board = with_zip_out()
   (zip, basement) = (named("Zip"), link.read("battery.six_feet.pavement"))
@@ -52,7 +71,7 @@ test "a kept truck goes only to its own caller, and a call is held only if it ha
   expect board.hold(trucks, "b", "555", basement) and board.hold(trucks, "c", "555", basement)
   expect board.kept(trucks) == [none, none] and not board.send_kept(trucks, "b", zip)
 
-  expect board.remove("a") and board.kept(trucks) == [some(zip), none]
+  expect board.end("a") and board.kept(trucks) == [some(zip), none]
   expect not board.send(trucks, "d", zip, basement) and not board.send_kept(trucks, "c", zip)
   expect board.send_kept(trucks, "b", zip) and not board.send_kept(trucks, "b", zip)
   expect board.jobs == [Job { id: "b", truck: zip, call: basement, number: "555" }]
@@ -117,10 +136,10 @@ fn make_move(edit board: Board, edit model: Model, id: Text, move: Move) {
       expect board.send_kept(trucks, model.waiting[place].0, named(crew[slot])) == goes
       if goes { model.out.push((model.waiting.remove(place).0, crew[slot])) }
     }
-    :end(place) if place < model.out.size => expect board.remove(model.out.remove(place).0)
+    :end(place) if place < model.out.size => expect board.end(model.out.remove(place).0)
     :reopen(place) if place < model.waiting.size =>
-      expect board.remove(model.waiting.remove(place).0)
-    else => expect not board.remove(id)
+      expect board.reopen(model.waiting.remove(place).0)
+    else => expect not board.end(id) and not board.reopen(id)
   }
 }
 

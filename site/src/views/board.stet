@@ -1,8 +1,8 @@
-// The callers who are on hold, and the jobs that trucks are out on.
+// The callers who are on hold, the jobs that trucks are out on, and the last that was taken off.
 import icons { Icon }
 import ../art/side_view { Portrait }
 import ../desk
-import ../rules/board { Held, Job }
+import ../rules/board { Held, Job, Removal }
 import ../rules/call { Call }
 import ../rules/callback
 import ../rules/script
@@ -10,6 +10,7 @@ import ../rules/truck { Truck }
 import ./details { Script }
 
 pub view Board() {
+  if desk.board.last is some(last) { <TakenOff removal={last.removal}/> }
   if not desk.board.held.is_empty() {
     <section class="board held" aria-label="On hold">
       <h2><Icon name={icons.phone_call}/>"On hold"</h2>
@@ -25,6 +26,28 @@ pub view Board() {
         for job in desk.board.jobs { <JobCard job={job}/> }
       </ul>
     </section>
+  }
+}
+
+view TakenOff(removal: Removal) {
+  <section class="board taken-off" aria-label="Last taken off">
+    <p role="status">
+      match removal {
+        :ended(job) => "{title(job)} was ended."
+        :reopened(job) => "{title(job)} was reopened."
+        :reopened_call(held) => "The call from {held.number} was reopened."
+      }
+    </p>
+    <footer>
+      <button on.click={desk.dismiss(removal)}>"Dismiss"</button>
+    </footer>
+  </section>
+}
+
+fn title(job: Job) -> Text {
+  match job.number {
+    some(number) => "{job.truck.name}'s job for {number}"
+    none => "{job.truck.name}'s job"
   }
 }
 

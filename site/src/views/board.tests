@@ -1,5 +1,5 @@
 import test_tabs { BrowserTab, css, open_blank_tab, open_tab, role, wait }
-import ../reading { certain, group_sizes, jobs, press_slowly, send }
+import ../reading { certain, group_sizes, jobs, line, press_slowly, send }
 
 with test_tabs
 
@@ -74,7 +74,8 @@ test "Back and “New call” leave a job alone, and “Reopen” brings back it
   expect tab.texts(css(".overview b")) == ["Send Dolly."]
 
   press_slowly(tab, ["New call", "Reopen"])
-  expect tab.count(css(".board")) == 0 and tab.address() == "/?call={call}.taxi.push"
+  expect tab.count(css(".board")) == 1 and line(tab) == ["Pancake's job was reopened."]
+  expect tab.address() == "/?call={call}.taxi.push"
   expect tab.texts(css(".overview b")) == ["Send Pancake."]
 }
 
