@@ -103,6 +103,8 @@ pub fn reopen(id: Str, call: Call) {
   router.push(address_of(call))
 }
 
+pub fn undo(shown: Removal) { _ = change_board(it => it.undo(shown)) }
+
 pub fn dismiss(shown: Removal) { _ = change_board(it => it.dismiss(shown)) }
 
 // A change is tried on the newest saved board, which this tab may not have drawn yet.

@@ -48,6 +48,7 @@
 }
 
 .taken-off [role="status"] { font-weight: 600 }
+.taken-off .muted { flex-basis: 100%; font-size: 0.88rem }
 .board.taken-off footer { margin: 0 }
 
 .hold {

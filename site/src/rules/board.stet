@@ -242,7 +242,27 @@ pub fn Board.reopen(edit self, id: Str) -> Bool {
   true
 }
 
+// A job can't be put back while its truck is out on another. One that's only kept is no obstacle.
+pub fn Board.obstacle(self, removal: Removal) -> Truck? {
+  match removal {
+    :ended(job) | :reopened(job) if @is_out(job.truck) => job.truck
+    else => none
+  }
+}
+
 // A tab that's out of date may show a removal that has since been replaced.
+pub fn Board.undo(edit self, shown: Removal) -> Bool {
+  last = @last else return false
+  if last.removal != shown or @obstacle(shown) is not none { return false }
+  match last.removal {
+    :ended(job) | :reopened(job) => @jobs.insert(last.place, job)
+    :reopened_call(waiting) => @held.insert(last.place, waiting)
+  }
+
+  @last = none
+  true
+}
+
 pub fn Board.dismiss(edit self, shown: Removal) -> Bool {
   claim result == (old @last?.removal == shown)
   claim identical(self, if result { Board { ..old self, last: none } } else { old self })

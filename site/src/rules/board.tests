@@ -77,6 +77,17 @@ test "a kept truck goes only to its own caller, and a call is held only if it ha
   expect board.jobs == [Job { id: "b", truck: zip, call: basement, number: "555" }]
 }
 
+test "a held call goes back in its place, whether one ahead of it or behind it has been sent" {
+  (sent, line) = each(("b", "c d"), ("d", "b c"))
+  var board = with_zip_out()
+  (basement, mud) = (link.read("battery.six_feet.pavement"), link.read(Story.in_mud.words))
+  expect board.send(trucks, "e", named("Mudlark"), mud) and board.hold(trucks, "b", "1", basement)
+  expect board.hold(trucks, "c", "2", basement) and board.hold(trucks, "d", "3", mud)
+  expect board.end("a") and board.end("e") and board.reopen("c")
+  expect board.send_kept(trucks, sent, named(if sent == "b" { "Zip" } else { "Mudlark" }))
+  expect undo_last(edit board) and board.held.map(waiting => waiting.id).join(" ") == line
+}
+
 // The model knows nothing of verdicts. Each call lists the trucks that will work, the best first.
 table Story | words: Str                                       | able: List<Text> {
   stuck_suv | "breakdown.suv.open_sky.pavement.stuck.riders-3" | ["Waffle", "Mudlark"]
@@ -94,10 +105,51 @@ type Move =
   | call_back(Slot, Slot)
   | end(Slot)
   | reopen(Slot)
+  | reopen_job(Slot)
+  | undo
+  | dismiss
 
 const crew: List<Text> = ["Waffle", "Mudlark", "Mother Goose", "Donut"]
 
-type Model { out: List<(Text, Text)> = [], waiting: List<(Text, Story)> = [] }
+// What was last taken off, and the ids of those that were listed before it.
+type Gone = nothing | job((Text, Text), List<Text>) | call((Text, Story), List<Text>)
+
+type Model {
+  out: List<(Text, Text)> = [],
+  waiting: List<(Text, Story)> = [],
+  gone: Gone = :nothing,
+}
+
+fn Model.take_job(edit self, place: Int) -> Text {
+  job = @out.remove(place)
+  @gone = :job(job, @out[..place].map(other => other.0))
+  job.0
+}
+
+fn Model.take_call(edit self, place: Int) -> Text {
+  call = @waiting.remove(place)
+  @gone = :call(call, @waiting[..place].map(other => other.0))
+  call.0
+}
+
+fn put_back<T: Copy>(list: [(Text, T)], entry: (Text, T), before: [Text]) -> List<(Text, T)> {
+  list.filter(other => before.has(other.0))
+    + [entry]
+    + list.filter(other => not before.has(other.0))
+}
+
+fn Model.undo(edit self) -> Bool {
+  match @gone {
+    :job(job, before) if @out.all(other => other.1 != job.1) => @out = put_back(@out, job, before)
+    :call(call, before) => @waiting = put_back(@waiting, call, before)
+    else => return false
+  }
+
+  @gone = :nothing
+  true
+}
+
+fn undo_last(edit board: Board) -> Bool { board.undo(board.last?.removal else return false) }
 
 fn Model.kept(self) -> List<Text?> {
   var kept = List<Text?>()
@@ -136,9 +188,14 @@ fn make_move(edit board: Board, edit model: Model, id: Text, move: Move) {
       expect board.send_kept(trucks, model.waiting[place].0, named(crew[slot])) == goes
       if goes { model.out.push((model.waiting.remove(place).0, crew[slot])) }
     }
-    :end(place) if place < model.out.size => expect board.end(model.out.remove(place).0)
-    :reopen(place) if place < model.waiting.size =>
-      expect board.reopen(model.waiting.remove(place).0)
+    :end(place) if place < model.out.size => expect board.end(model.take_job(place))
+    :reopen(place) if place < model.waiting.size => expect board.reopen(model.take_call(place))
+    :reopen_job(place) if place < model.out.size => expect board.reopen(model.take_job(place))
+    :undo => expect undo_last(edit board) == model.undo()
+    :dismiss => {
+      if board.last?.removal is some(shown) { expect board.dismiss(shown) }
+      model.gone = :nothing
+    }
     else => expect not board.end(id) and not board.reopen(id)
   }
 }
@@ -156,6 +213,13 @@ test "the board agrees with a plain model, and reads back once it's saved" (move
     expect board.held.map(waiting => waiting.id) == model.waiting.map(waiting => waiting.0)
     expect board.kept(trucks).map(pick => pick?.name) == model.kept()
     expect board.free(trucks) == trucks.filter(truck => model.is_free(truck.name))
+    expect (board.last is none) == (model.gone is :nothing)
+
+    // Undo is tried on a copy after every move, since few moves are an Undo that has work to do.
+    var undone = copy board, expected = copy model
+    expect undo_last(edit undone) == expected.undo()
+    expect undone.jobs.map(job => (job.id, job.truck.name)) == expected.out
+    expect undone.held.map(waiting => waiting.id) == expected.waiting.map(waiting => waiting.0)
   }
 
   expect json.try_decode<Board>(json.encode(board)) == board

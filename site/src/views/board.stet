@@ -30,6 +30,8 @@ pub view Board() {
 }
 
 view TakenOff(removal: Removal) {
+  obstacle = desk.board.obstacle(removal)
+
   <section class="board taken-off" aria-label="Last taken off">
     <p role="status">
       match removal {
@@ -39,8 +41,12 @@ view TakenOff(removal: Removal) {
       }
     </p>
     <footer>
+      <button disabled={obstacle is not none} on.click={desk.undo(removal)}>"Undo"</button>
       <button on.click={desk.dismiss(removal)}>"Dismiss"</button>
     </footer>
+    if obstacle is some(truck) {
+      <p class="muted">"{truck.name} is out on another job, so this can't be undone."</p>
+    }
   </section>
 }
 

@@ -1,10 +1,11 @@
-import test_tabs { BrowserTab, css, open_tab }
-import ../reading { hold, jobs, line, press_slowly, send }
+import test_tabs { BrowserTab, css, open_blank_tab, open_tab, wait }
+import ../reading { group_sizes, hold, jobs, line, on_hold, press_slowly, send }
 
 with test_tabs
 
 const dead_battery = "battery.open_sky.pavement"
 const basement = "battery.six_feet.pavement"
+const motorhome = "breakdown.motorhome.open_sky.pavement.rolling"
 const refusal = "The board had changed, so that wasn't done."
 
 fn reopen_call(tab: BrowserTab, place: Int) {
@@ -55,7 +56,159 @@ test "a tab that's out of date can't act on a line that it hasn't shown" {
   press_slowly(tab, ["Zip is back"])
   newer = `{"jobs":[],"last":{"removal":{"reopened":{"id":"a","truck":1,"call":"lockout.pavement"}},"place":0}}`
   tab.store(:local, "board", newer, is_heard: false)
-  tab.click("Dismiss")
+  tab.click(each("Undo", "Dismiss"))
   expect tab.is_visible(refusal) and jobs(tab).is_empty()
   expect line(tab) == ["Zip's job was reopened."]
+}
+
+test "a double click ends one job, and another puts it back in its place" {
+  set_time_limit(120s)
+  tab = open_tab("/")
+  for name in ["Zip", "Sparky", "Billy Goat"] { send(tab, name, dead_battery) }
+  tab.visit("/?call={dead_battery}")
+  expect group_sizes(tab) == ["4", "8", "2"]
+  tab.double_click("Sparky is back")
+  expect jobs(tab) == ["Zip", "Billy Goat"] and line(tab) == ["Sparky's job was ended."]
+  expect tab.texts(css(".overview b")) == ["Send Sparky."] and group_sizes(tab) == ["4", "8", "2"]
+
+  wait(1s)
+  tab.double_click("Undo")
+  expect jobs(tab) == ["Zip", "Sparky", "Billy Goat"] and line(tab).is_empty()
+  expect tab.address() == "/?call={dead_battery}" and not tab.is_visible(refusal)
+  expect tab.texts(css(".overview b")) == ["Send Captain Hook."]
+  expect group_sizes(tab) == ["4", "8", "2"]
+}
+
+test "the line survives a reload and is the same in every tab, but isn't in a link" {
+  set_time_limit(120s)
+  first = open_tab("/")
+  send(first, "Zip", dead_battery)
+  press_slowly(first, ["Zip is back"])
+  expect first.count(css(".board")) == 1
+  expect first.texts(css(".board :is(p, button)")) == ["Zip's job was ended.", "Undo", "Dismiss"]
+  send(first, "Duchess", "{motorhome}.riders-2")
+  first.reload()
+  second = open_tab("/")
+  for tab in [first, second] { expect line(tab) == ["Zip's job was ended."] }
+  expect line(open_tab(first.address(), browser: "colleague")).is_empty()
+
+  press_slowly(second, ["Undo"])
+  for tab in [first, second] {
+    expect jobs(tab) == ["Zip", "Duchess"] and line(tab).is_empty()
+  }
+}
+
+test "only the last job that was taken off comes back" {
+  set_time_limit(120s)
+  tab = open_tab("/")
+  for name in ["Zip", "Sparky"] { send(tab, name, dead_battery) }
+  press_slowly(tab, ["Zip is back", "Sparky is back"])
+  expect line(tab) == ["Sparky's job was ended."]
+  press_slowly(tab, ["Undo"])
+  expect jobs(tab) == ["Sparky"] and line(tab).is_empty()
+}
+
+// Zip is back from a basement, and these callers are waiting for it.
+fn with_zip_back(numbers: [Text]) -> BrowserTab {
+  tab = open_tab("/")
+  send(tab, "Zip", basement)
+  for number in numbers { hold(tab, number, basement) }
+  press_slowly(tab, ["Zip is back"])
+  tab
+}
+
+test "a held call that's put back gets its place and its truck back" {
+  set_time_limit(120s)
+  tab = with_zip_back(["555-0101", "555-0102"])
+  reopen_call(tab, 1)
+  expect line(tab) == ["The call from 555-0101 was reopened."]
+  expect tab.texts(css("#truck-1 .busy-mark")) == ["Kept for 555-0102"]
+
+  tab.type("Number to call back", "555-99")
+  press_slowly(tab, ["Undo"])
+  expect on_hold(tab) == ["555-0101", "555-0102"]
+  expect tab.texts(css(".held .primary")) == ["Send Zip to 555-0101"]
+  expect tab.has_text(css(".held li:last-child"), "Waiting for a truck.")
+  expect tab.address() == "/?call={basement}" and tab.value("Number to call back") == "555-99"
+}
+
+test "a held call goes back ahead of later ones, even if an earlier one has been sent" {
+  set_time_limit(120s)
+  tab = with_zip_back(["555-0101", "555-0102", "555-0103"])
+  reopen_call(tab, 2)
+  press_slowly(tab, ["Send Zip to 555-0101"])
+  tab.type("Number to call back", "555-0104")
+  press_slowly(tab, ["Put on hold", "Undo"])
+  expect on_hold(tab) == ["555-0102", "555-0103", "555-0104"]
+  expect jobs(tab) == ["Zip"] and tab.texts(css(".sent-to")) == ["Sent to 555-0101"]
+}
+
+test "a reopened job comes back with its number and its taxi, and leaves the desk alone" {
+  set_time_limit(120s)
+  tab = open_tab("/")
+  send(tab, "Duchess", "{motorhome}.riders-2")
+  tab.visit("/?call={motorhome}.riders-4")
+  press_slowly(tab, ["Call a taxi for the riders"])
+  tab.type("Number to call back", "555-0105")
+  press_slowly(tab, ["Put on hold", "Duchess is back", "Send Duchess to 555-0105", "Reopen"])
+  expect line(tab) == ["Duchess's job for 555-0105 was reopened."]
+
+  press_slowly(tab, ["New call", "Undo"])
+  expect tab.address() == "/?call=" and group_sizes(tab) == ["0", "14", "0"]
+  expect jobs(tab) == ["Duchess"] and tab.texts(css(".sent-to")) == ["Sent to 555-0105"]
+  expect tab.texts(css(".jobs q"))[0].ends_with("A taxi will come for the riders.")
+}
+
+test "a truck that never came back is no longer kept for a held call" {
+  set_time_limit(120s)
+  tab = with_zip_back(["555-0101"])
+  expect tab.is_visible("Send Zip to 555-0101")
+  press_slowly(tab, ["Undo"])
+  expect jobs(tab) == ["Zip"] and on_hold(tab) == ["555-0101"]
+  expect not tab.is_visible("Send Zip to 555-0101") and tab.is_visible("Waiting for a truck.")
+}
+
+const out_again = "Zip is out on another job, so this can't be undone."
+
+test "a job can't be put back once its truck is out on another, and the line says so" {
+  set_time_limit(120s)
+  tab = with_zip_back(["555-0101"])
+  expect tab.is_enabled("Undo") and not tab.is_visible(out_again)
+  press_slowly(tab, ["Send Zip to 555-0101"])
+  expect line(tab) == ["Zip's job was ended."]
+  expect tab.is_disabled("Undo") and tab.is_visible(out_again)
+
+  press_slowly(tab, ["Dismiss"])
+  expect line(tab).is_empty() and tab.texts(css(".sent-to")) == ["Sent to 555-0101"]
+}
+
+test "a tab that hasn't heard that a truck is out again can't put its old job back" {
+  set_time_limit(120s)
+  tab = with_zip_back([])
+  saved = tab.stored(:local, "board") else ""
+  newer = `"jobs":[{"id":"a","truck":1,"call":"lockout.pavement"}]`
+  tab.store(:local, "board", saved.replace(`"jobs":[]`, newer), is_heard: false)
+  tab.click("Undo")
+  expect tab.is_visible(refusal) and tab.is_visible(out_again)
+  expect tab.texts(css(".jobs .answers")) == ["Locked out · Pavement"]
+}
+
+test "a board that was saved before there was an Undo loads, and comes back whole" {
+  set_time_limit(120s)
+  whole = "breakdown.suv.six_feet.pavement.rolling.all_wheel.riders-5.taxi.push"
+  saved = `{"jobs":[{"id":"a","truck":12,"call":"CALL","number":"1"}],"held":[{"id":"b","number":"2","call":"CALL"}]}`.replace(
+    "CALL",
+    whole,
+  )
+  tab = open_blank_tab()
+  tab.store(:local, "board", saved)
+  tab.visit("/")
+  expect jobs(tab) == ["Pancake"] and on_hold(tab) == ["2"] and line(tab).is_empty()
+
+  for button in ["Pancake is back", css(".held button", text: "Reopen")] {
+    press_slowly(tab, [button])
+    expect tab.stored(:local, "board") != saved
+    press_slowly(tab, ["Undo"])
+    expect tab.stored(:local, "board") == saved
+  }
 }
