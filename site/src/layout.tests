@@ -1,6 +1,6 @@
 // Text can be on the page and still be out of sight, so these tests measure where things are.
 import test_tabs { BrowserTab, css, open_tab, wait }
-import ./reading { hold, press_slowly, send }
+import ./reading { hold, jobs, line, press_slowly, send }
 
 with test_tabs
 
@@ -92,4 +92,27 @@ test "on a phone, the board and the hold never push the question off the first s
   expect has_question_in_sight(tab, 640.0)
   tab.click("Zip")
   expect not tab.overflows_horizontally(css(".details"))
+}
+
+test "the line tops the board, fits a phone, and isn't pressed by the double click that brings it" {
+  set_time_limit(120s)
+  (basement, number) = ("battery.six_feet.pavement", "W".repeat(40))
+  tab = open_tab("/?call={basement}")
+  tab.resize(360, 640)
+  press_slowly(tab, ["Zip", "Send Zip"])
+  for _ in 0..2 { hold(tab, number, basement) }
+  press_slowly(tab, ["Zip is back", "Send Zip to {number}"])
+  tab.double_click("Zip is back")
+  expect line(tab) == ["Zip's job for {number} was ended."] and tab.address() == "/?call="
+  expect tab.bounding_box(css(".taken-off")).y < tab.bounding_box(css(".held")).y
+  expect not tab.overflows_horizontally(css("html"))
+
+  wait(1s)
+  tab.double_click("Undo")
+  expect jobs(tab) == ["Zip"] and tab.count(css(".held li")) == 1
+  expect line(tab).is_empty() and tab.address() == "/?call="
+
+  wait(1s)
+  press_slowly(tab, [css(".jobs button", text: "Reopen")])
+  expect line(tab).size == 1 and has_question_in_sight(tab, 640.0)
 }
