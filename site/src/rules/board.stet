@@ -185,17 +185,38 @@ pub fn Board.send_kept(edit self, trucks: [Truck], id: Str, truck: Truck) -> Boo
     }
   }
 
+  // What was last taken off stays behind the same ones, less the call that's sent.
   claim identical(@last?.removal, was.last?.removal)
+  claim if result and was.last is some(before) and @last is some(after) {
+    if before.removal is :reopened_call(_) {
+      identical(@held[..after.place], was.held[..before.place].filter(waiting => waiting.id != id))
+    } else {
+      after.place == before.place
+    }
+  }
 
   place = @held.find_where(waiting => waiting.id == id) else return false
   if @kept(trucks)[place] != truck { return false }
   if edit @last is some(last) and last.removal is :reopened_call(_) and place < last.place {
+    proof only_one_has_the_id(was.held[..last.place], place, id)
     last.place -= 1
   }
 
   waiting = @held.remove(place)
   @jobs.push(Job { id, truck, call: waiting.call, number: waiting.number })
   true
+}
+
+proof fn only_one_has_the_id(held: [Held], place: Int, id: Str) {
+  require 0 <= place < held.size
+  require every other in 0..held.size { (held[other].id == id) == (other == place) }
+
+  claim identical(held.filter(waiting => waiting.id != id), held.without(place))
+
+  (ahead, behind) = (held[..place], held[place + 1..])
+  prove identical(held, ahead + [held[place]] + behind)
+  prove identical(ahead.filter(waiting => waiting.id != id), ahead)
+  prove identical(behind.filter(waiting => waiting.id != id), behind)
 }
 
 pub fn Board.end(edit self, id: Str) -> Bool {
@@ -244,6 +265,14 @@ pub fn Board.reopen(edit self, id: Str) -> Bool {
 
 // A job can't be put back while its truck is out on another. One that's only kept is no obstacle.
 pub fn Board.obstacle(self, removal: Removal) -> Truck? {
+  claim every truck: Truck {
+    (result == truck) == match removal {
+      :ended(job) | :reopened(job) =>
+        job.truck == truck and @jobs.any(other => other.truck == truck)
+      :reopened_call(_) => false
+    }
+  }
+
   match removal {
     :ended(job) | :reopened(job) if @is_out(job.truck) => job.truck
     else => none
@@ -252,6 +281,29 @@ pub fn Board.obstacle(self, removal: Removal) -> Truck? {
 
 // A tab that's out of date may show a removal that has since been replaced.
 pub fn Board.undo(edit self, shown: Removal) -> Bool {
+  spec was = old self
+
+  claim result == (was.last?.removal == shown and was.obstacle(shown) is none)
+  claim if result { @last is none } else { identical(self, was) }
+  claim if result and was.last is some(before) {
+    match before.removal {
+      :ended(job) | :reopened(job) => identical(
+        @jobs,
+        was.jobs[..before.place] + [job] + was.jobs[before.place..],
+      ) and identical(@held, was.held)
+      :reopened_call(waiting) => identical(
+        @held,
+        was.held[..before.place] + [waiting] + was.held[before.place..],
+      ) and identical(@jobs, was.jobs)
+    }
+  }
+
+  // Nobody else is lost or moved.
+  claim if result {
+    identical(@jobs.filter(job => job.id != shown.id()), was.jobs)
+      and identical(@held.filter(waiting => waiting.id != shown.id()), was.held)
+  }
+
   last = @last else return false
   if last.removal != shown or @obstacle(shown) is not none { return false }
   match last.removal {
@@ -270,6 +322,21 @@ pub fn Board.dismiss(edit self, shown: Removal) -> Bool {
   if @last?.removal != shown { return false }
   @last = none
   true
+}
+
+spec fn pressed_and_undone(board: Board, id: Str, is_reopened: Bool) -> Board {
+  var changed = board
+  if is_reopened { _ = changed.reopen(id) } else { _ = changed.end(id) }
+  if changed.last is some(last) and last.removal.id() == id { _ = changed.undo(last.removal) }
+  changed
+}
+
+// A wrong press that's undone at once costs nothing, whichever card it was on.
+pub proof fn a_wrong_press_is_undone(board: Board, id: Str, is_reopened: Bool) {
+  require board.lists(id)
+
+  claim identical(pressed_and_undone(board, id, is_reopened).jobs, board.jobs)
+  claim identical(pressed_and_undone(board, id, is_reopened).held, board.held)
 }
 
 // What a held caller most needs: nobody who rang later, or who's on the desk, gets ahead of them.
