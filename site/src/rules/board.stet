@@ -212,11 +212,6 @@ proof fn only_one_has_the_id(held: [Held], place: Int, id: Str) {
   require every other in 0..held.size { (held[other].id == id) == (other == place) }
 
   claim identical(held.filter(waiting => waiting.id != id), held.without(place))
-
-  (ahead, behind) = (held[..place], held[place + 1..])
-  prove identical(held, ahead + [held[place]] + behind)
-  prove identical(ahead.filter(waiting => waiting.id != id), ahead)
-  prove identical(behind.filter(waiting => waiting.id != id), behind)
 }
 
 pub fn Board.end(edit self, id: Str) -> Bool {
