@@ -5,7 +5,7 @@ A catalog of fourteen invented tow trucks and service vans, for new roadside dis
 - The yellow card has the most useful question to ask next. You can also answer the questions in any order.
 - The three numbers beside a choice are the sizes that the three groups will have if you pick it.
 - Open a truck to see it beside the caller's ceiling, with its gear, its limits and a sentence to read out.
-- **The board** lists the trucks that you've sent, and the callers who are on hold for one. It's kept in the browser, and never in a link.
+- **The board** lists the trucks that you've sent, and the callers who are on hold for one. "Undo" takes back the last "is back" or "Reopen". The board is kept in the browser, and never in a link.
 - **Practice** has six callers who answer in their own words. Send each a truck, and see what the driver finds.
 - The call is kept in the address. Back undoes an answer, and a link hands the call to someone else.
 
@@ -62,7 +62,7 @@ And these are its rules:
 - **The line** at the top of the board says what the last "is back" or "Reopen" took off, with its number if it had one. It's part of the board, and shows even when both lists are empty. It stays until "Undo" or "Dismiss" is pressed, or the next "is back" or "Reopen" replaces it.
 - **Undo** puts that job or held call back, after those in its list that were listed before it, and ahead of the rest. It's refused only for a job whose truck is out again. Neither it nor "Dismiss" touches the call on the desk.
 - The board is the same in every tab. A press is checked against the newest saved board, and is refused with a notice if another tab got there first.
-- A saved board counts as empty if any of it can't be read, or if it has a truck out twice or on a job that it isn't certain for.
+- A saved board counts as empty if any of it can't be read, or if it has a truck out twice or on a job that it isn't certain for. That includes its line, which has to be about something that could have come off it.
 - **Practice** treats every truck as free, and neither shows nor changes the board. Its Send buttons lead to the debrief.
 
 ## Limits
@@ -111,6 +111,8 @@ These hold for any fleet and any set of answers, with or without a taxi or a pus
 - **A held caller is never without a truck while one that will work for them is free, or is kept for a later caller.**
 - A call can be held exactly when some truck is certain and no free one is, and it joins the end of the line.
 - Sending, holding, ending and reopening leave every other job and held call as it was, and in its order. A change that's refused changes nothing. Sending and holding also refuse an id that's already on the board, which the page avoids by making random ones.
+- Ending or reopening remembers just what it took off, and its place. Sending and holding keep that, and it stays behind the same ones, less any that are sent. Dismissing forgets it, and changes nothing else.
+- **Undo puts that job or held call back in that place, with the same truck, answers, taxi, push and number. Every other stays on the board, in its order.** It's refused exactly when it's asked for something other than the last that was taken off, or for a job whose truck is out. Straight after the wrong press it always works, and both lists are as they were.
 - To the caller on the desk, a busy truck that's certain is said to be busy, in place of the promise.
 
 The rules for verdicts, reasons and counts aren't given the board. That the page shows the same ones with trucks busy is only tested.
@@ -121,7 +123,7 @@ The rules for verdicts, reasons and counts aren't given the board. That the page
 
 Page tests compare the cards, their order and reasons, every count, the recommendation, the prompt and an opened truck with the proved rules, on 42 calls, eight of them with trucks out and kept. They pick every choice and compare its counts with the cards that appear. They also read back the picture, each truck's drawn height and the practice debrief, and they try Back, reloads, bad links, double clicks, the keyboard, a phone's screen and random presses. In two small windows, each dialog has to open with its heading in sight, and keep the keyboard's focus in sight.
 
-The board is compared with a plain model on random moves, and has to read back once it's saved. Page tests cover its buttons and marks, two tabs, a tab that's out of date, a damaged save, practice, and the question's place on a phone. They also check that a caller whom a busy truck can help isn't passed on.
+The board is compared with a plain model on random moves, and has to read back once it's saved. Page tests cover its buttons and marks, two tabs, a tab that's out of date, a damaged save, a save from before Undo, practice, and the question's place on a phone. They cover the line's wording, and that "Undo" and "Dismiss" leave the desk alone. They also check that a caller whom a busy truck can help isn't passed on.
 
 Plain tests cover which numbers to call back are taken, the rest of the wording (limits, excuses, the things to find out, which reply a caller gives and what a question would settle), that a ceiling's or a party's label matches its number, that every truck fits under the highest roof on offer, and that every practice caller can be helped.
 
@@ -129,11 +131,12 @@ slow/forgotten_answers.py tests the page tests. At each place where the page rea
 
 ## The code
 
-In site/src, rules/ has the fleet and the rules, with no vars or views. desk.stet has the state, views/ has the page's parts, and art/ has the drawings. The styles are in site/styles. saved/ records how the board is saved, so after a change to the fleet or its verdicts, `stet check` asks whether saved boards will still be read. One won't if a job's truck has gone, or is no longer certain for it.
+In site/src, rules/ has the fleet and the rules, with no vars or views. desk.stet has the state, views/ has the page's parts, and art/ has the drawings. The styles are in site/styles. saved/ records how the board is saved, so after a change to the fleet or its verdicts, `stet check` asks whether saved boards will still be read. One won't if a job's truck has gone, or is no longer certain for it, even if that job is only on the line.
 
 It uses Stet's look, icons, dialogs, sheet, toasts and avatar. It leaves out these parts:
 
 - extra/data_table, since the fleet is picture cards in three groups, and a table's filters hide the rows that this page has to explain. The board is cards too, each with a sentence to read, and its order mustn't be changed, which also rules out extra/sortable.
+- A toast's Undo button, since the line has to outlast a reload and show in every tab.
 - Tabs, since the point is to see trucks move between the groups.
 - Tooltips, since the tips and the key to the counts are shown in plain sight.
 - Shortcuts, since the choices are ordinary buttons and radio buttons, which have their own keys.
