@@ -75,49 +75,70 @@ And these are its rules:
 
 ## What's proved
 
-These hold for any fleet and any set of answers, with or without a taxi or a push. "Can help" is defined in site/src/rules/roadside.stet, apart from the code that gives the verdicts.
+These hold for any fleet and any set of answers. A truck is *certain* if it's under "will work", and a *maybe* if it's under "might work". It *can help* if it gets there and then fixes or tows the vehicle, which site/src/rules/roadside.stet defines apart from the code that gives the verdicts.
+
+Three things go for all of them:
+
+- **They're about the rules, and not the screen.** What's drawn, what each button is wired to, the browser's address, saving the board and keeping tabs in step are only tested.
+- **They know only the page's choices.** No ceiling is 9 ft, or below 6 ft (see "Limits"). They take each truck's size and gear, the numbers behind each choice and what people can push as given.
+- **A taxi or a push is taken to happen.** After a taxi there are no riders to seat, and after a push there's no ceiling.
 
 **Verdicts and reasons**
 
-- **A truck is never certain while an unknown answer could rule it out.** It's certain exactly when it can help however the unknowns turn out, and ruled out exactly when it can't however they turn out. A certain truck clears the ceiling, and unless it fixes the trouble, it has a seat for every rider and can take the weight. One that's certain for a flat on a motorcycle or a motorhome can tow it.
+- **A truck is never certain while an unknown answer could rule it out.** It's certain exactly when it can help however the unknowns turn out. It's ruled out exactly when it can't help, however they turn out.
+- A certain truck clears the ceiling. Unless it fixes the trouble, it has a seat for every rider and can take the weight. If it's certain for a flat on a motorcycle or a motorhome, it can tow it.
 - Answering an open question only ever settles maybes, and saying "Not sure" to one changes no verdict.
-- **Every excluded truck has an answer to blame.** Each blamed answer is one that the caller gave, that's outside the truck's limits (alone, or as a flat on a motorcycle or a motorhome) and that can matter to that truck. Together they'd exclude it whatever else was said. This supposes that the truck isn't excluded before any answer, which a test checks for all fourteen. That every broken limit is listed, where one would be enough, is only tested.
+- **Every excluded truck has an answer to blame,** unless it's excluded before any answer. A test checks that none of the fourteen is.
+- A blamed answer is one that the caller gave, and that can matter to that truck. It breaks one of the truck's limits, alone or as a flat on a motorcycle or a motorhome. The blamed answers would exclude the truck whatever else was said. That every broken limit is listed, where one would be enough, is only tested.
 - A maybe depends on an unknown exactly when that one answer could make the difference, for some way that the others might turn out.
 
 **Counts and order**
 
-- **The count for a choice is the size of the group that picking it gives,** and each group holds just the trucks with its verdict. Every call reads back whole from the text that's written for its address.
-- In each group, the free trucks come before the busy ones. Within each part, those that are sure to fix the trouble come first, and then the nearest. A truck is recommended whenever a free one is certain, and no free, certain truck beats it in that order.
+- **The count for a choice is the size of the group that picking it gives,** and each group holds just the trucks with its verdict.
+- A call that's written into a link reads back with the same answers, taxi and push.
+- In each group, the free trucks come before the busy ones. Within each part, those that are sure to fix the trouble come first, and then the nearest.
+- If any free truck is certain, the first of them in that order is recommended, or one that ties with it.
 
 **What to ask**
 
-- The suggested question is unanswered, and no other unanswered one settles more maybes on average, or wins either tie-break. The same holds for the question to revisit, among those that got "Not sure".
-- What an answer settles is the drop from the present number of maybes to the count beside that choice. The maybes that wait on a question are those that depend on it, as above.
-- The asking stops only when no maybe depends on an unanswered question. The prompt then follows the four rules under "The board", so a "Not sure" comes up again only if no free truck is certain. A call is at a dead end exactly when every truck is ruled out.
+- The suggested question is the unanswered one that settles the most maybes on average, with ties broken as under "How it decides". The question to revisit is chosen in the same way, among those that got "Not sure".
+- What an answer settles is the number of maybes now, less the number that's shown beside that choice.
+- The asking stops only when no maybe depends on an unanswered question. The prompt then picks the right one of its four rules under "The board", so a "Not sure" comes up again only if no free truck is certain. That a caller whom a busy truck can help isn't told to go elsewhere is only tested.
+- A call is at a dead end exactly when every truck is ruled out.
 
 **What's promised**
 
-- A free truck's sentence begins "I'm sending" exactly when the truck is certain. It then names that truck, and ends with a job that it will do however the unknowns turn out: the right repair, or a tow that it can make, with the right number of seats if it mentions them. It promises a tire change only to a caller who said car or SUV. It hedges with "fix it or else" exactly when the fix is in doubt. A card's "Fixes it" or "Tows it" is true in the same way.
-- **A caller who's promised a truck is told of any push that it needs, and of any taxi that's been called.** They're asked to push exactly when a push is arranged and the trip could be wasted without it. If their answers are true and they do just what they're told, the truck can help. That a maybe or a ruled-out truck comes with no word of either is only tested.
-- At a dead end, a taxi or a push is offered exactly when it's sure to be possible and would put a truck back in the running, and the two together when it takes both. The same goes for the free trucks, when only busy ones will work. Taking one changes none of the caller's answers.
-- A truck that's certain after a taxi or a push can help, however the unknowns turn out and whichever answers have changed since.
-- When there's no way out and nothing to ask about one, no truck could help, even with a taxi, a push or both.
-- A practice trip is wasted exactly when the truck can't help. It's a good call exactly when the truck was certain from the answers that were heard right.
+- A free truck's sentence begins "I'm sending" and its name exactly when the truck is certain. If a certain truck is busy, the caller on the desk is told that instead.
+- The promised job is one that the truck will do however the unknowns turn out: the right repair, or a tow that it can make. Any number of seats that's mentioned is right. The minutes are only tested.
+- A tire change is promised only for a car or an SUV. "Fix it or else" is said exactly when the fix is in doubt. A card's "Fixes it" or "Tows it" is true in the same way.
+- **A caller who's promised a truck is told of any push that it needs, and of any taxi that's been called.** They aren't asked for a push that it doesn't need. That a maybe or a ruled-out truck comes with no word of either is only tested.
+- If that caller's answers are true, and they do just what they're told, the truck can help. That holds even if answers were changed after the taxi or the push was arranged.
+
+**Taxis, pushes and passing a call on**
+
+- At a dead end, a taxi or a push is offered exactly when it's sure to be possible and would make some truck at least a maybe. The two are offered together when it takes both. The same test is used for the free trucks, when they're all ruled out and a busy one will work.
+- Taking a taxi or a push changes none of the caller's answers.
+- The page says outright to pass a call on only if no truck could help, even with a taxi and a push. That it does say so then is only tested. So is "If they can't find out, pass the call to another company", which is said when a push might still help.
+
+**Practice**
+
+- A trip is wasted exactly when the truck can't help. It's a good call exactly when the truck was certain from the answers that were heard right.
 
 **The board**
 
-- **Every job's truck is certain for its call, and no truck is on two jobs.** A truck can be sent from the desk exactly when it's certain, and neither out nor kept. One can be sent to a held call exactly when it's the one that's kept for that call, and the job then has the call's answers and number.
-- Each held call has kept for it the best certain truck that's neither out nor kept for an older call, and has none only if there's no such truck. No truck is kept for two calls, or while it's out.
+- **Every job's truck is certain for its call, and no truck is on two jobs.**
+- A truck can be sent from the desk only if it's certain and free. A call can be held only if some truck is certain and no free one is, and it goes after the other held calls. Either is also refused if its random id is already in use. That this check lets a new id through is only tested.
+- Each held call has kept for it the best certain truck that's neither out nor kept for an older call, if there is one. No truck is kept for two calls, or while it's out.
 - **A held caller is never without a truck while one that will work for them is free, or is kept for a later caller.**
-- A call can be held exactly when some truck is certain and no free one is, and it joins the end of the line.
-- Sending, holding, ending and reopening leave every other job and held call as it was, and in its order. A change that's refused changes nothing. Sending and holding also refuse an id that's already on the board, which the page avoids by making random ones.
-- Ending or reopening remembers just what it took off, and its place. Sending and holding keep that, and it stays behind the same ones, less any that are sent. Dismissing forgets it, and changes nothing else.
-- **Undo puts that job or held call back in that place, with the same truck, answers, taxi, push and number. Every other stays on the board, in its order.** It's refused exactly when it's asked for something other than the last that was taken off, or for a job whose truck is out. Straight after the wrong press it always works, and both lists are as they were.
-- To the caller on the desk, a busy truck that's certain is said to be busy, in place of the promise.
+- A held call can be sent the truck that's kept for it, and no other. The job then has the call's answers and number.
+- Sending, holding, ending and reopening leave every other job and held call on the board, unchanged and in order. A change that's refused changes nothing.
+- The line remembers just what "is back" or "Reopen" took off, and which ones were ahead of it. Sending and holding don't lose that. "Dismiss" forgets it, and changes nothing else.
+- **Undo puts that job or held call back in its place, with the same truck, answers, taxi, push and number. Every other stays on the board, in its order.** Which trucks are kept for the held calls can change.
+- Undo is refused only if the line has changed, or the job's truck is out again. Straight after the wrong press it always works, and both lists are as they were.
 
 The rules for verdicts, reasons and counts aren't given the board. That the page shows the same ones with trucks busy is only tested.
 
-**Where the proofs stop.** Reading a link and choosing the next step always return. The other claims are about what a rule returns, and don't say that it never panics. They take the fleet, the numbers behind each choice and what people can push as given. They don't cover desk.stet, the browser's address, saving the board or anything that's drawn.
+Reading a link and choosing the next step are proved never to crash or hang. For the other rules, what's proved is that any answer they give is right.
 
 ## What's only tested
 
