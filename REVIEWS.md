@@ -43,3 +43,43 @@ All of this was on the built site, in Chromium, and found nothing else.
 - Odd numbers to call back (40 and 41 emoji, quotes, markup, control characters and half a surrogate pair), and damaged, repeated and reordered words in a link.
 - Full storage, which gets a notice, and 2,000 held calls, where a press takes 0.4 s.
 - A good call for each of the six practice callers, a lucky one and a wasted trip, and pictures at 1400 and 320 pixels wide.
+
+## 2027-01-08, of 5e682de
+
+A second look, at what the review above left out. Two more bugs: one in everyday use, and one that needs a failed save. Calls A, B and C are as above. The code hasn't changed since that review, so its two bugs are still open.
+
+### Bugs, worst first
+
+**1. "Copy" beside the hold's sentence also puts the call on hold.**
+
+- Input: Send Zip on B, and give B's answers again. Type 555-01, the first part of a number to call back. Press "Copy" beside "The trucks that can do this are all busy."
+- Right answer: The sentence is copied, and nothing else happens, as with every other "Copy". Only "Put on hold", or Enter in the field, holds a call.
+- What it did: The call went on hold as 555-01, and the desk was cleared for a new call. The only notice was "Copied." That caller can't be called back, and a truck will be kept for them.
+- With the field empty, "Copy" brings up the error "Enter a number to call back."
+- It goes the other way too. With 555-0102 on the clipboard and in the field, Enter held the call, and also replaced the clipboard with the hold's sentence. Clicking "Put on hold" leaves the clipboard alone.
+
+**2. After one failed save, a tab can stop saving for good, and send a truck that's out.**
+
+- Input: Open two tabs, with the site's storage full. In the first, send Zip on A, and dismiss "Your changes couldn't be saved on this device." Free the storage. In the second tab, send Duchess on C. In the first, give C's answers and send Duchess. Then hold B there as 555-0101, and reload.
+- Right answer: The first tab shows Duchess as out, or refuses to send it. README.md says that a truck is never sent while it's out, that a press is checked against the newest saved board, and that "If a save fails, the page says so." The held call is saved, or the page says that it wasn't.
+- What it did: The first tab recommended Duchess and sent it, so each tab had it out for a different caller. That job and the held call were listed but never saved, though there was room, and neither tab showed a notice. After the reload the board had only the second tab's job, and 555-0101 was gone.
+- This will be rare, since the board is small and something else at the same origin has to fill the storage. With one tab, saving starts again once there's room, and nothing is lost.
+
+### For the owner to decide
+
+Each of these was tried, and none breaks a written rule.
+
+- **A wrong "is back" wipes a number that's being typed.** With Zip out and B on the desk, type a number, and press "Zip is back" and then "Undo". The field comes back empty. So it does after picking "Open sky" by mistake and changing back.
+- **A job can say "Pushed into the open" when nobody was asked to push.** Take the taxi and the push for a broken-down SUV in a 6 ft basement, correct the ceiling to 7 ft, and send Dolly. Its sentence rightly asks for no push, but its card on the board still lists one, so a driver could be told to look outside.
+- **The built page is blank if it's opened as a file,** with no word of why. It has to be served, which "It has no server" in README.md may not suggest.
+
+### What was tried
+
+All of this was on the built site, in Chromium, and found nothing else.
+
+- 2,500 opened trucks on random calls, against a separate brute-force model: the verdict, each limit's mark and answer, the blamed answers, the excuses, the things to find out, the minutes, the taxi and the push, the Send button, and the picture's riders and clearance line.
+- 840 practice debriefs, with every caller and truck and random mishearings, against the same model.
+- "Copy" in the prompt and on a held call, read back from the clipboard, and its notice over an opened truck on a phone.
+- Back after answering by keyboard, Back from another page, an arrow key held for 300 choices, a click straight after Escape, and Enter twice on nine buttons.
+- Blocked storage, which gets a notice, plain HTTP, and serving the site from a folder.
+- Dark mode, forced colors, six widths from 360 to 1920 pixels, and large text. With 24-pixel text in a 400-pixel window, an opened truck scrolls sideways a little.
