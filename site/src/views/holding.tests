@@ -130,3 +130,22 @@ test "random presses never break a page that has a board, or lose a truck" {
   tab.run_random_steps(40)
   expect tab.count(css(".truck")) == 14
 }
+
+test "“Copy” beside the hold's sentence only copies, and Enter in the field only holds" {
+  set_time_limit(120s)
+  tab = with_zip_out()
+  tab.visit("/?call={basement}")
+  press_slowly(tab, ["Copy"])
+  expect tab.copied() == tab.texts(css(".hold q"))[0]
+  expect not tab.is_visible("Enter a number to call back.")
+
+  tab.type("Number to call back", "555-01")
+  press_slowly(tab, ["Copy"])
+  expect on_hold(tab).is_empty() and tab.address() == "/?call={basement}"
+  expect tab.value("Number to call back") == "555-01"
+
+  tab.set_clipboard("555-0102")
+  tab.type("Number to call back", "555-0102")
+  tab.press_in("Number to call back", "enter")
+  expect on_hold(tab) == ["555-0102"] and tab.copied() == "555-0102"
+}
