@@ -149,3 +149,31 @@ test "“Copy” beside the hold's sentence only copies, and Enter in the field 
   tab.press_in("Number to call back", "enter")
   expect on_hold(tab) == ["555-0102"] and tab.copied() == "555-0102"
 }
+
+// The buttons are read from the page, so one that's added later is tried too.
+test "of all the buttons round a typed number, only “Put on hold” holds, and only “Copy” copies" {
+  set_time_limit(120s)
+  (truck, call) = each(
+    ("Zip", basement),
+    ("Mother Goose", "breakdown.car.eight_feet.pavement.rolling.unsure-drive.riders-2"),
+    ("Waffle", "breakdown.suv.six_feet.pavement.rolling.all_wheel.riders-4.push"),
+  )
+  tab = open_tab("/")
+  send(tab, truck, call)
+  saved = tab.stored(:local, "board")
+  tab.visit("/?call={call}")
+
+  buttons = ":is(.top-bar, .stage, .board) button:enabled"
+  var holding = List<Text>(), copying = List<Text>()
+  for label in tab.texts(css(buttons)) {
+    tab.store(:local, "board", saved)
+    tab.visit("/?call={call}")
+    tab.set_clipboard("555-0102")
+    tab.type("Number to call back", "555-0102")
+    press_slowly(tab, [css(buttons, text: label)])
+    if (tab.stored(:local, "board") else "").contains("555-0102") { holding.push(label) }
+    if tab.copied() != "555-0102" { copying.push(label) }
+  }
+
+  expect holding == ["Put on hold"] and copying == ["Copy"]
+}
