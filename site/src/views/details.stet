@@ -65,7 +65,7 @@ pub view Offer(truck: Truck) {
 pub view Script(sentence: Text) {
   <div class="script">
     <p class="eyebrow"><Icon name={icons.headset}/>"Read to the caller"</p>
-    <button class="small" on.click={await copy_sentence(sentence)}>"Copy"</button>
+    <button type="button" class="small" on.click={await copy_sentence(sentence)}>"Copy"</button>
     <q>{sentence}</q>
   </div>
 }
