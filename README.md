@@ -42,7 +42,7 @@ These must always hold:
 
 - Only a truck that will work is sent, and never while it's out or kept for another caller.
 - A held caller is never without a truck while one that will work for them is free, or is kept for a later caller.
-- A call goes on hold only when the dispatcher asks for that.
+- A call goes on hold only when the dispatcher asks for that, and only under a number that was typed for it.
 - The board changes no verdict, reason or count.
 - What Undo puts back has the same truck, answers, taxi, push and number that it had.
 - Undo takes no other job or held call off the board, and leaves them in their order.
@@ -58,6 +58,7 @@ And these are its rules:
   4. Otherwise it goes by the whole fleet, as if the board were empty.
 - Every number in the prompt covers the whole fleet, even a revisited question's "Settles 1 of 2 maybes".
 - **Holding** is offered exactly when some truck will work and all such trucks are busy. It takes a number to call back, which is any text of 1 to 40 characters (Unicode code points) once trimmed. Two held calls may have the same number. Only "Put on hold", or Enter in the field, holds a call, and neither touches the clipboard.
+- A number that's being typed stays through an answer, or a truck that's opened and closed. "Reopen", Back and Forward empty the field, since they may lead to another caller.
 - Oldest first, each held call has kept for it the best truck that will work and that's neither out nor kept for an older one. That's worked out afresh whenever the board changes, so a kept truck can give way to a better one. Sending it leaves the call on the desk alone.
 - **Reopen** takes a job or a held call off the board, and puts its answers, taxi and push on the desk. It drops the number and the place in line. Back returns to the call that it replaced, and doesn't change the board.
 - **The line** at the top of the board says what the last "is back" or "Reopen" took off, with its number if it had one. It's part of the board, and shows even when both lists are empty. It stays until "Undo" or "Dismiss" is pressed, or the next "is back" or "Reopen" replaces it.

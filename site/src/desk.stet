@@ -22,8 +22,18 @@ pub live board = if @practice_number is none { @saved.value } else { Board() }
 pub live kept = @board.kept(fleet.trucks)
 pub live free = @board.free(fleet.trucks)
 
-// A reopened call replaces the one on the desk, and mustn't inherit a number that was typed for it.
-pub var calls_reopened = 0
+// Goes up whenever another caller may have taken the desk, who mustn't inherit a typed number.
+pub var turn = 0
+var is_closing_truck = false
+
+// An address doesn't say whose call it is, so Back or Forward could lead to anyone's.
+task notice_back_and_forward {
+  loop {
+    await Window.wait_for(["popstate"])
+    if not @is_closing_truck { @turn += 1 }
+    @is_closing_truck = false
+  }
+}
 
 pub live current = link.read(router.query("call") else "")
 pub live opened = truck_in_address("truck")
@@ -65,7 +75,12 @@ pub fn open_truck(truck: Truck) {
   router.step(router.with_current_query("?truck={truck.number}"))
 }
 
-pub fn close_truck() { router.return_to(address_of(@current)) }
+pub fn close_truck() {
+  router.return_to(address_of(@current))
+
+  // If it's still open, the router is going Back, to the call that it was opened from.
+  @is_closing_truck = @opened is not none
+}
 
 // After the last practice call comes an ordinary one.
 pub fn next_practice() {
@@ -99,7 +114,7 @@ pub fn end_job(id: Str) { _ = change_board(it => it.end(id)) }
 
 pub fn reopen(id: Str, call: Call) {
   if not change_board(it => it.reopen(id)) { return }
-  @calls_reopened += 1
+  @turn += 1
   router.push(address_of(call))
 }
 

@@ -35,7 +35,7 @@ pub view Prompt() {
       :all_busy => <AllBusy/>
       :dead_end => <DeadEnd/>
     }
-    if desk.must_wait { <HoldForm key={desk.calls_reopened}/> }
+    if desk.must_wait { <HoldForm key={desk.turn}/> }
   </section>
 }
 
