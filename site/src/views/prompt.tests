@@ -1,4 +1,4 @@
-import test_tabs { css, open_tab, wait }
+import test_tabs { BrowserTab, css, open_tab, wait }
 import ../reading { certain, group_sizes, pick, press_slowly, send }
 
 with test_tabs
@@ -212,4 +212,56 @@ test "at a dead end, a caller who can't say whether it rolls is passed on only i
   tab.click("Front-wheel drive")
   expect tab.is_visible("Call a taxi for the riders")
   expect not tab.has_text(css(".prompt"), "another company")
+}
+
+const unsure_drive = "breakdown.car.six_feet.pavement.rolling.unsure-drive"
+
+// Each taxi or push that's offered, with its counts.
+fn offers(tab: BrowserTab) -> List<Text> {
+  List.filled_by(tab.count(css(".ways button")), i => {
+    button = ".ways button:nth-child({i + 1})"
+    "{tab.name_of(css(button))}: {tab.texts(css("{button} b")).join(" ")}"
+  })
+}
+
+test "a caller who can't find out the driven wheels is offered a push, but not in practice" {
+  set_time_limit(120s)
+  tab = open_tab("/?call={unsure_drive}.riders-1")
+  expect group_sizes(tab) == ["0", "1", "13"]
+  expect tab.texts(css(".prompt h2")) == ["“Which wheels are driven?”"]
+  expect offers(tab) == ["Push it into the open: 6 2 6"]
+
+  press_slowly(tab, ["Push it into the open"])
+  expect group_sizes(tab) == ["6", "2", "6"] and tab.texts(css(".overview b")) == ["Send Pancake."]
+  expect tab.texts(css(".prompt q"))[0]
+    .ends_with("Please have it pushed into the open before then.")
+  press_slowly(tab, ["Call off the push"])
+  expect offers(tab) == ["Push it into the open: 6 2 6"]
+
+  tab.visit("/?practice=1&call={unsure_drive}.riders-1")
+  expect tab.texts(css(".prompt h2")) == ["“Which wheels are driven?”"] and offers(tab).is_empty()
+}
+
+test "beside a revisited question, a taxi and a push come together only if it takes both" {
+  set_time_limit(120s)
+  tab = open_tab("/?call={unsure_drive}.unsure-riders")
+  expect offers(tab) == ["Call a taxi, and push it into the open: 6 2 6"]
+
+  tab.visit("/?call=breakdown.car.unsure-ceiling.pavement.rolling.front.riders-3")
+  expect tab.texts(css(".prompt h2")) == ["“How low is the ceiling?”"]
+  expect offers(tab) == ["Call a taxi for the riders: 1 7 6", "Push it into the open: 3 0 11"]
+}
+
+test "a revisited question has no offer for a busy truck, or of a push that may not be possible" {
+  set_time_limit(120s)
+  motorhome = "breakdown.motorhome.open_sky.pavement.rolling"
+  tab = open_tab("/?call={motorhome}.unsure-riders")
+  expect offers(tab) == ["Call a taxi for the riders: 1 0 13"]
+  send(tab, "Duchess", "{motorhome}.riders-2")
+  tab.visit("/?call={motorhome}.unsure-riders")
+  expect tab.is_visible("They weren't sure. Help them check") and offers(tab).is_empty()
+
+  tab.visit("/?call=breakdown.car.six_feet.pavement.unsure-wheels.front.riders-1")
+  expect tab.texts(css(".prompt :is(h2, q)")) == ["“Do the wheels roll?”"]
+  expect offers(tab).is_empty() and tab.count(css(".replies")) == 1
 }
