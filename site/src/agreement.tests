@@ -1,6 +1,7 @@
 // No claim says what a view draws, or that it gives the rules the whole call. So these tests read
 // the page back and compare it with the proved rules.
 import json
+import random
 import test_tabs { BrowserTab, css, open_blank_tab }
 import ./rules/board { Board }
 import ./rules/call { Answer, Call, Workaround, answers_to }
@@ -15,7 +16,7 @@ import ./rules/step { next_step }
 import ./rules/truck { Truck }
 import ./rules/verdict { Verdict, judge, judge_listed_limit }
 import ./rules/wording
-import ./rules/workarounds { must_pass_on, question_before_push, ways_out }
+import ./rules/workarounds { WayOut, must_pass_on, question_before_push, ways_out }
 
 with test_tabs
 
@@ -106,6 +107,38 @@ test "the page agrees with the rules when trucks are out or kept" {
   check_page(link.read(call), board: crowded_board())
 }
 
+test "a caller who isn't sure is offered just what would make a free truck certain" {
+  set_time_limit(120s)
+  board = if each(false, true) { crowded_board() } else { Board() }
+  wanted: List<WayOut> = each([], [:taxi], [:push], [:taxi, :push], [:both])
+  free = board.free(trucks)
+  var dice = random.new(1)
+  loop {
+    call = unsure_call(edit dice)
+    if next_step(trucks, free, call) is :revisit(_) and sure_offers(free, call) == wanted {
+      return check_page(call, board: board)
+    }
+  }
+}
+
+// Every question is answered, and many of them by "Not sure".
+fn unsure_call(edit dice: random.Rng) -> Call {
+  var call = Call()
+  for question in Question.all {
+    choices = answers_to(question)
+    is_sure = dice.below(4) > 0
+    call = call.after(if is_sure { choices[dice.below(choices.size)] } else { :not_sure(question) })
+  }
+
+  call
+}
+
+// Tries each offer, as the dispatcher would. A push that may not be possible changes nothing.
+fn sure_offers(free: [Truck], call: Call) -> List<WayOut> {
+  working = WayOut.all.filter(way => best(free, call.arranging(way.workarounds)) is not none)
+  if working == [:both] { working } else { working.filter(way => way != :both) }
+}
+
 fn check_page(call: Call, board: Board = Board()) {
   (hook, free) = (named("Captain Hook"), board.free(trucks))
   tab = open_blank_tab()
@@ -175,7 +208,14 @@ fn check_prompt(tab: BrowserTab, free: [Truck], call: Call) {
     :ask(question) | :revisit(question) => {
       expect tab.texts(css(".prompt h2")) == ["“{question.wording}”"]
       expect tab.texts(css(".payoff")) == [wording.payoff(trucks, call, question)]
-      expect tab.texts(css(".replies b")) == counts_for(call, answers_to(question))
+      offers = if call.answer(question) is none { [] } else { sure_offers(free, call) }
+      expect tab.texts(css(".replies b"))
+        == counts_for(call, answers_to(question))
+          + offers.flat_map(way => sizes(call.arranging(way.workarounds)))
+      for i, way in offers {
+        expect tab.name_of(css(".ways button:nth-child({i + 1})")) == way.label
+      }
+
       expect tab.count(css(".replies :disabled")) == Int(call.answer(question) is not none)
     }
     :send(truck) => {
