@@ -33,6 +33,7 @@ The brief left these to the builder. They're simplified for teaching, and aren't
 - A question that got "Not sure" comes up again only when nothing else is worth asking and no free truck is certain.
 - Among the free trucks that are certain, the page recommends one that's sure to fix the trouble on the spot, and then the nearest.
 - When every truck is ruled out, the page offers a taxi or a push into the open, if that would put a truck back in the running, or both if neither would alone. A push needs wheels that are known to roll, a vehicle that's known not to be a motorhome, and ground that's known not to be mud, sand or snow. Until then, the page asks.
+- Below a question that's revisited, the page offers a taxi if that would make a free truck certain, and a push if that would, or both if it takes both. That push has to be known to be possible, and nothing is asked for it. Practice offers neither.
 - A taxi or a push is shown beside the caller's answers, goes with the link, and can be called off. A push lapses as soon as the answers no longer allow it, and the ceiling then counts again.
 - What's read for a certain truck goes on to ask for the push, if that truck wouldn't be certain without it, and then to tell of any taxi. What's read for any other truck mentions neither.
 
@@ -43,6 +44,7 @@ These must always hold:
 - Only a truck that will work is sent, and never while it's out or kept for another caller.
 - A held caller is never without a truck while one that will work for them is free, or is kept for a later caller.
 - A call goes on hold only when the dispatcher asks for that, and only under a number that was typed for it.
+- A taxi or a push that's offered beside a revisited question makes a free truck certain, and gives exactly the counts shown.
 - The board changes no verdict, reason or count.
 - What Undo puts back has the same truck, answers, taxi, push and number that it had.
 - Undo takes no other job or held call off the board, and leaves them in their order.

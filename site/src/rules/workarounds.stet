@@ -1,4 +1,4 @@
-// What a dispatcher can arrange when every truck is ruled out.
+// What a dispatcher can arrange when every truck is ruled out, or the caller can't find out.
 import ./call { Answer, Call, Workaround, obstacles }
 import ./certainty
 import ./questions { Fact, Question, Situation }
@@ -34,6 +34,43 @@ pub proof fn a_way_out_does_what_was_supposed(trucks: [Truck], call: Call, way: 
   require ways_out(trucks, call).has(way)
 
   claim supposes(call.arranging(way.workarounds), call, way)
+}
+
+// The ways out that are sure to be possible, and would make one of these trucks certain.
+pub fn sure_ways_out(trucks: [Truck], call: Call) -> List<WayOut> {
+  claim result.has(:taxi) == is_sure_to_help(trucks, call, :taxi)
+  claim result.has(:push) == (is_sure_to_help(trucks, call, :push) and is_sure_to_move(call))
+  claim result.has(:both)
+    == (is_sure_to_help(trucks, call, :both)
+      and is_sure_to_move(call)
+      and not result.has(:taxi)
+      and not result.has(:push))
+
+  // Nobody is put to the trouble, only to be left without a truck.
+  claim every way in result {
+    any truck in trucks { judge(truck, call.arranging(way.workarounds)) == :will_work }
+  }
+
+  is_one_enough = makes_certain(trucks, call, :taxi) or makes_certain(trucks, call, :push)
+  WayOut.all.filter(
+    way => makes_certain(trucks, call, way) and not (way == :both and is_one_enough)
+  )
+}
+
+fn makes_certain(trucks: [Truck], call: Call, way: WayOut) -> Bool {
+  claim result == (is_sure_to_help(trucks, call, way) and (way == :taxi or is_sure_to_move(call)))
+
+  if not way.workarounds.all(part => call.can_arrange(part)) { return false }
+  next = call.arranging(way.workarounds)
+
+  prove supposes(next, call, way)
+  prove every truck in trucks {
+    (judge(truck, next) == :will_work) == always_helps_after(truck, call, way)
+  } by {
+    a_supposed_certainty_is_exact(truck, call, way, next)
+  }
+
+  trucks.any(truck => judge(truck, next) == :will_work)
 }
 
 // What still has to be asked before a push that would help can be offered.
@@ -117,6 +154,16 @@ fn would_help(trucks: [Truck], call: Call, way: WayOut) -> Bool {
 spec fn might_help_after(truck: Truck, call: Call, way: WayOut) -> Bool {
   any found: Situation {
     call.could_be(found) and can_help(truck, supposing(way, found))
+  }
+}
+
+spec fn is_sure_to_help(trucks: [Truck], call: Call, way: WayOut) -> Bool {
+  any truck in trucks { always_helps_after(truck, call, way) }
+}
+
+spec fn always_helps_after(truck: Truck, call: Call, way: WayOut) -> Bool {
+  every found: Situation {
+    if call.could_be(found) { can_help(truck, supposing(way, found)) }
   }
 }
 

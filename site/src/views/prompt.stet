@@ -7,7 +7,7 @@ import ../rules/questions { Question }
 import ../rules/truck { Truck }
 import ../rules/verdict { Verdict }
 import ../rules/wording
-import ../rules/workarounds
+import ../rules/workarounds { WayOut }
 import ./board { HoldForm }
 import ./details { Offer }
 import ./marks { Counts, CountsKey, GroupSizes, QuestionIcon }
@@ -27,11 +27,7 @@ pub view Prompt() {
     match desk.advice {
       :ask(question) => <Asking key={question} question={question} lead="Ask next"/>
       :send(best) => <Ready best={best}/>
-      :revisit(question) => <Asking
-        key={question}
-        question={question}
-        lead="They weren't sure. Help them check"
-      />
+      :revisit(question) => <Revisiting question={question}/>
       :all_busy => <AllBusy/>
       :dead_end => <DeadEnd/>
     }
@@ -56,6 +52,16 @@ view Asking(question: Question, lead: Str) {
   <Replies question={question}/>
   <CountsKey/>
   <p class="tip muted">{wording.tip(question)}</p>
+}
+
+view Revisiting(question: Question) {
+  live ways = workarounds.sure_ways_out(desk.free, desk.current)
+
+  <Asking key={question} question={question} lead="They weren't sure. Help them check"/>
+  if desk.caller is none and not @ways.is_empty() {
+    <p>"Or the situation could be changed:"</p>
+    <WayButtons ways={@ways}/>
+  }
 }
 
 view Replies(question: Question) {
@@ -118,30 +124,35 @@ view DeadEnd() {
   }
 }
 
-// What would put one of these trucks back in the running. The counts cover the whole fleet.
+// What would put one of these trucks back in the running.
 view WaysOut(trucks: List<Truck>) {
   live ways = workarounds.ways_out(trucks, desk.current)
 
   if not @ways.is_empty() {
     <p>"But the situation could be changed:"</p>
-    <div class="replies ways">
-      for way in @ways {
-        next = desk.current.arranging(way.workarounds)
-        sizes = Verdict.all.map(verdict => lineup.group(fleet.trucks, next, verdict).size)
-        <button
-          aria-label={way.label}
-          aria-describedby="way-{way.name}"
-          on.click={desk.arrange(way.workarounds)}
-        >
-          {way.label}
-          <GroupSizes sizes={sizes} id="way-{way.name}"/>
-        </button>
-      }
-    </div>
+    <WayButtons ways={@ways}/>
   }
 
   if workarounds.question_before_push(trucks, desk.current) is some(question) {
     <p>"If it can be pushed into the open, that would help. Ask: "<q>{question.wording}</q></p>
     <Replies key={question} question={question}/>
   }
+}
+
+// The counts cover the whole fleet.
+view WayButtons(ways: List<WayOut>) {
+  <div class="replies ways">
+    for way in ways {
+      next = desk.current.arranging(way.workarounds)
+      sizes = Verdict.all.map(verdict => lineup.group(fleet.trucks, next, verdict).size)
+      <button
+        aria-label={way.label}
+        aria-describedby="way-{way.name}"
+        on.click={desk.arrange(way.workarounds)}
+      >
+        {way.label}
+        <GroupSizes sizes={sizes} id="way-{way.name}"/>
+      </button>
+    }
+  </div>
 }

@@ -36,6 +36,36 @@ proof fn a_supposed_verdict_is_exact(truck: Truck, call: Call, way: WayOut, next
   prove if judge(truck, next) != :ruled_out { can_help(truck, supposing(way, lucky)) }
 }
 
+proof fn a_supposed_certainty_is_exact(truck: Truck, call: Call, way: WayOut, next: Call) {
+  require supposes(next, call, way)
+
+  claim (judge(truck, next) == :will_work) == always_helps_after(truck, call, way)
+
+  certainty.verdicts_are_exact(truck, next)
+  prove every found: Situation {
+    if call.could_be(found) { next.could_be(supposing(way, found)) }
+  }
+
+  // Whatever the driver could find afterwards comes from something that the caller could have
+  // meant.
+  meant = certainty.decisive(truck, call, true)
+  prove call.could_be(meant)
+  prove every found: Situation {
+    if next.could_be(found) {
+      call.could_be(undoing(way, found, meant))
+        and supposing(way, undoing(way, found, meant)) == found
+    }
+  }
+}
+
+spec fn undoing(way: WayOut, found: Situation, meant: Situation) -> Situation {
+  Situation {
+    ..found,
+    riders: if way == :push { found.riders } else { meant.riders },
+    ceiling: if way == :taxi { found.ceiling } else { meant.ceiling },
+  }
+}
+
 spec fn has_no_way_out(truck: Truck, call: Call) -> Bool {
   not might_help_after(truck, call, :taxi)
     and not (might_move(call) and might_help_after(truck, call, :both))
