@@ -1,10 +1,12 @@
 // What the board does when it can't be saved.
+import random
 import test_tabs { BrowserTab, css, open_tab, wait }
-import ../reading { jobs, press_slowly }
+import ../reading { hold, jobs, press_slowly, send }
 
 with test_tabs
 
 const dead_battery = "battery.open_sky.pavement"
+const basement = "battery.six_feet.pavement"
 const motorhome = "breakdown.motorhome.open_sky.pavement.rolling.riders-2"
 const warning = "The board isn't saved on this device."
 const overtaken = "Another tab has changed the board. Note what's here, and reload."
@@ -59,4 +61,65 @@ test "with one tab, the warning stays until the first change after there's room 
   expect not tab.is_visible(warning)
   tab.reload()
   expect jobs(tab) == ["Zip", "Sparky"]
+}
+
+fn shown_board(tab: BrowserTab) -> List<Text> { tab.texts(css(".board")) }
+
+// Presses any button that changes the board, and returns false if there's none.
+fn press_any(tab: BrowserTab, edit dice: random.Rng) -> Bool {
+  var buttons = List<Text>()
+  for place in [".taken-off footer", ".held li:first-child footer", ".jobs li:last-child footer"] {
+    for label in tab.texts(css("{place} button:enabled")) {
+      buttons.push(css("{place} button", text: label))
+    }
+  }
+
+  if tab.count(css(".prompt .primary")) == 1 { buttons.push(css(".prompt .primary")) }
+  button = dice.choice(buttons) else return false
+  if tab.count(css(".hold")) == 1 { tab.type("Number to call back", "555-0103") }
+  tab.click(button)
+  true
+}
+
+// A third tab only watches, so it shows what's saved. The moves come from a few seeds, since a
+// session takes some seconds.
+test "however two tabs take turns as storage fills and empties, neither looks saved when it isn't" {
+  set_time_limit(120s)
+  var dice = random.new(each(0..6))
+  witness = open_tab("/")
+  send(witness, "Zip", basement)
+  send(witness, "Duchess", motorhome)
+  hold(witness, "555-0101", basement)
+  tabs = [open_tab("/?call={basement}"), open_tab("/?call={motorhome}")]
+
+  var is_overtaken = [false, false]
+  for _ in 0..16 {
+    (mine, is_full) = (dice.below(2), dice.below(3) == 0)
+    (tab, other) = (tabs[mine], 1 - mine)
+    tab.set_storage_full(is_full)
+    before = (shown_board(tab), tab.address(), shown_board(witness))
+    if not press_any(tab, edit dice) { continue }
+
+    expect tab.is_visible(overtaken) == is_overtaken[mine]
+    if is_overtaken[mine] {
+      expect (shown_board(tab), tab.address(), shown_board(witness)) == before
+      expect tab.is_visible(warning)
+      if dice.below(2) == 0 {
+        tab.reload()
+        is_overtaken[mine] = false
+      }
+    } else {
+      expect shown_board(tab) != before.0
+      expect is_full or shown_board(tab) == shown_board(witness)
+      if shown_board(witness) != before.2 and tabs[other].is_visible(warning) {
+        is_overtaken[other] = true
+      }
+    }
+
+    wait(10s)
+    for i, each_tab in tabs {
+      is_saved = not is_overtaken[i] and shown_board(each_tab) == shown_board(witness)
+      expect each_tab.is_visible(warning) == not is_saved
+    }
+  }
 }
