@@ -45,6 +45,7 @@ These must always hold:
 - A held caller is never without a truck while one that will work for them is free, or is kept for a later caller.
 - A call goes on hold only when the dispatcher asks for that, and only under a number that was typed for it.
 - A taxi or a push that's offered beside a revisited question makes a free truck certain, and gives exactly the counts shown.
+- The board never looks saved when it isn't.
 - The board changes no verdict, reason or count.
 - What Undo puts back has the same truck, answers, taxi, push and number that it had.
 - Undo takes no other job or held call off the board, and leaves them in their order.
@@ -66,6 +67,8 @@ And these are its rules:
 - **The line** at the top of the board says what the last "is back" or "Reopen" took off, with its number if it had one. It's part of the board, and shows even when both lists are empty. It stays until "Undo" or "Dismiss" is pressed, or the next "is back" or "Reopen" replaces it.
 - **Undo** puts that job or held call back, after those in its list that were listed before it, and ahead of the rest. It's refused only for a job whose truck is out again. Neither it nor "Dismiss" touches the call on the desk.
 - The board is the same in every tab. A press is checked against the newest saved board, and is refused with a notice if another tab got there first.
+- **If a save fails,** the board goes on working in that tab, under "The board isn't saved on this device." That stays at the top of the window, in practice too, and can't be dismissed. The first change after there's room saves all of it. The warning also shows if the saved board is damaged while the tab is open.
+- If another tab saves after a failed save, this one keeps its lists and its desk, and refuses every press that would change the board, with "Another tab has changed the board. Note what's here, and reload." A reload gives the saved board.
 - A saved board counts as empty if any of it can't be read, or if it has a truck out twice or on a job that it isn't certain for. That includes its line, which has to be about something that could have come off it.
 - **Practice** treats every truck as free, and neither shows nor changes the board. Its Send buttons lead to the debrief.
 
@@ -75,7 +78,8 @@ And these are its rules:
 - A push needs firm ground all the way. The ground is the worst stretch between the road and the vehicle, so even a paved garage gets no push if it's up a snowy drive.
 - Picking the lower choice can rule out a truck that would just fit. A 9 ft roof counts as 8 ft, which stops Pancake and Mudlark.
 - There's no clock, so a truck's minutes are the same however lately it came back.
-- A browser has no lock on its storage. If two tabs change the board within a few milliseconds, one change can be lost, and so can the last minute's if the browser is killed. If a save fails, the page says so.
+- A browser has no lock on its storage. If two tabs change the board within a few milliseconds, one change can be lost, and so can the last minute's if the browser is killed.
+- Other tabs can't know of changes that aren't saved, so one of them can send a truck that's out in the tab with the warning. Those changes are lost if that tab is reloaded or closed.
 
 ## What's proved
 

@@ -2,7 +2,7 @@ import icons { Icon }
 import site
 import widgets/toasts
 import ./desk
-import ./views/board { Board }
+import ./views/board { Board, UnsavedWarning }
 import ./views/catalog { Catalog }
 import ./views/details { Details }
 import ./views/facets { Facets }
@@ -15,6 +15,7 @@ const config = site.Config { base: "./" }
 
 view Page() {
   <TopBar/>
+  <UnsavedWarning/>
   <main class="desk">
     <div class="stage"><Banner/><Overview/><Prompt/></div>
     <Facets/>

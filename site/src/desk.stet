@@ -15,7 +15,24 @@ import ./rules/questions { Question }
 import ./rules/step { next_step }
 import ./rules/truck { Truck }
 
-live saved = storage.slot("board", Board())
+const board_key = "board"
+
+live saved = storage.slot(board_key, Board(), shows_notice: false)
+
+// If the saved text is damaged while the page is open, the slot goes on showing its last good board.
+pub live is_unsaved = @saved.has_failed or (@saved.is_unreadable and @saved.found is not none)
+
+// While the slot has changes that aren't saved, it neither takes another tab's board nor says that
+// there is one. So this tab keeps watch on the saved text itself.
+live other_tabs = storage.watch(board_key, on.outside_change: look_for_other_saves())
+var last_seen: Text? = none
+var is_overtaken = false
+
+fn look_for_other_saves() {
+  text = Storage.get(:local, board_key)
+  @is_overtaken = @saved.has_failed and (@is_overtaken or text != @last_seen)
+  @last_seen = text
+}
 
 // Practice has the whole fleet to itself.
 pub live board = if @practice_number is none { @saved.value } else { Board() }
@@ -122,12 +139,21 @@ pub fn undo(shown: Removal) { _ = change_board(it => it.undo(shown)) }
 
 pub fn dismiss(shown: Removal) { _ = change_board(it => it.dismiss(shown)) }
 
+type Refused {}
+
 // A change is tried on the newest saved board, which this tab may not have drawn yet.
 fn change_board(change: pure fn(edit Board) -> Bool) -> Bool {
-  is_made = @saved.change(change)
-  if not is_made {
-    toasts.show("The board had changed, so that wasn't done.", kind: :error)
+  look_for_other_saves()
+  if @is_overtaken {
+    toasts.show("Another tab has changed the board. Note what's here, and reload.", kind: :error)
+    return false
   }
 
-  is_made
+  // A refusal is a failure, so that the slot doesn't try to save a board that hasn't changed.
+  @saved.change(it => if not change(edit it) { fail Refused {} }) catch _ {
+    toasts.show("The board had changed, so that wasn't done.", kind: :error)
+    return false
+  }
+
+  true
 }

@@ -116,3 +116,15 @@ test "the line tops the board, fits a phone, and isn't pressed by the double cli
   press_slowly(tab, [css(".jobs button", text: "Reopen")])
   expect line(tab).size == 1 and has_question_in_sight(tab, 640.0)
 }
+
+test "the warning that the board isn't saved stays in sight, and leaves room for the question" {
+  set_time_limit(120s)
+  tab = open_tab("/?call=battery.six_feet.pavement")
+  tab.resize(360, 640)
+  tab.set_storage_full(true)
+  press_slowly(tab, ["Zip", "Send Zip"])
+  expect has_question_in_sight(tab, 640.0) and not tab.overflows_horizontally(css("html"))
+
+  press_slowly(tab, ["Zip is back"])
+  expect tab.bounding_box(css(".top-bar")).y < 0.0 and tab.bounding_box(css(".unsaved")).y == 0.0
+}

@@ -29,6 +29,14 @@ pub view Board() {
   }
 }
 
+pub view UnsavedWarning() {
+  if desk.is_unsaved {
+    <p class="unsaved" role="alert">
+      <Icon name={icons.triangle_alert}/>"The board isn't saved on this device."
+    </p>
+  }
+}
+
 view TakenOff(removal: Removal) {
   obstacle = desk.board.obstacle(removal)
 

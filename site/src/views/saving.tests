@@ -1,7 +1,7 @@
 // What the board does when it can't be saved.
 import random
 import test_tabs { BrowserTab, css, open_tab, wait }
-import ../reading { hold, jobs, press_slowly, send }
+import ../reading { hold, jobs, on_hold, press_slowly, send }
 
 with test_tabs
 
@@ -61,6 +61,63 @@ test "with one tab, the warning stays until the first change after there's room 
   expect not tab.is_visible(warning)
   tab.reload()
   expect jobs(tab) == ["Zip", "Sparky"]
+}
+
+// Zip is out, and that's saved. Sparky's job has been ended, and that isn't.
+fn with_unsaved_line() -> BrowserTab {
+  tab = open_tab("/")
+  send(tab, "Zip", basement)
+  send(tab, "Sparky", dead_battery)
+  tab.visit("/?call={basement}")
+  tab.set_storage_full(true)
+  press_slowly(tab, ["Sparky is back"])
+  expect tab.is_visible(warning)
+  tab
+}
+
+test "another tab's save counts even if it wasn't heard of, or has been undone since" {
+  set_time_limit(120s)
+  tab = with_unsaved_line()
+  tab.set_storage_full(false)
+  saved = tab.stored(:local, "board")
+  is_heard = each(false, true)
+  tab.store(:local, "board", `{"jobs":[]}`, is_heard: is_heard)
+  if is_heard { tab.store(:local, "board", saved) }
+
+  tab.type("Number to call back", "555-0101")
+  press_slowly(tab, ["Put on hold"])
+  expect tab.is_visible(overtaken) and tab.is_visible(warning) and on_hold(tab).is_empty()
+  expect jobs(tab) == ["Zip"] and tab.value("Number to call back") == "555-0101"
+}
+
+test "the warning goes once the unsaved change is undone, even with no room" {
+  set_time_limit(120s)
+  tab = with_unsaved_line()
+  press_slowly(tab, ["Undo"])
+  expect jobs(tab) == ["Zip", "Sparky"] and not tab.is_visible(warning)
+}
+
+test "a press that's refused leaves nothing to save, so it brings no warning" {
+  set_time_limit(120s)
+  tab = open_tab("/")
+  send(tab, "Zip", basement)
+  tab.store(:local, "board", each(some(`{"jobs":[]}`), none), is_heard: false)
+  tab.set_storage_full(true)
+  press_slowly(tab, ["Zip is back"])
+  expect tab.is_visible("The board had changed, so that wasn't done.")
+  expect jobs(tab).is_empty() and not tab.is_visible(warning)
+}
+
+test "a board whose save is damaged under it has the warning, until the next change saves it" {
+  set_time_limit(120s)
+  tab = open_tab("/")
+  send(tab, "Zip", basement)
+  tab.store(:local, "board", "damaged")
+  expect jobs(tab) == ["Zip"] and tab.is_visible(warning)
+  expect not open_tab("/").is_visible(warning)
+
+  send_on_dead_battery(tab, "Sparky")
+  expect not tab.is_visible(warning) and jobs(open_tab("/")) == ["Zip", "Sparky"]
 }
 
 fn shown_board(tab: BrowserTab) -> List<Text> { tab.texts(css(".board")) }
