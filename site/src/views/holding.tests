@@ -1,5 +1,5 @@
 import test_tabs { BrowserTab, css, open_tab }
-import ../reading { group_sizes, hold, jobs, on_hold, press_slowly, send }
+import ../reading { group_sizes, hold, jobs, line, on_hold, press_slowly, send }
 
 with test_tabs
 
@@ -176,4 +176,22 @@ test "of all the buttons round a typed number, only “Put on hold” holds, and
   }
 
   expect holding == ["Put on hold"] and copying == ["Copy"]
+}
+
+test "a tab that's out of date can't reopen a held call that has become a job" {
+  set_time_limit(120s)
+  motorhome = "breakdown.motorhome.open_sky.pavement.rolling.riders-2"
+  elsewhere = open_tab("/", browser: "elsewhere")
+  send(elsewhere, "Zip", basement)
+  hold(elsewhere, "555-0101", basement)
+  press_slowly(elsewhere, ["Zip is back"])
+  tab = open_tab("/?call={motorhome}")
+  tab.store(:local, "board", elsewhere.stored(:local, "board"))
+
+  press_slowly(elsewhere, ["Send Zip to 555-0101"])
+  tab.store(:local, "board", elsewhere.stored(:local, "board"), is_heard: false)
+  tab.click(css(".held button", text: "Reopen"))
+  expect jobs(tab) == ["Zip"] and tab.texts(css(".sent-to")) == ["Sent to 555-0101"]
+  expect tab.is_visible("The board had changed, so that wasn't done.") and on_hold(tab).is_empty()
+  expect tab.address() == "/?call={motorhome}" and line(tab) == ["Zip's job was ended."]
 }
