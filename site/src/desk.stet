@@ -129,8 +129,15 @@ pub fn send_kept(id: Str, truck: Truck) {
 
 pub fn end_job(id: Str) { _ = change_board(it => it.end(id)) }
 
-pub fn reopen(id: Str, call: Call) {
-  if not change_board(it => it.reopen(id)) { return }
+pub fn reopen_job(id: Str, call: Call) {
+  if change_board(it => it.reopen_job(id)) { put_on_desk(call) }
+}
+
+pub fn reopen_call(id: Str, call: Call) {
+  if change_board(it => it.reopen_call(id)) { put_on_desk(call) }
+}
+
+fn put_on_desk(call: Call) {
   @turn += 1
   router.push(address_of(call))
 }

@@ -229,25 +229,41 @@ pub fn Board.end(edit self, id: Str) -> Bool {
   true
 }
 
-pub fn Board.reopen(edit self, id: Str) -> Bool {
+pub fn Board.reopen_job(edit self, id: Str) -> Bool {
   spec was = old self
 
-  claim result == was.lists(id)
+  claim result == was.jobs.any(job => job.id == id)
   claim result or identical(self, was)
-  claim identical(@jobs, was.jobs.filter(job => job.id != id))
-  claim identical(@held, was.held.filter(waiting => waiting.id != id))
+  claim identical(@jobs, was.jobs.filter(job => job.id != id)) and identical(@held, was.held)
   claim every place, job in was.jobs {
     if job.id == id {
       identical(@last, some(Last { removal: :reopened(job), place }))
     }
   }
 
+  @reopen(id)
+}
+
+// A held call keeps its id once it's sent, so a tab that's out of date may name a job here.
+pub fn Board.reopen_call(edit self, id: Str) -> Bool {
+  spec was = old self
+
+  claim result == was.held.any(waiting => waiting.id == id)
+  claim result or identical(self, was)
+  claim identical(@held, was.held.filter(waiting => waiting.id != id))
   claim every place, waiting in was.held {
     if waiting.id == id {
       identical(@last, some(Last { removal: :reopened_call(waiting), place }))
     }
   }
 
+  // A truck that's on the road is never freed by a press on a held call.
+  claim identical(@jobs, was.jobs)
+
+  @reopen(id)
+}
+
+fn Board.reopen(edit self, id: Str) -> Bool {
   if @jobs.find_where(job => job.id == id) is some(place) {
     @last = Last { removal: :reopened(@jobs.remove(place)), place }
     return true
@@ -321,7 +337,14 @@ pub fn Board.dismiss(edit self, shown: Removal) -> Bool {
 
 spec fn pressed_and_undone(board: Board, id: Str, is_reopened: Bool) -> Board {
   var changed = board
-  if is_reopened { _ = changed.reopen(id) } else { _ = changed.end(id) }
+  if not is_reopened {
+    _ = changed.end(id)
+  } else if board.jobs.any(job => job.id == id) {
+    _ = changed.reopen_job(id)
+  } else {
+    _ = changed.reopen_call(id)
+  }
+
   if changed.last is some(last) and last.removal.id() == id { _ = changed.undo(last.removal) }
   changed
 }

@@ -83,7 +83,7 @@ test "a held call goes back in its place, whether one ahead of it or behind it h
   (basement, mud) = (link.read("battery.six_feet.pavement"), link.read(Story.in_mud.words))
   expect board.send(trucks, "e", named("Mudlark"), mud) and board.hold(trucks, "b", "1", basement)
   expect board.hold(trucks, "c", "2", basement) and board.hold(trucks, "d", "3", mud)
-  expect board.end("a") and board.end("e") and board.reopen("c")
+  expect board.end("a") and board.end("e") and board.reopen_call("c")
   expect board.send_kept(trucks, sent, named(if sent == "b" { "Zip" } else { "Mudlark" }))
   expect undo_last(edit board) and board.held.map(waiting => waiting.id).join(" ") == line
 }
@@ -189,15 +189,26 @@ fn make_move(edit board: Board, edit model: Model, id: Text, move: Move) {
       if goes { model.out.push((model.waiting.remove(place).0, crew[slot])) }
     }
     :end(place) if place < model.out.size => expect board.end(model.take_job(place))
-    :reopen(place) if place < model.waiting.size => expect board.reopen(model.take_call(place))
-    :reopen_job(place) if place < model.out.size => expect board.reopen(model.take_job(place))
+    :reopen(place) if place < model.waiting.size => expect board.reopen_call(model.take_call(place))
+    :reopen_job(place) if place < model.out.size => expect board.reopen_job(model.take_job(place))
     :undo => expect undo_last(edit board) == model.undo()
     :dismiss => {
       if board.last?.removal is some(shown) { expect board.dismiss(shown) }
       model.gone = :nothing
     }
-    else => expect not board.end(id) and not board.reopen(id)
+    else => expect not board.end(id) and not board.reopen_job(id) and not board.reopen_call(id)
   }
+}
+
+fn check_stale_presses(board: Board, model: Model, id: Text) {
+  var pressed = copy board
+  if model.out.all(job => job.0 != id) { expect not pressed.end(id) and not pressed.reopen_job(id) }
+  if model.waiting.all(waiting => waiting.0 != id) {
+    expect not pressed.reopen_call(id)
+    for name in crew { expect not pressed.send_kept(trucks, id, named(name)) }
+  }
+
+  expect pressed == board
 }
 
 test "the board agrees with a plain model, and reads back once it's saved" (moves: List<Move>) {
@@ -214,6 +225,9 @@ test "the board agrees with a plain model, and reads back once it's saved" (move
     expect board.kept(trucks).map(pick => pick?.name) == model.kept()
     expect board.free(trucks) == trucks.filter(truck => model.is_free(truck.name))
     expect (board.last is none) == (model.gone is :nothing)
+
+    // A tab that's out of date can press a button on any card that there has ever been.
+    for earlier in 0..=turn { check_stale_presses(board, model, "{earlier}") }
 
     // Undo is tried on a copy after every move, since few moves are an Undo that has work to do.
     var undone = copy board, expected = copy model

@@ -80,7 +80,7 @@ view HeldCard(held: Held, kept: Truck?) {
           "Send {truck.name} to {held.number}"
         </button>
       }
-      <button on.click={desk.reopen(held.id, held.call)}>"Reopen"</button>
+      <button on.click={desk.reopen_call(held.id, held.call)}>"Reopen"</button>
     </footer>
   </li>
 }
@@ -98,7 +98,7 @@ view JobCard(job: Job) {
     <q>{script.sentence(job.truck, job.call)}</q>
     <footer>
       <button on.click={desk.end_job(job.id)}>"{job.truck.name} is back"</button>
-      <button on.click={desk.reopen(job.id, job.call)}>"Reopen"</button>
+      <button on.click={desk.reopen_job(job.id, job.call)}>"Reopen"</button>
     </footer>
   </li>
 }
