@@ -66,7 +66,7 @@ And these are its rules:
 - **Reopen** takes a job or a held call off the board, and puts its answers, taxi and push on the desk. It drops the number and the place in line. Back returns to the call that it replaced, and doesn't change the board.
 - **The line** at the top of the board says what the last "is back" or "Reopen" took off, with its number if it had one. It's part of the board, and shows even when both lists are empty. It stays until "Undo" or "Dismiss" is pressed, or the next "is back" or "Reopen" replaces it.
 - **Undo** puts that job or held call back, after those in its list that were listed before it, and ahead of the rest. It's refused only for a job whose truck is out again. Neither it nor "Dismiss" touches the call on the desk.
-- The board is the same in every tab. A press is checked against the newest saved board, and is refused with a notice if another tab got there first.
+- The board is the same in every tab. A press is checked against the newest saved board, and is refused with a notice if another tab got there first. That includes "Reopen" on a held call that has since been sent its truck.
 - **If a save fails,** the board goes on working in that tab, under "The board isn't saved on this device." That stays at the top of the window, in practice too, and can't be dismissed. The first change after there's room saves all of it. The warning also shows if the saved board is damaged while the tab is open.
 - If another tab saves after a failed save, this one keeps its lists and its desk, and refuses every press that would change the board, with "Another tab has changed the board. Note what's here, and reload." A reload gives the saved board.
 - A saved board counts as empty if any of it can't be read, or if it has a truck out twice or on a job that it isn't certain for. That includes its line, which has to be about something that could have come off it.

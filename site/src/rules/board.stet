@@ -241,7 +241,9 @@ pub fn Board.reopen_job(edit self, id: Str) -> Bool {
     }
   }
 
-  @reopen(id)
+  place = @jobs.find_where(job => job.id == id) else return false
+  @last = Last { removal: :reopened(@jobs.remove(place)), place }
+  true
 }
 
 // A held call keeps its id once it's sent, so a tab that's out of date may name a job here.
@@ -259,15 +261,6 @@ pub fn Board.reopen_call(edit self, id: Str) -> Bool {
 
   // A truck that's on the road is never freed by a press on a held call.
   claim identical(@jobs, was.jobs)
-
-  @reopen(id)
-}
-
-fn Board.reopen(edit self, id: Str) -> Bool {
-  if @jobs.find_where(job => job.id == id) is some(place) {
-    @last = Last { removal: :reopened(@jobs.remove(place)), place }
-    return true
-  }
 
   place = @held.find_where(waiting => waiting.id == id) else return false
   @last = Last { removal: :reopened_call(@held.remove(place)), place }
