@@ -16,11 +16,6 @@ It's written in Stet, whose pages are experimental, and it has only been tried i
     stet prove          # proves the claims
     stet release        # writes the site to site/dist
 
-## Questions for the owner
-
-- **What should "Undo" do once the job's truck has gone out on another job?** Putting the job back would have the truck out twice, and Undo may take no other job off. So the line stays, says why, and has Undo disabled. Ending or reopening the newer job replaces the line, so the older one can't be got back.
-- **Should "Undo" put a job back if its truck has since been kept for a held caller?** It does, and that caller gets the next best truck or waits again. Undo says that the truck never came back, so it doesn't count as sending it.
-
 ## How it decides
 
 The brief left these to the builder. They're simplified for teaching, and aren't advice for a real tow.
@@ -65,7 +60,7 @@ And these are its rules:
 - Oldest first, each held call has kept for it the best truck that will work and that's neither out nor kept for an older one. That's worked out afresh whenever the board changes, so a kept truck can give way to a better one. Sending it leaves the call on the desk alone.
 - **Reopen** takes a job or a held call off the board, and puts its answers, taxi and push on the desk. It drops the number and the place in line. Back returns to the call that it replaced, and doesn't change the board.
 - **The line** at the top of the board says what the last "is back" or "Reopen" took off, with its number if it had one. It's part of the board, and shows even when both lists are empty. It stays until "Undo" or "Dismiss" is pressed, or the next "is back" or "Reopen" replaces it.
-- **Undo** puts that job or held call back, after those in its list that were listed before it, and ahead of the rest. It's refused only for a job whose truck is out again. Neither it nor "Dismiss" touches the call on the desk.
+- **Undo** puts that job or held call back, after those in its list that were listed before it, and ahead of the rest. It's disabled only for a job whose truck is out again, and the line says why. It does take back a truck that's only kept, and that caller gets the next best or waits again. Neither it nor "Dismiss" touches the call on the desk.
 - The board is the same in every tab. A press is checked against the newest saved board, and is refused with a notice if another tab got there first. That includes "Reopen" on a held call that has since been sent its truck.
 - **If a save fails,** the board goes on working in that tab, under "The board isn't saved on this device." That stays at the top of the window, in practice too, and can't be dismissed. The first change after there's room saves all of it. The warning also shows if the saved board is damaged while the tab is open.
 - If another tab saves after a failed save, this one keeps its lists and its desk, and refuses every press that would change the board, with "Another tab has changed the board. Note what's here, and reload." A reload gives the saved board.
