@@ -73,6 +73,7 @@ And these are its rules:
 - A push needs firm ground all the way. The ground is the worst stretch between the road and the vehicle, so even a paved garage gets no push if it's up a snowy drive.
 - Picking the lower choice can rule out a truck that would just fit. A 9 ft roof counts as 8 ft, which stops Pancake and Mudlark.
 - There's no clock, so a truck's minutes are the same however lately it came back.
+- The page can't tell whose call an address is, so Back empties the number to call back even when it only undoes an answer.
 - A browser has no lock on its storage. If two tabs change the board within a few milliseconds, one change can be lost, and so can the last minute's if the browser is killed.
 - Other tabs can't know of changes that aren't saved, so one of them can send a truck that's out in the tab with the warning. Those changes are lost if that tab is reloaded or closed.
 
@@ -82,7 +83,7 @@ These hold for any fleet and any set of answers. A truck is *certain* if it's un
 
 Three things go for all of them:
 
-- **They're about the rules, and not the screen.** What's drawn, what each button is wired to, the browser's address, saving the board and keeping tabs in step are only tested.
+- **They're about the rules, and not the screen.** What's drawn, what each button is wired to, the browser's address, whose number is in the field, saving the board and keeping tabs in step are only tested.
 - **They know only the page's choices.** No ceiling is 9 ft, or below 6 ft (see "Limits"). They take each truck's size and gear, the numbers behind each choice and what people can push as given.
 - **A taxi or a push is taken to happen.** After a taxi there are no riders to seat, and after a push there's no ceiling.
 
@@ -120,6 +121,7 @@ Three things go for all of them:
 **Taxis, pushes and passing a call on**
 
 - At a dead end, a taxi or a push is offered exactly when it's sure to be possible and would make some truck at least a maybe. The two are offered together when it takes both. The same test is used for the free trucks, when they're all ruled out and a busy one will work.
+- **Beside a revisited question, a taxi or a push is offered exactly when it's sure to be possible and would make one of the trucks certain,** and the two together only when it takes both. That the page gives this rule the free trucks, shows the right counts and offers nothing in practice is only tested.
 - Taking a taxi or a push changes none of the caller's answers.
 - The page says outright to pass a call on only if no truck could help, even with a taxi and a push. That it does say so then is only tested. So is "If they can't find out, pass the call to another company", which is said when a push might still help.
 
@@ -135,6 +137,7 @@ Three things go for all of them:
 - **A held caller is never without a truck while one that will work for them is free, or is kept for a later caller.**
 - A held call can be sent the truck that's kept for it, and no other. The job then has the call's answers and number.
 - Sending, holding, ending and reopening leave every other job and held call on the board, unchanged and in order. A change that's refused changes nothing.
+- "Reopen" on a held call never takes off a job, and "is back" or "Reopen" on a job never takes off a held call. Each is refused exactly when its card is no longer in its own list.
 - The line remembers just what "is back" or "Reopen" took off, and which ones were ahead of it. Sending and holding don't lose that. "Dismiss" forgets it, and changes nothing else.
 - **Undo puts that job or held call back in its place, with the same truck, answers, taxi, push and number. Every other stays on the board, in its order.** Which trucks are kept for the held calls can change.
 - Undo is refused only if the line has changed, or the job's truck is out again. Straight after the wrong press it always works, and both lists are as they were.
@@ -145,9 +148,11 @@ Reading a link and choosing the next step are proved never to crash or hang. For
 
 ## What's only tested
 
-Page tests compare the cards, their order and reasons, every count, the recommendation, the prompt and an opened truck with the proved rules, on 42 calls, eight of them with trucks out and kept. They pick every choice and compare its counts with the cards that appear. They also read back the picture, each truck's drawn height and the practice debrief, and they try Back, reloads, bad links, double clicks, the keyboard, a phone's screen and random presses. In two small windows, each dialog has to open with its heading in sight, and keep the keyboard's focus in sight.
+Page tests compare the cards, their order and reasons, every count, the recommendation, the prompt and an opened truck with the proved rules, on 52 calls, 13 of them with trucks out and kept. They pick every choice and compare its counts with the cards that appear. They also read back the picture, each truck's drawn height and the practice debrief, and they try Back, reloads, bad links, double clicks, the keyboard, a phone's screen and random presses. In two small windows, each dialog has to open with its heading in sight, and keep the keyboard's focus in sight.
 
 The board is compared with a plain model on random moves, and has to read back once it's saved. Page tests cover its buttons and marks, two tabs, a tab that's out of date, a damaged save, a save from before Undo, practice, and the question's place on a phone. They cover the line's wording, and that "Undo" and "Dismiss" leave the desk alone. They also check that a caller whom a busy truck can help isn't passed on.
+
+Each button round a typed number is pressed, to see that only "Put on hold" holds and only "Copy" copies. Random sessions of answering, reopening, Back and Forward check that the field never has another caller's number. Random presses in two tabs, as storage fills and empties, check that a tab warns exactly when its board isn't saved, and changes nothing once the other has saved. Those sessions come from a few fixed seeds.
 
 Plain tests cover which numbers to call back are taken, the rest of the wording (limits, excuses, the things to find out, which reply a caller gives and what a question would settle), that a ceiling's or a party's label matches its number, that every truck fits under the highest roof on offer, and that every practice caller can be helped.
 
@@ -161,6 +166,7 @@ It uses Stet's look, icons, dialogs, sheet, toasts and avatar. It leaves out the
 
 - extra/data_table, since the fleet is picture cards in three groups, and a table's filters hide the rows that this page has to explain. The board is cards too, each with a sentence to read, and its order mustn't be changed, which also rules out extra/sortable.
 - A toast's Undo button, since the line has to outlast a reload and show in every tab.
+- A toast, or the storage's own notice, for a failed save, since that warning mustn't be dismissed.
 - Tabs, since the point is to see trucks move between the groups.
 - Tooltips, since the tips and the key to the counts are shown in plain sight.
 - Shortcuts, since the choices are ordinary buttons and radio buttons, which have their own keys.
