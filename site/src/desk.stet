@@ -19,7 +19,7 @@ const board_key = "board"
 
 live saved = storage.slot(board_key, Board(), shows_notice: false)
 
-// If the saved text is damaged while the page is open, the slot goes on showing its last good board.
+// If the saved text is damaged while the page is open, the slot keeps its last good board.
 pub live is_unsaved = @saved.has_failed or (@saved.is_unreadable and @saved.found is not none)
 
 // While the slot has changes that aren't saved, it neither takes another tab's board nor says that
