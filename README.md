@@ -76,6 +76,12 @@ And these are its rules:
 - The page can't tell whose call an address is, so Back empties the number to call back even when it only undoes an answer.
 - A browser has no lock on its storage. If two tabs change the board within a few milliseconds, one change can be lost, and so can the last minute's if the browser is killed.
 - Other tabs can't know of changes that aren't saved, so one of them can send a truck that's out in the tab with the warning. Those changes are lost if that tab is reloaded or closed.
+- The page has to be served, and doesn't run from a file.
+- A job's card lists a push that was arranged, even if its truck needs none and the caller wasn't asked.
+- A typed number is lost if the hold's form goes away. A reopened caller's number is lost once the line is replaced.
+- "Undo" can list a caller twice, and can take back a truck that a held caller was told of.
+- A saved board that can't be read opens empty, with no notice.
+- Reopening a call with just the answers that are on the desk adds no step for Back.
 
 ## What's proved
 
