@@ -1,5 +1,6 @@
 import test_tabs { css, open_tab, wait }
-import ./reading { certain, excluded, group_sizes, maybes, pick, reasons_on }
+import ./testing/pressing { pick }
+import ./testing/reading { certain, excluded, group_sizes, maybes, reasons_on }
 
 with test_tabs
 

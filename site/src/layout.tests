@@ -1,6 +1,8 @@
 // Text can be on the page and still be out of sight, so these tests measure where things are.
 import test_tabs { BrowserTab, css, open_tab, wait }
-import ./reading { hold, jobs, line, press_slowly, send }
+import ./testing/pressing { hold, press_slowly, reopen_job, send }
+import ./testing/reading { jobs, line }
+import ./testing/samples { basement, dead_battery }
 
 with test_tabs
 
@@ -74,7 +76,6 @@ fn has_question_in_sight(tab: BrowserTab, height: F64) -> Bool {
 
 test "on a phone, the board and the hold never push the question off the first screen" {
   set_time_limit(120s)
-  basement = "battery.six_feet.pavement"
   tab = open_tab("/?call={basement}")
   tab.resize(360, 640)
   press_slowly(tab, ["Zip", "Send Zip"])
@@ -82,13 +83,13 @@ test "on a phone, the board and the hold never push the question off the first s
 
   hold(tab, "W".repeat(40), basement)
   expect has_question_in_sight(tab, 640.0)
-  send(tab, "Sparky", "battery.open_sky.pavement")
+  send(tab, "Sparky", dead_battery)
   press_slowly(tab, ["Zip is back"])
   tab.visit("/?call={basement}")
   expect tab.is_visible("Put on hold") and has_question_in_sight(tab, 640.0)
   expect not tab.overflows_horizontally(css("html"))
 
-  press_slowly(tab, [css(".jobs button", text: "Reopen")])
+  press_slowly(tab, [reopen_job(1)])
   expect has_question_in_sight(tab, 640.0)
   tab.click("Zip")
   expect not tab.overflows_horizontally(css(".details"))
@@ -96,7 +97,7 @@ test "on a phone, the board and the hold never push the question off the first s
 
 test "the line tops the board, fits a phone, and isn't pressed by the double click that brings it" {
   set_time_limit(120s)
-  (basement, number) = ("battery.six_feet.pavement", "W".repeat(40))
+  number = "W".repeat(40)
   tab = open_tab("/?call={basement}")
   tab.resize(360, 640)
   press_slowly(tab, ["Zip", "Send Zip"])
@@ -113,13 +114,13 @@ test "the line tops the board, fits a phone, and isn't pressed by the double cli
   expect line(tab).is_empty() and tab.address() == "/?call="
 
   wait(1s)
-  press_slowly(tab, [css(".jobs button", text: "Reopen")])
+  press_slowly(tab, [reopen_job(1)])
   expect line(tab).size == 1 and has_question_in_sight(tab, 640.0)
 }
 
 test "the warning that the board isn't saved stays in sight, and leaves room for the question" {
   set_time_limit(120s)
-  tab = open_tab("/?call=battery.six_feet.pavement")
+  tab = open_tab("/?call={basement}")
   tab.resize(360, 640)
   tab.set_storage_full(true)
   press_slowly(tab, ["Zip", "Send Zip"])

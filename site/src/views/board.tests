@@ -1,9 +1,9 @@
 import test_tabs { BrowserTab, css, open_blank_tab, open_tab, role, wait }
-import ../reading { certain, group_sizes, jobs, line, press_slowly, send }
+import ../testing/pressing { press_slowly, reopen_job, send }
+import ../testing/reading { certain, group_sizes, jobs, line }
+import ../testing/samples { dead_battery, refusal }
 
 with test_tabs
-
-const dead_battery = "battery.open_sky.pavement"
 
 test "a double click sends one truck, lists its job and starts a new call" {
   tab = open_tab("/?call={dead_battery}.unsure-drive")
@@ -60,7 +60,7 @@ test "a double click ends or reopens only one job" {
   tab.double_click("Zip is back")
   expect jobs(tab) == ["Sparky", "Billy Goat"]
   wait(1s)
-  tab.double_click(css(".jobs li:first-child button", text: "Reopen"))
+  tab.double_click(reopen_job(1))
   expect jobs(tab) == ["Billy Goat"] and tab.address() == "/?call={dead_battery}"
 }
 
@@ -93,7 +93,6 @@ test "a truck that's sent in one tab can't be sent in another, and no link has t
 }
 
 const zips_job = `{"jobs":[{"id":"a","truck":1,"call":"lockout.pavement"}]}`
-const refusal = "The board had changed, so that wasn't done."
 
 test "a tab that hasn't heard of a job can't send its truck again" {
   tab = open_tab("/?call={dead_battery}&truck=1")

@@ -1,19 +1,12 @@
 import test_tabs { BrowserTab, css, open_tab }
-import ../reading { group_sizes, hold, jobs, line, on_hold, press_slowly, send }
+import ../testing/pressing { hold, number_field, press_slowly, reopen_held, send, with_zip_out }
+import ../testing/reading { group_sizes, jobs, line, on_hold, ready_to_send }
+import ../testing/samples { basement, motorhome, motorhome_without_riders, refusal }
 
 with test_tabs
 
 const stuck_suv = "breakdown.suv.open_sky.pavement.stuck.riders-3"
 const in_mud = "breakdown.car.open_sky.mud.riders-1"
-const basement = "battery.six_feet.pavement"
-
-fn ready_to_send(tab: BrowserTab) -> List<Text> { tab.texts(css(".held .primary")) }
-
-fn with_zip_out() -> BrowserTab {
-  tab = open_tab("/?call={basement}&truck=1")
-  press_slowly(tab, ["Send Zip"])
-  tab
-}
 
 test "a truck that's back is kept for the oldest held call, until a better one is back too" {
   set_time_limit(120s)
@@ -45,7 +38,7 @@ test "a truck that's back is kept for the oldest held call, until a better one i
 
 test "only a call that a busy truck will work for can be held, and it keeps its taxi" {
   set_time_limit(120s)
-  tab = open_tab("/?call=breakdown.motorhome.open_sky.pavement.rolling.riders-2")
+  tab = open_tab("/?call={motorhome}")
   press_slowly(tab, ["Send Duchess"])
   tab.back()
   tab.click("10 ft canopy")
@@ -55,12 +48,12 @@ test "only a call that a busy truck will work for can be held, and it keeps its 
   press_slowly(tab, ["Open sky", "4 riders"])
   expect tab.is_visible("A dead end") and not tab.is_visible("Put on hold")
   press_slowly(tab, ["Call a taxi for the riders"])
-  tab.type("Number to call back", "   ")
+  tab.type(number_field, "   ")
   press_slowly(tab, ["Put on hold"])
   expect tab.is_visible("Enter a number to call back.") and on_hold(tab).is_empty()
-  expect tab.address() == "/?call=breakdown.motorhome.open_sky.pavement.rolling.riders-4.taxi"
+  expect tab.address() == "/?call={motorhome_without_riders}.riders-4.taxi"
 
-  tab.type("Number to call back", " 555-0103 ")
+  tab.type(number_field, " 555-0103 ")
   expect not tab.is_visible("Enter a number to call back.")
   press_slowly(tab, ["Put on hold", "Duchess is back"])
   expect on_hold(tab) == ["555-0103"]
@@ -76,11 +69,11 @@ test "a call can be held while the page is still asking, and a double click hold
   expect tab.is_visible(css(".prompt.asking"))
     and tab.texts(css(".hold q"))
       == ["The trucks that can do this are all busy. I'll call you back as soon as one is free."]
-  tab.type("Number to call back", "9".repeat(41))
+  tab.type(number_field, "9".repeat(41))
   press_slowly(tab, ["Put on hold"])
   expect tab.is_visible("That's too long. Use 40 characters at most.")
 
-  tab.type("Number to call back", "555-0104")
+  tab.type(number_field, "555-0104")
   press_slowly(tab, ["Motorhome"])
   tab.double_click("Put on hold")
   expect on_hold(tab) == ["555-0104"] and tab.address() == "/?call="
@@ -94,9 +87,9 @@ test "reopening a held call passes its truck on, and forgets a number that was h
   hold(tab, "555-0106", basement)
   tab.visit("/?call={basement}")
   press_slowly(tab, ["Zip is back"])
-  tab.type("Number to call back", "555-99")
-  press_slowly(tab, [css(".held li:first-child button", text: "Reopen")])
-  expect tab.address() == "/?call={whole_call}" and tab.value("Number to call back") == ""
+  tab.type(number_field, "555-99")
+  press_slowly(tab, [reopen_held(1)])
+  expect tab.address() == "/?call={whole_call}" and tab.value(number_field) == ""
   expect on_hold(tab) == ["555-0106"] and ready_to_send(tab) == ["Send Zip to 555-0106"]
 }
 
@@ -139,14 +132,14 @@ test "“Copy” beside the hold's sentence only copies, and Enter in the field 
   expect tab.copied() == tab.texts(css(".hold q"))[0]
   expect not tab.is_visible("Enter a number to call back.")
 
-  tab.type("Number to call back", "555-01")
+  tab.type(number_field, "555-01")
   press_slowly(tab, ["Copy"])
   expect on_hold(tab).is_empty() and tab.address() == "/?call={basement}"
-  expect tab.value("Number to call back") == "555-01"
+  expect tab.value(number_field) == "555-01"
 
   tab.set_clipboard("555-0102")
-  tab.type("Number to call back", "555-0102")
-  tab.press_in("Number to call back", "enter")
+  tab.type(number_field, "555-0102")
+  tab.press_in(number_field, "enter")
   expect on_hold(tab) == ["555-0102"] and tab.copied() == "555-0102"
 }
 
@@ -169,7 +162,7 @@ test "of all the buttons round a typed number, only “Put on hold” holds, and
     tab.store(:local, "board", saved)
     tab.visit("/?call={call}")
     tab.set_clipboard("555-0102")
-    tab.type("Number to call back", "555-0102")
+    tab.type(number_field, "555-0102")
     press_slowly(tab, [css(buttons, text: label)])
     if (tab.stored(:local, "board") else "").contains("555-0102") { holding.push(label) }
     if tab.copied() != "555-0102" { copying.push(label) }
@@ -180,7 +173,6 @@ test "of all the buttons round a typed number, only “Put on hold” holds, and
 
 test "a tab that's out of date can't reopen a held call that has become a job" {
   set_time_limit(120s)
-  motorhome = "breakdown.motorhome.open_sky.pavement.rolling.riders-2"
   elsewhere = open_tab("/", browser: "elsewhere")
   send(elsewhere, "Zip", basement)
   hold(elsewhere, "555-0101", basement)
@@ -190,8 +182,8 @@ test "a tab that's out of date can't reopen a held call that has become a job" {
 
   press_slowly(elsewhere, ["Send Zip to 555-0101"])
   tab.store(:local, "board", elsewhere.stored(:local, "board"), is_heard: false)
-  tab.click(css(".held button", text: "Reopen"))
+  tab.click(reopen_held(1))
   expect jobs(tab) == ["Zip"] and tab.texts(css(".sent-to")) == ["Sent to 555-0101"]
-  expect tab.is_visible("The board had changed, so that wasn't done.") and on_hold(tab).is_empty()
+  expect tab.is_visible(refusal) and on_hold(tab).is_empty()
   expect tab.address() == "/?call={motorhome}" and line(tab) == ["Zip's job was ended."]
 }

@@ -2,17 +2,14 @@
 import json
 import random
 import test_tabs { BrowserTab, css, open_blank_tab, open_tab, wait }
-import ../reading { hold, press_slowly, send }
 import ../rules/board { Board }
 import ../rules/fleet { trucks }
 import ../rules/helpers { named }
 import ../rules/link
+import ../testing/pressing { hold, number_field, press_slowly, reopen_held, send }
+import ../testing/samples { basement, motorhome }
 
 with test_tabs
-
-const basement = "battery.six_feet.pavement"
-const motorhome = "breakdown.motorhome.open_sky.pavement.rolling.riders-2"
-const field = "Number to call back"
 
 test "Back and Forward carry no number to another call, but an answer or a truck keeps it" {
   set_time_limit(120s)
@@ -21,18 +18,18 @@ test "Back and Forward carry no number to another call, but an answer or a truck
   send(tab, "Duchess", motorhome)
   hold(tab, "555-0101", motorhome)
   tab.visit("/?call={basement}")
-  tab.type(field, "555-0202")
+  tab.type(number_field, "555-0202")
   press_slowly(tab, ["Car", "Zip", "Close"])
-  expect tab.value(field) == "555-0202"
+  expect tab.value(number_field) == "555-0202"
 
-  press_slowly(tab, [css(".held button", text: "Reopen")])
-  tab.type(field, "555-0101")
+  press_slowly(tab, [reopen_held(1)])
+  tab.type(number_field, "555-0101")
   tab.back()
-  expect tab.is_checked("Dead battery") and tab.value(field) == ""
+  expect tab.is_checked("Dead battery") and tab.value(number_field) == ""
 
-  tab.type(field, "555-0202")
+  tab.type(number_field, "555-0202")
   tab.forward()
-  expect tab.address() == "/?call={motorhome}" and tab.value(field) == ""
+  expect tab.address() == "/?call={motorhome}" and tab.value(number_field) == ""
 }
 
 type Move = answer | open_or_close | reopen | new_call | back | forward
@@ -76,7 +73,7 @@ fn make_move(tab: BrowserTab, edit history: History, move: Move) {
     :answer if not is_open =>
       history.press(tab, if tab.is_checked("1 rider") { "2 riders" } else { "1 rider" })
     :reopen if not is_open and tab.count(css(".held")) == 1 =>
-      history.press(tab, css(".held li:first-child button", text: "Reopen"), is_new_caller: true)
+      history.press(tab, reopen_held(1), is_new_caller: true)
     :new_call if not is_open and tab.is_enabled("New call") => {
       history.press(tab, "New call", is_new_caller: true)
       for label in ["Dead battery", "6 ft basement", "Pavement"] { history.press(tab, label) }
@@ -105,7 +102,10 @@ fn check_numbers(moves: [Move]) {
   var history = History { entries: [(tab.address(), 0)] }
   for move in moves {
     had_field = tab.count(css("#callback")) == 1
-    if had_field and tab.count(css(".details")) == 0 { tab.type(field, "555-{history.caller()}") }
+    if had_field and tab.count(css(".details")) == 0 {
+      tab.type(number_field, "555-{history.caller()}")
+    }
+
     before = if had_field { tab.value(css("#callback")) } else { "" }
 
     make_move(tab, edit history, move)

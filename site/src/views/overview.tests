@@ -1,6 +1,6 @@
 import test_tabs { css, open_tab }
-import ../reading { pick }
 import ../rules/questions { Ceiling }
+import ../testing/pressing { pick }
 
 with test_tabs
 

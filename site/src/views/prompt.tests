@@ -1,5 +1,7 @@
 import test_tabs { BrowserTab, css, open_tab, wait }
-import ../reading { certain, group_sizes, pick, press_slowly, send }
+import ../testing/pressing { pick, press_slowly, send }
+import ../testing/reading { certain, group_sizes }
+import ../testing/samples { motorhome, motorhome_without_riders }
 
 with test_tabs
 
@@ -254,11 +256,10 @@ test "beside a revisited question, a taxi and a push come together only if it ta
 
 test "a revisited question has no offer for a busy truck, or of a push that may not be possible" {
   set_time_limit(120s)
-  motorhome = "breakdown.motorhome.open_sky.pavement.rolling"
-  tab = open_tab("/?call={motorhome}.unsure-riders")
+  tab = open_tab("/?call={motorhome_without_riders}.unsure-riders")
   expect offers(tab) == ["Call a taxi for the riders: 1 0 13"]
-  send(tab, "Duchess", "{motorhome}.riders-2")
-  tab.visit("/?call={motorhome}.unsure-riders")
+  send(tab, "Duchess", motorhome)
+  tab.visit("/?call={motorhome_without_riders}.unsure-riders")
   expect tab.is_visible("They weren't sure. Help them check") and offers(tab).is_empty()
 
   tab.visit("/?call=breakdown.car.six_feet.pavement.unsure-wheels.front.riders-1")

@@ -1,14 +1,12 @@
 // What the board does when it can't be saved.
 import random
 import test_tabs { BrowserTab, css, open_tab, wait }
-import ../reading { hold, jobs, on_hold, press_slowly, send }
+import ../testing/pressing { hold, number_field, press_slowly, send }
+import ../testing/reading { jobs, on_hold }
+import ../testing/samples { basement, dead_battery, motorhome, refusal, unsaved_warning }
 
 with test_tabs
 
-const dead_battery = "battery.open_sky.pavement"
-const basement = "battery.six_feet.pavement"
-const motorhome = "breakdown.motorhome.open_sky.pavement.rolling.riders-2"
-const warning = "The board isn't saved on this device."
 const overtaken = "Another tab has changed the board. Note what's here, and reload."
 
 // These give the answers by hand, since loading an address would lose what isn't saved.
@@ -34,13 +32,13 @@ test "a tab whose board isn't saved changes nothing more once another tab has sa
   for button in ["Send Duchess", "Zip is back"] {
     first.click(button)
     expect jobs(first) == ["Zip"] and first.address() == "/?call={motorhome}"
-    expect first.is_visible(overtaken) and first.is_visible(warning)
+    expect first.is_visible(overtaken) and first.is_visible(unsaved_warning)
     wait(10s)
     expect not first.is_visible(overtaken)
   }
 
   first.reload()
-  expect jobs(first) == ["Duchess"] and not first.is_visible(warning)
+  expect jobs(first) == ["Duchess"] and not first.is_visible(unsaved_warning)
 }
 
 test "with one tab, the warning stays until the first change after there's room saves it all" {
@@ -48,17 +46,17 @@ test "with one tab, the warning stays until the first change after there's room 
   tab = open_tab("/?call={dead_battery}&truck=1")
   tab.set_storage_full(true)
   press_slowly(tab, ["Send Zip"])
-  expect tab.is_visible(warning) and tab.count(css(".unsaved button")) == 0
+  expect tab.is_visible(unsaved_warning) and tab.count(css(".unsaved button")) == 0
   for label in ["Motorhome", "Practice", "Leave practice", "Car", "New call"] {
     press_slowly(tab, [label])
-    expect tab.is_visible(warning)
+    expect tab.is_visible(unsaved_warning)
   }
 
   tab.set_storage_full(false)
   wait(1m)
-  expect tab.is_visible(warning)
+  expect tab.is_visible(unsaved_warning)
   send_on_dead_battery(tab, "Sparky")
-  expect not tab.is_visible(warning)
+  expect not tab.is_visible(unsaved_warning)
   tab.reload()
   expect jobs(tab) == ["Zip", "Sparky"]
 }
@@ -71,7 +69,7 @@ fn with_unsaved_line() -> BrowserTab {
   tab.visit("/?call={basement}")
   tab.set_storage_full(true)
   press_slowly(tab, ["Sparky is back"])
-  expect tab.is_visible(warning)
+  expect tab.is_visible(unsaved_warning)
   tab
 }
 
@@ -84,17 +82,17 @@ test "another tab's save counts even if it wasn't heard of, or has been undone s
   tab.store(:local, "board", `{"jobs":[]}`, is_heard: is_heard)
   if is_heard { tab.store(:local, "board", saved) }
 
-  tab.type("Number to call back", "555-0101")
+  tab.type(number_field, "555-0101")
   press_slowly(tab, ["Put on hold"])
-  expect tab.is_visible(overtaken) and tab.is_visible(warning) and on_hold(tab).is_empty()
-  expect jobs(tab) == ["Zip"] and tab.value("Number to call back") == "555-0101"
+  expect tab.is_visible(overtaken) and tab.is_visible(unsaved_warning) and on_hold(tab).is_empty()
+  expect jobs(tab) == ["Zip"] and tab.value(number_field) == "555-0101"
 }
 
 test "the warning goes once the unsaved change is undone, even with no room" {
   set_time_limit(120s)
   tab = with_unsaved_line()
   press_slowly(tab, ["Undo"])
-  expect jobs(tab) == ["Zip", "Sparky"] and not tab.is_visible(warning)
+  expect jobs(tab) == ["Zip", "Sparky"] and not tab.is_visible(unsaved_warning)
 }
 
 test "a press that's refused leaves nothing to save, so it brings no warning" {
@@ -104,8 +102,8 @@ test "a press that's refused leaves nothing to save, so it brings no warning" {
   tab.store(:local, "board", each(some(`{"jobs":[]}`), none), is_heard: false)
   tab.set_storage_full(true)
   press_slowly(tab, ["Zip is back"])
-  expect tab.is_visible("The board had changed, so that wasn't done.")
-  expect jobs(tab).is_empty() and not tab.is_visible(warning)
+  expect tab.is_visible(refusal)
+  expect jobs(tab).is_empty() and not tab.is_visible(unsaved_warning)
 }
 
 test "a board whose save is damaged under it has the warning, until the next change saves it" {
@@ -113,11 +111,11 @@ test "a board whose save is damaged under it has the warning, until the next cha
   tab = open_tab("/")
   send(tab, "Zip", basement)
   tab.store(:local, "board", "damaged")
-  expect jobs(tab) == ["Zip"] and tab.is_visible(warning)
-  expect not open_tab("/").is_visible(warning)
+  expect jobs(tab) == ["Zip"] and tab.is_visible(unsaved_warning)
+  expect not open_tab("/").is_visible(unsaved_warning)
 
   send_on_dead_battery(tab, "Sparky")
-  expect not tab.is_visible(warning) and jobs(open_tab("/")) == ["Zip", "Sparky"]
+  expect not tab.is_visible(unsaved_warning) and jobs(open_tab("/")) == ["Zip", "Sparky"]
 }
 
 fn shown_board(tab: BrowserTab) -> List<Text> { tab.texts(css(".board")) }
@@ -133,7 +131,7 @@ fn press_any(tab: BrowserTab, edit dice: random.Rng) -> Bool {
 
   if tab.count(css(".prompt .primary")) == 1 { buttons.push(css(".prompt .primary")) }
   button = dice.choice(buttons) else return false
-  if tab.count(css(".hold")) == 1 { tab.type("Number to call back", "555-0103") }
+  if tab.count(css(".hold")) == 1 { tab.type(number_field, "555-0103") }
   tab.click(button)
   true
 }
@@ -160,7 +158,7 @@ test "however two tabs take turns as storage fills and empties, neither looks sa
     expect tab.is_visible(overtaken) == is_overtaken[mine]
     if is_overtaken[mine] {
       expect (shown_board(tab), tab.address(), shown_board(witness)) == before
-      expect tab.is_visible(warning)
+      expect tab.is_visible(unsaved_warning)
       if dice.below(2) == 0 {
         tab.reload()
         is_overtaken[mine] = false
@@ -168,7 +166,7 @@ test "however two tabs take turns as storage fills and empties, neither looks sa
     } else {
       expect shown_board(tab) != before.0
       expect is_full or shown_board(tab) == shown_board(witness)
-      if shown_board(witness) != before.2 and tabs[other].is_visible(warning) {
+      if shown_board(witness) != before.2 and tabs[other].is_visible(unsaved_warning) {
         is_overtaken[other] = true
       }
     }
@@ -176,7 +174,7 @@ test "however two tabs take turns as storage fills and empties, neither looks sa
     wait(10s)
     for i, each_tab in tabs {
       is_saved = not is_overtaken[i] and shown_board(each_tab) == shown_board(witness)
-      expect each_tab.is_visible(warning) == not is_saved
+      expect each_tab.is_visible(unsaved_warning) == not is_saved
     }
   }
 }

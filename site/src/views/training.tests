@@ -1,5 +1,7 @@
 import test_tabs { css, open_tab, role }
-import ../reading { group_sizes, jobs, pick, press_slowly, send }
+import ../testing/pressing { pick, press_slowly, send }
+import ../testing/reading { group_sizes, jobs }
+import ../testing/samples { dead_battery }
 
 with test_tabs
 
@@ -84,7 +86,7 @@ test "a dead end in practice sends the trainee back to the answers, and not for 
 test "practice treats every truck as free, and neither shows nor changes the board" {
   set_time_limit(120s)
   tab = open_tab("/")
-  send(tab, "Zip", "battery.open_sky.pavement")
+  send(tab, "Zip", dead_battery)
   saved = tab.stored(:local, "board")
   press_slowly(tab, ["Practice", "Skip", "Dead battery", "6 ft basement", "Pavement"])
   expect tab.count(css(".board, .busy-mark")) == 0

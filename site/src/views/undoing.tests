@@ -1,16 +1,9 @@
 import test_tabs { BrowserTab, css, open_blank_tab, open_tab, wait }
-import ../reading { group_sizes, hold, jobs, line, on_hold, press_slowly, send }
+import ../testing/pressing { hold, number_field, press_slowly, reopen_held, send, with_zip_back }
+import ../testing/reading { group_sizes, jobs, line, on_hold, ready_to_send }
+import ../testing/samples { basement, dead_battery, motorhome, motorhome_without_riders, refusal }
 
 with test_tabs
-
-const dead_battery = "battery.open_sky.pavement"
-const basement = "battery.six_feet.pavement"
-const motorhome = "breakdown.motorhome.open_sky.pavement.rolling"
-const refusal = "The board had changed, so that wasn't done."
-
-fn reopen_call(tab: BrowserTab, place: Int) {
-  press_slowly(tab, [css(".held li:nth-child({place}) button", text: "Reopen")])
-}
 
 test "each “is back” or “Reopen” replaces the line, and nothing else that's done on a call does" {
   set_time_limit(120s)
@@ -18,7 +11,7 @@ test "each “is back” or “Reopen” replaces the line, and nothing else tha
   send(tab, "Zip", basement)
   hold(tab, "555-0101", basement)
   expect line(tab).is_empty()
-  reopen_call(tab, 1)
+  press_slowly(tab, [reopen_held(1)])
   hold(tab, "555-0102", basement)
   send(tab, "Sparky", dead_battery)
   tab.back()
@@ -86,7 +79,7 @@ test "the line survives a reload and is the same in every tab, but isn't in a li
   press_slowly(first, ["Zip is back"])
   expect first.count(css(".board")) == 1
   expect first.texts(css(".board :is(p, button)")) == ["Zip's job was ended.", "Undo", "Dismiss"]
-  send(first, "Duchess", "{motorhome}.riders-2")
+  send(first, "Duchess", motorhome)
   first.reload()
   second = open_tab("/")
   for tab in [first, second] { expect line(tab) == ["Zip's job was ended."] }
@@ -108,36 +101,27 @@ test "only the last job that was taken off comes back" {
   expect jobs(tab) == ["Sparky"] and line(tab).is_empty()
 }
 
-// Zip is back from a basement, and these callers are waiting for it.
-fn with_zip_back(numbers: [Text]) -> BrowserTab {
-  tab = open_tab("/")
-  send(tab, "Zip", basement)
-  for number in numbers { hold(tab, number, basement) }
-  press_slowly(tab, ["Zip is back"])
-  tab
-}
-
 test "a held call that's put back gets its place and its truck back" {
   set_time_limit(120s)
   tab = with_zip_back(["555-0101", "555-0102"])
-  reopen_call(tab, 1)
+  press_slowly(tab, [reopen_held(1)])
   expect line(tab) == ["The call from 555-0101 was reopened."]
   expect tab.texts(css("#truck-1 .busy-mark")) == ["Kept for 555-0102"]
 
-  tab.type("Number to call back", "555-99")
+  tab.type(number_field, "555-99")
   press_slowly(tab, ["Undo"])
   expect on_hold(tab) == ["555-0101", "555-0102"]
-  expect tab.texts(css(".held .primary")) == ["Send Zip to 555-0101"]
+  expect ready_to_send(tab) == ["Send Zip to 555-0101"]
   expect tab.has_text(css(".held li:last-child"), "Waiting for a truck.")
-  expect tab.address() == "/?call={basement}" and tab.value("Number to call back") == "555-99"
+  expect tab.address() == "/?call={basement}" and tab.value(number_field) == "555-99"
 }
 
 test "a held call goes back ahead of later ones, even if an earlier one has been sent" {
   set_time_limit(120s)
   tab = with_zip_back(["555-0101", "555-0102", "555-0103"])
-  reopen_call(tab, 2)
+  press_slowly(tab, [reopen_held(2)])
   press_slowly(tab, ["Send Zip to 555-0101"])
-  tab.type("Number to call back", "555-0104")
+  tab.type(number_field, "555-0104")
   press_slowly(tab, ["Put on hold", "Undo"])
   expect on_hold(tab) == ["555-0102", "555-0103", "555-0104"]
   expect jobs(tab) == ["Zip"] and tab.texts(css(".sent-to")) == ["Sent to 555-0101"]
@@ -146,10 +130,10 @@ test "a held call goes back ahead of later ones, even if an earlier one has been
 test "a reopened job comes back with its number and its taxi, and leaves the desk alone" {
   set_time_limit(120s)
   tab = open_tab("/")
-  send(tab, "Duchess", "{motorhome}.riders-2")
-  tab.visit("/?call={motorhome}.riders-4")
+  send(tab, "Duchess", motorhome)
+  tab.visit("/?call={motorhome_without_riders}.riders-4")
   press_slowly(tab, ["Call a taxi for the riders"])
-  tab.type("Number to call back", "555-0105")
+  tab.type(number_field, "555-0105")
   press_slowly(tab, ["Put on hold", "Duchess is back", "Send Duchess to 555-0105", "Reopen"])
   expect line(tab) == ["Duchess's job for 555-0105 was reopened."]
 
@@ -205,7 +189,7 @@ test "a board that was saved before there was an Undo loads, and comes back whol
   tab.visit("/")
   expect jobs(tab) == ["Pancake"] and on_hold(tab) == ["2"] and line(tab).is_empty()
 
-  for button in ["Pancake is back", css(".held button", text: "Reopen")] {
+  for button in ["Pancake is back", reopen_held(1)] {
     press_slowly(tab, [button])
     expect tab.stored(:local, "board") != saved
     press_slowly(tab, ["Undo"])
