@@ -2,7 +2,7 @@
 // the page back and compare it with the proved rules.
 import json
 import random
-import test_tabs { BrowserTab, css, open_blank_tab }
+import test_tabs { BrowserTab, css }
 import ./rules/board { Board }
 import ./rules/call { Answer, Call, Workaround, answers_to }
 import ./rules/fleet { trucks }
@@ -17,6 +17,7 @@ import ./rules/truck { Truck }
 import ./rules/verdict { Verdict, judge, judge_listed_limit }
 import ./rules/wording
 import ./rules/workarounds { WayOut, must_pass_on, question_before_push, ways_out }
+import ./testing/storing { open_with_board }
 
 with test_tabs
 
@@ -141,9 +142,7 @@ fn sure_offers(free: [Truck], call: Call) -> List<WayOut> {
 
 fn check_page(call: Call, board: Board = Board()) {
   (hook, free) = (named("Captain Hook"), board.free(trucks))
-  tab = open_blank_tab()
-  tab.store(:local, "board", json.encode(board))
-  tab.visit("/?call={link.write(call)}&truck={hook.number}")
+  tab = open_with_board("/?call={link.write(call)}&truck={hook.number}", json.encode(board))
   check_cards(tab, free, call)
   check_facets(tab, free, call)
   check_overview(tab, free, call)

@@ -50,6 +50,17 @@ test "what was last taken off is saved with the board" {
   expect json.encode(board) == saved_with_line and json.try_decode<Board>(saved_with_line) == board
 }
 
+test "a reopened job or held call is saved under the name that it always had" {
+  var board = json.decode<Board>(saved)
+  expect board.reopen_job("a")
+  expect json.encode(board) == saved_with_line.replace("ended", "reopened")
+  expect json.try_decode<Board>(saved_with_line.replace("ended", "reopened")) == board
+
+  only_the_line = `{"jobs":[],"held":[],"last":{"removal":{"reopened_call":{"id":"b","number":"555","call":"battery.six_feet.pavement"}},"place":0}}`
+  expect board.reopen_call("b")
+  expect json.encode(board) == only_the_line and json.try_decode<Board>(only_the_line) == board
+}
+
 test "a saved board can't be read if its line couldn't have come off it" {
   (part, damage) = each(
     (`"truck":1`, `"truck":3`),

@@ -12,3 +12,4 @@ pub const motorhome_without_riders = "breakdown.motorhome.open_sky.pavement.roll
 
 pub const refusal = "The board had changed, so that wasn't done."
 pub const unsaved_warning = "The board isn't saved on this device."
+pub const zip_is_out_again = "Zip is out on another job, so this can't be undone."

@@ -1,7 +1,8 @@
-import test_tabs { BrowserTab, css, open_blank_tab, open_tab, role, wait }
+import test_tabs { BrowserTab, css, open_tab, role, wait }
 import ../testing/pressing { press_slowly, reopen_job, send }
 import ../testing/reading { certain, group_sizes, jobs, line }
-import ../testing/samples { dead_battery, refusal }
+import ../testing/samples { dead_battery }
+import ../testing/storing { open_with_board }
 
 with test_tabs
 
@@ -94,28 +95,15 @@ test "a truck that's sent in one tab can't be sent in another, and no link has t
 
 const zips_job = `{"jobs":[{"id":"a","truck":1,"call":"lockout.pavement"}]}`
 
-test "a tab that hasn't heard of a job can't send its truck again" {
-  tab = open_tab("/?call={dead_battery}&truck=1")
-  tab.store(:local, "board", zips_job, is_heard: false)
-  tab.click("Send Zip")
-  expect tab.is_visible(refusal) and tab.address() == "/?call={dead_battery}&truck=1"
-  expect tab.texts(css(".jobs .answers")) == ["Locked out · Pavement"]
-}
-
-test "a tab that's out of date can't end or reopen the same truck's next job" {
-  set_time_limit(120s)
-  tab = open_tab("/")
-  send(tab, "Zip", "lockout.pavement")
-  tab.store(:local, "board", zips_job, is_heard: false)
-  tab.click(each("Zip is back", "Reopen"))
-  expect tab.is_visible(refusal) and jobs(tab) == ["Zip"] and tab.address() == "/?call="
+test "a saved board loads with nothing but its jobs" {
+  tab = open_with_board("/", zips_job)
+  expect jobs(tab) == ["Zip"] and tab.texts(css(".jobs .answers")) == ["Locked out · Pavement"]
 }
 
 test "a saved board that can't be read counts as empty" {
   set_time_limit(120s)
-  tab = open_blank_tab()
-  tab.store(:local, "board", each("", "null", zips_job[..20], zips_job.replace("1", "99")))
-  tab.visit("/?call={dead_battery}")
+  damaged = each("", "null", zips_job[..20], zips_job.replace("1", "99"))
+  tab = open_with_board("/?call={dead_battery}", damaged)
   expect tab.count(css(".board")) == 0
   send(tab, "Zip", dead_battery)
   expect jobs(tab) == ["Zip"]

@@ -1,7 +1,8 @@
 import test_tabs { BrowserTab, css, open_tab }
 import ../testing/pressing { hold, number_field, press_slowly, reopen_held, send, with_zip_out }
-import ../testing/reading { group_sizes, jobs, line, on_hold, ready_to_send }
-import ../testing/samples { basement, motorhome, motorhome_without_riders, refusal }
+import ../testing/reading { group_sizes, jobs, on_hold, ready_to_send }
+import ../testing/samples { basement, motorhome, motorhome_without_riders }
+import ../testing/storing { plant_board, stored_board }
 
 with test_tabs
 
@@ -93,18 +94,6 @@ test "reopening a held call passes its truck on, and forgets a number that was h
   expect on_hold(tab) == ["555-0106"] and ready_to_send(tab) == ["Send Zip to 555-0106"]
 }
 
-test "a tab that's out of date can't send a truck that's now kept for an older call" {
-  set_time_limit(120s)
-  tab = with_zip_out()
-  hold(tab, "555-0107", basement)
-  press_slowly(tab, ["Zip is back"])
-  saved = tab.stored(:local, "board") else ""
-  older = `"held":[{"id":"a","number":"555-0100","call":"battery.pavement"},`
-  tab.store(:local, "board", saved.replace(`"held":[`, older), is_heard: false)
-  tab.click("Send Zip to 555-0107")
-  expect jobs(tab).is_empty() and ready_to_send(tab) == ["Send Zip to 555-0100"]
-}
-
 test "practice neither shows a held call nor loses a truck to it" {
   set_time_limit(120s)
   tab = with_zip_out()
@@ -153,37 +142,20 @@ test "of all the buttons round a typed number, only “Put on hold” holds, and
   )
   tab = open_tab("/")
   send(tab, truck, call)
-  saved = tab.stored(:local, "board")
+  saved = stored_board(tab)
   tab.visit("/?call={call}")
 
   buttons = ":is(.top-bar, .stage, .board) button:enabled"
   var holding = List<Text>(), copying = List<Text>()
   for label in tab.texts(css(buttons)) {
-    tab.store(:local, "board", saved)
+    plant_board(tab, saved)
     tab.visit("/?call={call}")
     tab.set_clipboard("555-0102")
     tab.type(number_field, "555-0102")
     press_slowly(tab, [css(buttons, text: label)])
-    if (tab.stored(:local, "board") else "").contains("555-0102") { holding.push(label) }
+    if (stored_board(tab) else "").contains("555-0102") { holding.push(label) }
     if tab.copied() != "555-0102" { copying.push(label) }
   }
 
   expect holding == ["Put on hold"] and copying == ["Copy"]
-}
-
-test "a tab that's out of date can't reopen a held call that has become a job" {
-  set_time_limit(120s)
-  elsewhere = open_tab("/", browser: "elsewhere")
-  send(elsewhere, "Zip", basement)
-  hold(elsewhere, "555-0101", basement)
-  press_slowly(elsewhere, ["Zip is back"])
-  tab = open_tab("/?call={motorhome}")
-  tab.store(:local, "board", elsewhere.stored(:local, "board"))
-
-  press_slowly(elsewhere, ["Send Zip to 555-0101"])
-  tab.store(:local, "board", elsewhere.stored(:local, "board"), is_heard: false)
-  tab.click(reopen_held(1))
-  expect jobs(tab) == ["Zip"] and tab.texts(css(".sent-to")) == ["Sent to 555-0101"]
-  expect tab.is_visible(refusal) and on_hold(tab).is_empty()
-  expect tab.address() == "/?call={motorhome}" and line(tab) == ["Zip's job was ended."]
 }

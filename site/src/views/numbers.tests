@@ -1,13 +1,14 @@
 // A number that's typed to call back belongs to one call, and never passes to another.
 import json
 import random
-import test_tabs { BrowserTab, css, open_blank_tab, open_tab, wait }
+import test_tabs { BrowserTab, css, open_tab, wait }
 import ../rules/board { Board }
 import ../rules/fleet { trucks }
 import ../rules/helpers { named }
 import ../rules/link
 import ../testing/pressing { hold, number_field, press_slowly, reopen_held, send }
 import ../testing/samples { basement, motorhome }
+import ../testing/storing { open_with_board }
 
 with test_tabs
 
@@ -91,10 +92,7 @@ fn with_callers_waiting() -> BrowserTab {
     expect board.hold(trucks, "{i}", "1", link.read(call))
   }
 
-  tab = open_blank_tab()
-  tab.store(:local, "board", json.encode(board))
-  tab.visit("/?call={basement}&truck=1")
-  tab
+  open_with_board("/?call={basement}&truck=1", json.encode(board))
 }
 
 fn check_numbers(moves: [Move]) {

@@ -4,6 +4,7 @@ import test_tabs { BrowserTab, css, open_tab, wait }
 import ../testing/pressing { hold, number_field, press_slowly, send }
 import ../testing/reading { jobs, on_hold }
 import ../testing/samples { basement, dead_battery, motorhome, refusal, unsaved_warning }
+import ../testing/storing { plant_board, stored_board }
 
 with test_tabs
 
@@ -77,10 +78,10 @@ test "another tab's save counts even if it wasn't heard of, or has been undone s
   set_time_limit(120s)
   tab = with_unsaved_line()
   tab.set_storage_full(false)
-  saved = tab.stored(:local, "board")
+  saved = stored_board(tab)
   is_heard = each(false, true)
-  tab.store(:local, "board", `{"jobs":[]}`, is_heard: is_heard)
-  if is_heard { tab.store(:local, "board", saved) }
+  plant_board(tab, `{"jobs":[]}`, is_heard: is_heard)
+  if is_heard { plant_board(tab, saved) }
 
   tab.type(number_field, "555-0101")
   press_slowly(tab, ["Put on hold"])
@@ -99,7 +100,7 @@ test "a press that's refused leaves nothing to save, so it brings no warning" {
   set_time_limit(120s)
   tab = open_tab("/")
   send(tab, "Zip", basement)
-  tab.store(:local, "board", each(some(`{"jobs":[]}`), none), is_heard: false)
+  plant_board(tab, each(some(`{"jobs":[]}`), none), is_heard: false)
   tab.set_storage_full(true)
   press_slowly(tab, ["Zip is back"])
   expect tab.is_visible(refusal)
@@ -110,7 +111,7 @@ test "a board whose save is damaged under it has the warning, until the next cha
   set_time_limit(120s)
   tab = open_tab("/")
   send(tab, "Zip", basement)
-  tab.store(:local, "board", "damaged")
+  plant_board(tab, "damaged")
   expect jobs(tab) == ["Zip"] and tab.is_visible(unsaved_warning)
   expect not open_tab("/").is_visible(unsaved_warning)
 

@@ -2,6 +2,7 @@ import test_tabs { css, open_tab, role }
 import ../testing/pressing { pick, press_slowly, send }
 import ../testing/reading { group_sizes, jobs }
 import ../testing/samples { dead_battery }
+import ../testing/storing { stored_board }
 
 with test_tabs
 
@@ -87,7 +88,7 @@ test "practice treats every truck as free, and neither shows nor changes the boa
   set_time_limit(120s)
   tab = open_tab("/")
   send(tab, "Zip", dead_battery)
-  saved = tab.stored(:local, "board")
+  saved = stored_board(tab)
   press_slowly(tab, ["Practice", "Skip", "Dead battery", "6 ft basement", "Pavement"])
   expect tab.count(css(".board, .busy-mark")) == 0
     and tab.texts(css(".overview b")) == ["Send Zip."]
@@ -95,14 +96,14 @@ test "practice treats every truck as free, and neither shows nor changes the boa
   expect tab.texts(css("dialog h2")) == ["Good call!"]
 
   press_slowly(tab, ["Back to this call", "Leave practice"])
-  expect jobs(tab) == ["Zip"] and tab.stored(:local, "board") == saved
+  expect jobs(tab) == ["Zip"] and stored_board(tab) == saved
 }
 
 test "in practice, the prompt's button leads to the debrief, and Back leads out of it" {
   address = "/?practice=1&call=breakdown.car.eight_feet.pavement.riders-4"
   tab = open_tab(address)
   tab.click("Send Mother Goose")
-  expect tab.texts(css("dialog h2")) == ["Good call!"] and tab.stored(:local, "board") is none
+  expect tab.texts(css("dialog h2")) == ["Good call!"] and stored_board(tab) is none
   tab.back()
   expect tab.address() == address
 }

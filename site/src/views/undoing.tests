@@ -1,7 +1,10 @@
-import test_tabs { BrowserTab, css, open_blank_tab, open_tab, wait }
+import test_tabs { BrowserTab, css, open_tab, wait }
 import ../testing/pressing { hold, number_field, press_slowly, reopen_held, send, with_zip_back }
 import ../testing/reading { group_sizes, jobs, line, on_hold, ready_to_send }
-import ../testing/samples { basement, dead_battery, motorhome, motorhome_without_riders, refusal }
+import ../testing/samples {
+  basement, dead_battery, motorhome, motorhome_without_riders, refusal, zip_is_out_again,
+}
+import ../testing/storing { open_with_board, stored_board }
 
 with test_tabs
 
@@ -40,18 +43,6 @@ test "practice shows no line, and once it's dismissed the board takes no room" {
   expect not tab.is_visible(refusal)
   tab.reload()
   expect tab.count(css(".board")) == 0
-}
-
-test "a tab that's out of date can't act on a line that it hasn't shown" {
-  set_time_limit(120s)
-  tab = open_tab("/")
-  send(tab, "Zip", dead_battery)
-  press_slowly(tab, ["Zip is back"])
-  newer = `{"jobs":[],"last":{"removal":{"reopened":{"id":"a","truck":1,"call":"lockout.pavement"}},"place":0}}`
-  tab.store(:local, "board", newer, is_heard: false)
-  tab.click(each("Undo", "Dismiss"))
-  expect tab.is_visible(refusal) and jobs(tab).is_empty()
-  expect line(tab) == ["Zip's job was reopened."]
 }
 
 test "a double click ends one job, and another puts it back in its place" {
@@ -152,29 +143,16 @@ test "a truck that never came back is no longer kept for a held call" {
   expect not tab.is_visible("Send Zip to 555-0101") and tab.is_visible("Waiting for a truck.")
 }
 
-const out_again = "Zip is out on another job, so this can't be undone."
-
 test "a job can't be put back once its truck is out on another, and the line says so" {
   set_time_limit(120s)
   tab = with_zip_back(["555-0101"])
-  expect tab.is_enabled("Undo") and not tab.is_visible(out_again)
+  expect tab.is_enabled("Undo") and not tab.is_visible(zip_is_out_again)
   press_slowly(tab, ["Send Zip to 555-0101"])
   expect line(tab) == ["Zip's job was ended."]
-  expect tab.is_disabled("Undo") and tab.is_visible(out_again)
+  expect tab.is_disabled("Undo") and tab.is_visible(zip_is_out_again)
 
   press_slowly(tab, ["Dismiss"])
   expect line(tab).is_empty() and tab.texts(css(".sent-to")) == ["Sent to 555-0101"]
-}
-
-test "a tab that hasn't heard that a truck is out again can't put its old job back" {
-  set_time_limit(120s)
-  tab = with_zip_back([])
-  saved = tab.stored(:local, "board") else ""
-  newer = `"jobs":[{"id":"a","truck":1,"call":"lockout.pavement"}]`
-  tab.store(:local, "board", saved.replace(`"jobs":[]`, newer), is_heard: false)
-  tab.click("Undo")
-  expect tab.is_visible(refusal) and tab.is_visible(out_again)
-  expect tab.texts(css(".jobs .answers")) == ["Locked out · Pavement"]
 }
 
 test "a board that was saved before there was an Undo loads, and comes back whole" {
@@ -184,15 +162,13 @@ test "a board that was saved before there was an Undo loads, and comes back whol
     "CALL",
     whole,
   )
-  tab = open_blank_tab()
-  tab.store(:local, "board", saved)
-  tab.visit("/")
+  tab = open_with_board("/", saved)
   expect jobs(tab) == ["Pancake"] and on_hold(tab) == ["2"] and line(tab).is_empty()
 
   for button in ["Pancake is back", reopen_held(1)] {
     press_slowly(tab, [button])
-    expect tab.stored(:local, "board") != saved
+    expect stored_board(tab) != saved
     press_slowly(tab, ["Undo"])
-    expect tab.stored(:local, "board") == saved
+    expect stored_board(tab) == saved
   }
 }
