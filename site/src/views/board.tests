@@ -80,6 +80,16 @@ test "Back and “New call” leave a job alone, and “Reopen” brings back it
   expect tab.texts(css(".overview b")) == ["Send Pancake."]
 }
 
+test "a job lists a push that was arranged, even if its truck needs none" {
+  set_time_limit(120s)
+  tab = open_tab("/?call=breakdown.suv.six_feet.pavement.rolling.all_wheel.riders-5")
+  press_slowly(tab, ["Call a taxi, and push it into the open", "7 ft garage"])
+  press_slowly(tab, ["Dolly", "Send Dolly"])
+  expect tab.texts(css(".jobs .answers"))[0].ends_with("Riders go by taxi · Pushed into the open")
+  expect tab.texts(css(".jobs q"))[0]
+    .ends_with("to tow it to a shop. A taxi will come for the riders.")
+}
+
 test "a truck that's sent in one tab can't be sent in another, and no link has the board" {
   set_time_limit(120s)
   address = "/?call={dead_battery}&truck=1"

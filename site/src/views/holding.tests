@@ -132,6 +132,18 @@ test "“Copy” beside the hold's sentence only copies, and Enter in the field 
   expect on_hold(tab) == ["555-0102"] and tab.copied() == "555-0102"
 }
 
+test "“Copy” on a held call copies its sentence, and leaves the board and the desk alone" {
+  set_time_limit(120s)
+  tab = with_zip_out()
+  hold(tab, "555-0101", basement)
+  tab.visit("/?call={motorhome}")
+  press_slowly(tab, ["Zip is back", css(".held button", text: "Copy")])
+  expect tab.copied()
+    == "I'm sending Zip, our coral scooter, which will be there in about 9 minutes to give you a jump start."
+  expect on_hold(tab) == ["555-0101"] and jobs(tab).is_empty()
+  expect tab.address() == "/?call={motorhome}"
+}
+
 // The buttons are read from the page, so one that's added later is tried too.
 test "of all the buttons round a typed number, only “Put on hold” holds, and only “Copy” copies" {
   set_time_limit(120s)

@@ -6,7 +6,7 @@ import ../rules/board { Board }
 import ../rules/fleet { trucks }
 import ../rules/helpers { named }
 import ../rules/link
-import ../testing/pressing { hold, number_field, press_slowly, reopen_held, send }
+import ../testing/pressing { hold, number_field, press_slowly, reopen_held, send, with_zip_out }
 import ../testing/samples { basement, motorhome }
 import ../testing/storing { open_with_board }
 
@@ -31,6 +31,22 @@ test "Back and Forward carry no number to another call, but an answer or a truck
   tab.type(number_field, "555-0202")
   tab.forward()
   expect tab.address() == "/?call={motorhome}" and tab.value(number_field) == ""
+}
+
+test "a number stays through a truck that's closed with Escape, and goes with the hold's form" {
+  set_time_limit(120s)
+  tab = with_zip_out()
+  tab.visit("/?call={basement}")
+  tab.type(number_field, "555-0101")
+  press_slowly(tab, ["Zip"])
+  tab.press("escape")
+  wait(1s)
+  expect tab.count(css(".details")) == 0 and tab.value(number_field) == "555-0101"
+
+  press_slowly(tab, ["Open sky"])
+  expect tab.texts(css(".overview b")) == ["Send Sparky."] and tab.count(css(".hold")) == 0
+  press_slowly(tab, ["6 ft basement"])
+  expect tab.value(number_field) == ""
 }
 
 type Move = answer | open_or_close | reopen | new_call | back | forward

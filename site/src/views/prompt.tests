@@ -266,3 +266,35 @@ test "a revisited question has no offer for a busy truck, or of a push that may 
   expect tab.texts(css(".prompt :is(h2, q)")) == ["“Do the wheels roll?”"]
   expect offers(tab).is_empty() and tab.count(css(".replies")) == 1
 }
+
+test "a caller who isn't sure, and whose one certain truck is out, gets a taxi, a push or a hold" {
+  set_time_limit(120s)
+  call = "breakdown.car.eight_feet.pavement.rolling.unsure-drive.riders-2"
+  tab = open_tab("/")
+  send(tab, "Mother Goose", call)
+  tab.visit("/?call={call}")
+  expect group_sizes(tab) == ["1", "1", "12"] and tab.is_visible("Put on hold")
+  expect tab.texts(css(".prompt h2")) == ["“Which wheels are driven?”"]
+  expect offers(tab) == ["Call a taxi for the riders: 2 2 10", "Push it into the open: 5 1 8"]
+
+  press_slowly(tab, ["Call a taxi for the riders"])
+  expect tab.texts(css(".overview b")) == ["Send Dolly."] and not tab.is_visible("Put on hold")
+}
+
+test "a taxi out of a dead end leads to a revisited question, and a push settles it" {
+  set_time_limit(120s)
+  tab = open_tab("/?call={unsure_drive}.riders-2")
+  expect tab.is_visible("A dead end")
+  expect offers(tab) == ["Call a taxi for the riders: 0 1 13", "Push it into the open: 5 1 8"]
+
+  press_slowly(tab, ["Call a taxi for the riders"])
+  expect tab.texts(css(".prompt h2")) == ["“Which wheels are driven?”"]
+  expect offers(tab) == ["Push it into the open: 6 2 6"]
+
+  press_slowly(tab, ["Push it into the open"])
+  sentence = tab.texts(css(".prompt q"))[0]
+  expect sentence.starts_with("I'm sending Pancake")
+  expect sentence.ends_with(
+    "Please have it pushed into the open before then. A taxi will come for the riders."
+  )
+}

@@ -1,7 +1,7 @@
 // What the board does when it can't be saved.
 import random
 import test_tabs { BrowserTab, css, open_tab, wait }
-import ../testing/pressing { hold, number_field, press_slowly, send }
+import ../testing/pressing { hold, number_field, press_slowly, send, with_zip_out }
 import ../testing/reading { jobs, on_hold }
 import ../testing/samples { basement, dead_battery, motorhome, refusal, unsaved_warning }
 import ../testing/storing { plant_board, stored_board }
@@ -60,6 +60,19 @@ test "with one tab, the warning stays until the first change after there's room 
   expect not tab.is_visible(unsaved_warning)
   tab.reload()
   expect jobs(tab) == ["Zip", "Sparky"]
+}
+
+test "a call that's held with storage full is listed under the warning, and a reload loses it" {
+  set_time_limit(120s)
+  tab = with_zip_out()
+  tab.visit("/?call={basement}")
+  tab.set_storage_full(true)
+  tab.type(number_field, "555-0101")
+  press_slowly(tab, ["Put on hold"])
+  expect on_hold(tab) == ["555-0101"] and tab.is_visible(unsaved_warning)
+
+  tab.reload()
+  expect jobs(tab) == ["Zip"] and on_hold(tab).is_empty() and not tab.is_visible(unsaved_warning)
 }
 
 // Zip is out, and that's saved. Sparky's job has been ended, and that isn't.

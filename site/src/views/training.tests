@@ -1,5 +1,5 @@
 import test_tabs { css, open_tab, role }
-import ../testing/pressing { pick, press_slowly, send }
+import ../testing/pressing { pick, press_slowly, send, with_zip_out }
 import ../testing/reading { group_sizes, jobs }
 import ../testing/samples { dead_battery }
 import ../testing/storing { stored_board }
@@ -97,6 +97,16 @@ test "practice treats every truck as free, and neither shows nor changes the boa
 
   press_slowly(tab, ["Back to this call", "Leave practice"])
   expect jobs(tab) == ["Zip"] and stored_board(tab) == saved
+}
+
+test "skipping the last call ends the practice, and the board shows again" {
+  set_time_limit(120s)
+  tab = with_zip_out()
+  tab.visit("/?practice=6")
+  expect tab.has_text(css(".banner"), "Practice call 6 of 6") and jobs(tab).is_empty()
+  press_slowly(tab, ["Skip"])
+  expect not tab.is_visible(css(".banner")) and group_sizes(tab) == ["0", "14", "0"]
+  expect jobs(tab) == ["Zip"]
 }
 
 test "in practice, the prompt's button leads to the debrief, and Back leads out of it" {

@@ -1,5 +1,7 @@
 import test_tabs { BrowserTab, css, open_tab, wait }
-import ../testing/pressing { hold, number_field, press_slowly, reopen_held, send, with_zip_back }
+import ../testing/pressing {
+  hold, number_field, press_slowly, reopen_held, send, with_zip_back, with_zip_out,
+}
 import ../testing/reading { group_sizes, jobs, line, on_hold, ready_to_send }
 import ../testing/samples {
   basement, dead_battery, motorhome, motorhome_without_riders, refusal, zip_is_out_again,
@@ -116,6 +118,21 @@ test "a held call goes back ahead of later ones, even if an earlier one has been
   press_slowly(tab, ["Put on hold", "Undo"])
   expect on_hold(tab) == ["555-0102", "555-0103", "555-0104"]
   expect jobs(tab) == ["Zip"] and tab.texts(css(".sent-to")) == ["Sent to 555-0101"]
+}
+
+test "a caller who's held again before “Undo” is listed twice, and only the first gets the truck" {
+  set_time_limit(120s)
+  tab = with_zip_out()
+  hold(tab, "555-0101", basement)
+  press_slowly(tab, [reopen_held(1)])
+  tab.type(number_field, "555-0101")
+  press_slowly(tab, ["Put on hold", "Undo"])
+  expect on_hold(tab) == ["555-0101", "555-0101"] and line(tab).is_empty()
+
+  press_slowly(tab, ["Zip is back"])
+  expect ready_to_send(tab) == ["Send Zip to 555-0101"]
+  expect tab.has_text(css(".held li:first-child"), "Send Zip to 555-0101")
+  expect tab.has_text(css(".held li:last-child"), "Waiting for a truck.")
 }
 
 test "a reopened job comes back with its number and its taxi, and leaves the desk alone" {
