@@ -2,8 +2,6 @@
 // nothing, and a link hands the call to someone else. The board is kept in the browser instead.
 import page
 import router
-import storage
-import widgets/toasts
 import ./rules/board { Board, Removal }
 import ./rules/call { Answer, Call, Workaround }
 import ./rules/callback
@@ -14,28 +12,10 @@ import ./rules/link
 import ./rules/questions { Question }
 import ./rules/step { next_step }
 import ./rules/truck { Truck }
-
-const board_key = "board"
-
-live saved = storage.slot(board_key, Board(), shows_notice: false)
-
-// If the saved text is damaged while the page is open, the slot keeps its last good board.
-pub live is_unsaved = @saved.has_failed or (@saved.is_unreadable and @saved.found is not none)
-
-// While the slot has changes that aren't saved, it neither takes another tab's board nor says that
-// there is one. So this tab keeps watch on the saved text itself.
-live other_tabs = storage.watch(board_key, on.outside_change: look_for_other_saves())
-var last_seen: Text? = none
-var is_overtaken = false
-
-fn look_for_other_saves() {
-  text = Storage.get(:local, board_key)
-  @is_overtaken = @saved.has_failed and (@is_overtaken or text != @last_seen)
-  @last_seen = text
-}
+import ./saved_board
 
 // Practice has the whole fleet to itself.
-pub live board = if @practice_number is none { @saved.value } else { Board() }
+pub live board = if @practice_number is none { saved_board.value } else { Board() }
 pub live kept = @board.kept(fleet.trucks)
 pub live free = @board.free(fleet.trucks)
 
@@ -109,7 +89,7 @@ pub fn send(truck: Truck) {
   if @practice_number is some(number) { return debrief(number, truck) }
 
   (id, call) = (page.uuid(), @current)
-  if change_board(it => it.send(fleet.trucks, id, truck, call)) { start_new_call() }
+  if saved_board.change(it => it.send(fleet.trucks, id, truck, call)) { start_new_call() }
 }
 
 // The debrief takes any opened truck's place in the history, so closing it returns to the call.
@@ -120,21 +100,21 @@ fn debrief(number: Int, truck: Truck) {
 
 pub fn hold(number: callback.Number) {
   (id, call) = (page.uuid(), @current)
-  if change_board(it => it.hold(fleet.trucks, id, number, call)) { start_new_call() }
+  if saved_board.change(it => it.hold(fleet.trucks, id, number, call)) { start_new_call() }
 }
 
 pub fn send_kept(id: Str, truck: Truck) {
-  _ = change_board(it => it.send_kept(fleet.trucks, id, truck))
+  _ = saved_board.change(it => it.send_kept(fleet.trucks, id, truck))
 }
 
-pub fn end_job(id: Str) { _ = change_board(it => it.end(id)) }
+pub fn end_job(id: Str) { _ = saved_board.change(it => it.end(id)) }
 
 pub fn reopen_job(id: Str, call: Call) {
-  if change_board(it => it.reopen_job(id)) { put_on_desk(call) }
+  if saved_board.change(it => it.reopen_job(id)) { put_on_desk(call) }
 }
 
 pub fn reopen_call(id: Str, call: Call) {
-  if change_board(it => it.reopen_call(id)) { put_on_desk(call) }
+  if saved_board.change(it => it.reopen_call(id)) { put_on_desk(call) }
 }
 
 fn put_on_desk(call: Call) {
@@ -142,25 +122,6 @@ fn put_on_desk(call: Call) {
   router.push(address_of(call))
 }
 
-pub fn undo(shown: Removal) { _ = change_board(it => it.undo(shown)) }
+pub fn undo(shown: Removal) { _ = saved_board.change(it => it.undo(shown)) }
 
-pub fn dismiss(shown: Removal) { _ = change_board(it => it.dismiss(shown)) }
-
-type Refused {}
-
-// A change is tried on the newest saved board, which this tab may not have drawn yet.
-fn change_board(change: pure fn(edit Board) -> Bool) -> Bool {
-  look_for_other_saves()
-  if @is_overtaken {
-    toasts.show("Another tab has changed the board. Note what's here, and reload.", kind: :error)
-    return false
-  }
-
-  // A refusal is a failure, so that the slot doesn't try to save a board that hasn't changed.
-  @saved.change(it => if not change(edit it) { fail Refused {} }) catch _ {
-    toasts.show("The board had changed, so that wasn't done.", kind: :error)
-    return false
-  }
-
-  true
-}
+pub fn dismiss(shown: Removal) { _ = saved_board.change(it => it.dismiss(shown)) }

@@ -7,6 +7,7 @@ import ../rules/call { Call }
 import ../rules/callback
 import ../rules/script
 import ../rules/truck { Truck }
+import ../saved_board
 import ./details { Script }
 
 pub view Board() {
@@ -30,7 +31,7 @@ pub view Board() {
 }
 
 pub view UnsavedWarning() {
-  if desk.is_unsaved {
+  if saved_board.is_unsaved {
     <p class="unsaved" role="alert">
       <Icon name={icons.triangle_alert}/>"The board isn't saved on this device."
     </p>
