@@ -13,24 +13,12 @@ import ./rules/questions { Question }
 import ./rules/step { next_step }
 import ./rules/truck { Truck }
 import ./saved_board
+import ./typed_number
 
 // Practice has the whole fleet to itself.
 pub live board = if @practice_number is none { saved_board.value } else { Board() }
 pub live kept = @board.kept(fleet.trucks)
 pub live free = @board.free(fleet.trucks)
-
-// Goes up whenever another caller may have taken the desk, who mustn't inherit a typed number.
-pub var turn = 0
-var is_closing_truck = false
-
-// An address doesn't say whose call it is, so Back or Forward could lead to anyone's.
-task notice_back_and_forward {
-  loop {
-    await Window.wait_for(["popstate"])
-    if not @is_closing_truck { @turn += 1 }
-    @is_closing_truck = false
-  }
-}
 
 pub live current = link.read(router.query("call") else "")
 pub live opened = truck_in_address("truck")
@@ -75,9 +63,11 @@ pub fn open_truck(truck: Truck) {
 pub fn close_truck() {
   router.return_to(address_of(@current))
 
-  // If it's still open, the router is going Back, to the call that it was opened from.
-  @is_closing_truck = @opened is not none
+  // The router replaces an address at once, so a truck that's still open is waiting for Back.
+  typed_number.note_closed_truck(@opened is not none)
 }
+
+pub fn close_debrief() { router.return_to(address_of(@current)) }
 
 // After the last practice call comes an ordinary one.
 pub fn next_practice() {
@@ -86,14 +76,14 @@ pub fn next_practice() {
 }
 
 pub fn send(truck: Truck) {
-  if @practice_number is some(number) { return debrief(number, truck) }
+  if @practice_number is some(number) { return open_debrief(number, truck) }
 
   (id, call) = (page.uuid(), @current)
   if saved_board.change(it => it.send(fleet.trucks, id, truck, call)) { start_new_call() }
 }
 
 // The debrief takes any opened truck's place in the history, so closing it returns to the call.
-fn debrief(number: Int, truck: Truck) {
+fn open_debrief(number: Int, truck: Truck) {
   address: Href = "?practice={number}&call={link.write(@current)}&sent={truck.number}"
   if @opened is none { router.step(address) } else { router.replace(address) }
 }
@@ -118,7 +108,7 @@ pub fn reopen_call(id: Str, call: Call) {
 }
 
 fn put_on_desk(call: Call) {
-  @turn += 1
+  typed_number.note_reopened_call()
   router.push(address_of(call))
 }
 

@@ -8,6 +8,7 @@ import ../rules/truck { Truck }
 import ../rules/verdict { Verdict }
 import ../rules/wording
 import ../rules/workarounds { WayOut }
+import ../typed_number
 import ./board { HoldForm }
 import ./details { Offer }
 import ./marks { Counts, CountsKey, GroupSizes, QuestionIcon }
@@ -31,7 +32,8 @@ pub view Prompt() {
       :all_busy => <AllBusy/>
       :dead_end => <DeadEnd/>
     }
-    if desk.must_wait { <HoldForm key={desk.turn}/> }
+    // A new key replaces the form, which drops the number that was typed in it.
+    if desk.must_wait { <HoldForm key={typed_number.times_dropped}/> }
   </section>
 }
 

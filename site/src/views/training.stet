@@ -54,7 +54,7 @@ pub view Debrief(caller: Caller, truck: Truck) {
   <dialog.Dialog
     class="details is-{tone.name}"
     aria-label="How it went"
-    on.close={desk.close_truck()}
+    on.close={desk.close_debrief()}
   >
     // The focus would otherwise start at the footer, and scroll the verdict out of sight.
     <h2 tabindex="-1" autofocus>{title}</h2>
@@ -70,7 +70,7 @@ pub view Debrief(caller: Caller, truck: Truck) {
       </div>
     }
     <footer>
-      <button on.click={desk.close_truck()}>"Back to this call"</button>
+      <button on.click={desk.close_debrief()}>"Back to this call"</button>
       <button class="primary" on.click={desk.next_practice()}>
         if desk.practice_number == callers.all.size { "Finish practice" } else { "Next caller" }
       </button>
