@@ -1,7 +1,7 @@
 // The callers who are on hold, the jobs that trucks are out on, and the last that was taken off.
 import icons { Icon }
 import ../art/side_view { Portrait }
-import ../desk
+import ../dispatch
 import ../rules/board { Held, Job, Removal }
 import ../rules/call { Call }
 import ../rules/callback
@@ -11,20 +11,22 @@ import ../saved_board
 import ./details { Script }
 
 pub view Board() {
-  if desk.board.last is some(last) { <TakenOff removal={last.removal}/> }
-  if not desk.board.held.is_empty() {
+  if dispatch.board.last is some(last) { <TakenOff removal={last.removal}/> }
+  if not dispatch.board.held.is_empty() {
     <section class="board held" aria-label="On hold">
       <h2><Icon name={icons.phone_call}/>"On hold"</h2>
       <ul>
-        for place, held in desk.board.held { <HeldCard held={held} kept={desk.kept[place]}/> }
+        for place, held in dispatch.board.held {
+          <HeldCard held={held} kept={dispatch.kept[place]}/>
+        }
       </ul>
     </section>
   }
-  if not desk.board.jobs.is_empty() {
+  if not dispatch.board.jobs.is_empty() {
     <section class="board jobs" aria-label="Out on jobs">
       <h2><Icon name={icons.truck}/>"Out on jobs"</h2>
       <ul>
-        for job in desk.board.jobs { <JobCard job={job}/> }
+        for job in dispatch.board.jobs { <JobCard job={job}/> }
       </ul>
     </section>
   }
@@ -39,7 +41,7 @@ pub view UnsavedWarning() {
 }
 
 view TakenOff(removal: Removal) {
-  obstacle = desk.board.obstacle(removal)
+  obstacle = dispatch.board.obstacle(removal)
 
   <section class="board taken-off" aria-label="Last taken off">
     <p role="status">
@@ -50,8 +52,8 @@ view TakenOff(removal: Removal) {
       }
     </p>
     <footer>
-      <button disabled={obstacle is not none} on.click={desk.undo(removal)}>"Undo"</button>
-      <button on.click={desk.dismiss(removal)}>"Dismiss"</button>
+      <button disabled={obstacle is not none} on.click={dispatch.undo(removal)}>"Undo"</button>
+      <button on.click={dispatch.dismiss(removal)}>"Dismiss"</button>
     </footer>
     if obstacle is some(truck) {
       <p class="muted">"{truck.name} is out on another job, so this can't be undone."</p>
@@ -77,11 +79,11 @@ view HeldCard(held: Held, kept: Truck?) {
     }
     <footer>
       if kept is some(truck) {
-        <button key={truck.number} class="primary" on.click={desk.send_kept(held.id, truck)}>
+        <button key={truck.number} class="primary" on.click={dispatch.send_kept(held.id, truck)}>
           "Send {truck.name} to {held.number}"
         </button>
       }
-      <button on.click={desk.reopen_call(held.id, held.call)}>"Reopen"</button>
+      <button on.click={dispatch.reopen_call(held.id, held.call)}>"Reopen"</button>
     </footer>
   </li>
 }
@@ -98,8 +100,8 @@ view JobCard(job: Job) {
     <Answers call={job.call}/>
     <q>{script.sentence(job.truck, job.call)}</q>
     <footer>
-      <button on.click={desk.end_job(job.id)}>"{job.truck.name} is back"</button>
-      <button on.click={desk.reopen_job(job.id, job.call)}>"Reopen"</button>
+      <button on.click={dispatch.end_job(job.id)}>"{job.truck.name} is back"</button>
+      <button on.click={dispatch.reopen_job(job.id, job.call)}>"Reopen"</button>
     </footer>
   </li>
 }
@@ -121,7 +123,7 @@ pub view HoldForm() {
       return Window.focus("callback")
     }
 
-    desk.hold(number)
+    dispatch.hold(number)
   }
 
   <form class="hold" on.submit={hold()}>

@@ -1,6 +1,7 @@
 // The trucks as cards, in their three groups.
 import ../art/side_view { Portrait }
 import ../desk
+import ../dispatch
 import ../rules/call { Call }
 import ../rules/fleet
 import ../rules/lineup
@@ -24,7 +25,7 @@ pub view Catalog() {
 }
 
 view Group(verdict: Verdict) {
-  live trucks = lineup.free_first(lineup.group(fleet.trucks, desk.current, verdict), desk.free)
+  live trucks = lineup.free_first(lineup.group(fleet.trucks, desk.current, verdict), dispatch.free)
 
   <section class="group is-{verdict.name}">
     <header>

@@ -4,6 +4,7 @@ import widgets/dialog
 import widgets/toasts
 import ../art/scene { Scene }
 import ../desk
+import ../dispatch
 import ../rules/questions { Question }
 import ../rules/reasons { is_equipped }
 import ../rules/script
@@ -52,11 +53,11 @@ pub view Details(truck: Truck) {
 
 // What to say of a truck, and the button that sends it. A trainee may send any truck.
 pub view Offer(truck: Truck) {
-  is_ready = desk.free.has(truck) and judge(truck, desk.current) == :will_work
+  is_ready = dispatch.free.has(truck) and judge(truck, desk.current) == :will_work
 
-  <Script sentence={script.offer(truck, desk.free, desk.current)}/>
+  <Script sentence={script.offer(truck, dispatch.free, desk.current)}/>
   if is_ready or desk.caller is not none {
-    <button key={truck.number} class="primary" on.click={desk.send(truck)}>
+    <button key={truck.number} class="primary" on.click={dispatch.send(truck)}>
       "Send {truck.name}"
     </button>
   }

@@ -1,6 +1,7 @@
 // Every question, with its choices and their counts.
 import widgets/dialog
 import ../desk
+import ../dispatch
 import ../rules/call { Answer, answers_to }
 import ../rules/questions { Question }
 import ./marks { Counts, CountsKey, QuestionIcon }
@@ -43,7 +44,7 @@ view FacetList() {
 }
 
 view Facet(question: Question) {
-  is_suggested = desk.suggested == question
+  is_suggested = dispatch.suggested == question
 
   <fieldset id="facet-{question.name}" class="facet" class.suggested={is_suggested} tabindex="-1">
     <legend><QuestionIcon question={question}/>{question.wording}</legend>

@@ -1,6 +1,7 @@
 // The small signs that stand for verdicts and questions all over the page.
 import icons { Icon }
 import ../desk
+import ../dispatch
 import ../rules/call { Answer }
 import ../rules/fleet
 import ../rules/lineup { count_after }
@@ -21,10 +22,10 @@ pub view VerdictBadge(verdict: Verdict) {
 }
 
 pub view BusyMark(truck: Truck) {
-  if desk.board.is_out(truck) {
+  if dispatch.board.is_out(truck) {
     <p class="busy-mark">"Out on a job"</p>
-  } else if desk.kept.find_where(pick => pick == truck) is some(place) {
-    <p class="busy-mark">"Kept for {desk.board.held[place].number}"</p>
+  } else if dispatch.kept.find_where(pick => pick == truck) is some(place) {
+    <p class="busy-mark">"Kept for {dispatch.board.held[place].number}"</p>
   }
 }
 

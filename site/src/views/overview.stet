@@ -1,12 +1,13 @@
 // The picture of the call, with the truck to send once a free one is certain.
 import ../art/scene { Scene }
 import ../desk
+import ../dispatch
 import ../rules/fleet
 import ../rules/lineup
 import ../rules/wording
 
 pub view Overview() {
-  live best = lineup.best(desk.free, desk.current)
+  live best = lineup.best(dispatch.free, desk.current)
 
   <figure class="overview">
     <Scene call={desk.current} truck={@best}/>
@@ -15,7 +16,7 @@ pub view Overview() {
         if @best is some(truck) {
           <b>"Send {truck.name}. "</b>
           "{wording.plan(truck, desk.current)}, and is {truck.minutes_away} min away."
-        } else if desk.must_wait {
+        } else if dispatch.must_wait {
           <b>"Every truck that will work is busy."</b>
         } else if lineup.group(fleet.trucks, desk.current, :might_work).is_empty() {
           <b>"Every truck is ruled out."</b>

@@ -1,5 +1,6 @@
 // The question to ask next, or what to do when there's none.
 import ../desk
+import ../dispatch
 import ../rules/call { Answer, answers_to }
 import ../rules/fleet
 import ../rules/lineup
@@ -17,15 +18,15 @@ import ./training { CallerSays }
 pub view Prompt() {
   <section
     class="prompt"
-    class.asking={desk.suggested is not none}
+    class.asking={dispatch.suggested is not none}
     aria-label="What to ask"
     tabindex="-1"
   >
     <p class="sr-only" role="status">
-      if desk.suggested is some(next) { "Ask next: {next.wording}" }
+      if dispatch.suggested is some(next) { "Ask next: {next.wording}" }
     </p>
     <Arranged/>
-    match desk.advice {
+    match dispatch.advice {
       :ask(question) => <Asking key={question} question={question} lead="Ask next"/>
       :send(best) => <Ready best={best}/>
       :revisit(question) => <Revisiting question={question}/>
@@ -33,7 +34,7 @@ pub view Prompt() {
       :dead_end => <DeadEnd/>
     }
     // A new key replaces the form, which drops the number that was typed in it.
-    if desk.must_wait { <HoldForm key={typed_number.times_dropped}/> }
+    if dispatch.must_wait { <HoldForm key={typed_number.times_dropped}/> }
   </section>
 }
 
@@ -57,7 +58,7 @@ view Asking(question: Question, lead: Str) {
 }
 
 view Revisiting(question: Question) {
-  live ways = workarounds.sure_ways_out(desk.free, desk.current)
+  live ways = workarounds.sure_ways_out(dispatch.free, desk.current)
 
   <Asking key={question} question={question} lead="They weren't sure. Help them check"/>
   if desk.caller is none and not @ways.is_empty() {
@@ -102,7 +103,7 @@ view Ready(best: Truck) {
 view AllBusy() {
   <p class="eyebrow">"Nothing more to ask"</p>
   <h2>"No free truck can do this one."</h2>
-  <WaysOut trucks={desk.free}/>
+  <WaysOut trucks={dispatch.free}/>
 }
 
 view DeadEnd() {
