@@ -1,5 +1,61 @@
-// The proof that the ways out are judged rightly, and that none is missed.
+// The proof that the ways out are judged rightly, and that none is missed. The terms that the
+// claims use come first, then two claims that span several functions, and then the lemmas.
 part of workarounds
+
+spec fn might_help_after(truck: Truck, call: Call, way: WayOut) -> Bool {
+  any found: Situation {
+    call.could_be(found) and can_help(truck, supposing(way, found))
+  }
+}
+
+spec fn is_sure_to_help(trucks: [Truck], call: Call, way: WayOut) -> Bool {
+  any truck in trucks { always_helps_after(truck, call, way) }
+}
+
+spec fn always_helps_after(truck: Truck, call: Call, way: WayOut) -> Bool {
+  every found: Situation {
+    if call.could_be(found) { can_help(truck, supposing(way, found)) }
+  }
+}
+
+spec fn supposing(way: WayOut, found: Situation) -> Situation {
+  Situation {
+    ..found,
+    riders: if way == :push { found.riders } else { :nobody },
+    ceiling: if way == :taxi { found.ceiling } else { :open_sky },
+  }
+}
+
+spec fn might_move(call: Call) -> Bool {
+  call.fact(:wheels) != Fact.wheels(:stuck)
+    and call.fact(:vehicle) != Fact.vehicle(:motorhome)
+    and call.fact(:ground) != Fact.ground(:mud)
+}
+
+spec fn is_sure_to_move(call: Call) -> Bool {
+  call.fact(:wheels) == Fact.wheels(:rolling)
+    and call.fact(:vehicle) is some(:vehicle(vehicle))
+    and vehicle != :motorhome
+    and call.fact(:ground) is some(:ground(:pavement | :gravel))
+}
+
+spec fn is_beyond_help(truck: Truck, stranded: Situation) -> Bool {
+  not can_help(truck, stranded)
+    and not can_help(truck, once_taxied(stranded))
+    and not can_help(truck, once_pushed(stranded))
+    and not can_help(truck, once_taxied(once_pushed(stranded)))
+}
+
+pub spec fn is_as_said(call: Call, stranded: Situation) -> Bool {
+  every question: Question {
+    if call.answer(question) is some(:known(fact)) { stranded.fact(question) == fact }
+  }
+}
+
+spec fn once_arranged(call: Call, stranded: Situation) -> Situation {
+  moved = if call.has(:push) { once_pushed(stranded) } else { stranded }
+  if call.has(:taxi) { once_taxied(moved) } else { moved }
+}
 
 // Whether `next` is the call with this way out taken for granted.
 spec fn supposes(next: Call, call: Call, way: WayOut) -> Bool {
@@ -10,6 +66,26 @@ spec fn supposes(next: Call, call: Call, way: WayOut) -> Bool {
       else => call.fact(question)
     }
   }
+}
+
+// Taking a way out changes just the facts that were supposed when it was offered.
+pub proof fn a_way_out_does_what_was_supposed(trucks: [Truck], call: Call, way: WayOut) {
+  require ways_out(trucks, call).has(way)
+
+  claim supposes(call.arranging(way.workarounds), call, way)
+}
+
+// Whatever has been arranged, and whichever answers have changed since, a certain truck can help a
+// caller whose answers are true.
+pub proof fn certainty_never_rests_on_a_hope(truck: Truck, call: Call, stranded: Situation) {
+  require judge(truck, call) == :will_work and is_as_said(call, stranded)
+
+  spec found = once_arranged(call, stranded)
+
+  claim can_help(truck, found)
+
+  certainty.verdicts_are_exact(truck, call)
+  prove call.could_be(found)
 }
 
 proof fn a_supposed_verdict_is_exact(truck: Truck, call: Call, way: WayOut, next: Call) {
