@@ -116,7 +116,7 @@ test "a caller who isn't sure is offered just what would make a free truck certa
   var dice = random.new(1)
   loop {
     call = unsure_call(edit dice)
-    if next_step(trucks, free, call) is :revisit(_) and sure_offers(free, call) == wanted {
+    if next_step(trucks, free, call) is :revisit(_) and certain_offers(free, call) == wanted {
       return check_page(call, board: board)
     }
   }
@@ -135,7 +135,7 @@ fn unsure_call(edit dice: random.Rng) -> Call {
 }
 
 // Tries each offer, as the dispatcher would. A push that may not be possible changes nothing.
-fn sure_offers(free: [Truck], call: Call) -> List<WayOut> {
+fn certain_offers(free: [Truck], call: Call) -> List<WayOut> {
   working = WayOut.all.filter(way => best(free, call.arranging(way.workarounds)) is not none)
   if working == [:both] { working } else { working.filter(way => way != :both) }
 }
@@ -207,7 +207,7 @@ fn check_prompt(tab: BrowserTab, free: [Truck], call: Call) {
     :ask(question) | :revisit(question) => {
       expect tab.texts(css(".prompt h2")) == ["“{question.wording}”"]
       expect tab.texts(css(".payoff")) == [wording.payoff(trucks, call, question)]
-      offers = if call.answer(question) is none { [] } else { sure_offers(free, call) }
+      offers = if call.answer(question) is none { [] } else { certain_offers(free, call) }
       expect tab.texts(css(".replies b"))
         == counts_for(call, answers_to(question))
           + offers.flat_map(way => sizes(call.arranging(way.workarounds)))
@@ -262,7 +262,8 @@ fn counts_for(call: Call, answers: [Answer]) -> List<Text> {
 }
 
 fn counts_for_ways_out(counted: [Truck], call: Call) -> List<Text> {
-  var counts = ways_out(counted, call).flat_map(way => sizes(call.arranging(way.workarounds)))
+  var counts =
+    ways_out(counted, call, :in_the_running).flat_map(way => sizes(call.arranging(way.workarounds)))
   if question_before_push(counted, call) is some(question) {
     counts += counts_for(call, answers_to(question))
   }

@@ -4,7 +4,7 @@ import ./certainty
 import ./questions { Fact, Question, Situation }
 import ./roadside { can_help, once_pushed, once_taxied }
 import ./truck { Truck }
-import ./verdict { judge, judge_limit, judge_stage }
+import ./verdict { Verdict, judge, judge_limit, judge_stage }
 
 part proofs/workarounds
 
@@ -14,71 +14,95 @@ pub table WayOut | label: Str                               | workarounds: List<
   both           | "Call a taxi, and push it into the open" | [:taxi, :push]
 }
 
-// The ways out that are sure to be possible, and would put some truck back in the running.
-pub fn ways_out(trucks: [Truck], call: Call) -> List<WayOut> {
-  claim result.has(:taxi) == would_help(trucks, call, :taxi)
-  claim result.has(:push) == (would_help(trucks, call, :push) and is_sure_to_move(call))
+// What a way out has to do for some truck. When they're all ruled out, it's enough to put one back
+// in the running. Beside a revisited question one already is, so it has to be made certain.
+pub type Goal = in_the_running | certain
+
+// The ways out that are known to be possible, and would bring one of these trucks to the goal.
+pub fn ways_out(trucks: [Truck], call: Call, goal: Goal) -> List<WayOut> {
+  claim result.has(:taxi) == would_help(trucks, call, :taxi, goal)
+  claim result.has(:push) == (would_help(trucks, call, :push, goal) and is_known_to_move(call))
   claim result.has(:both)
-    == (would_help(trucks, call, :both)
-      and is_sure_to_move(call)
+    == (would_help(trucks, call, :both, goal)
+      and is_known_to_move(call)
       and not result.has(:taxi)
       and not result.has(:push))
 
-  WayOut.all.filter(
-    way => way.workarounds.all(part => call.can_arrange(part)) and is_worthwhile(trucks, call, way)
-  )
-}
-
-// The ways out that are sure to be possible, and would make one of these trucks certain.
-pub fn sure_ways_out(trucks: [Truck], call: Call) -> List<WayOut> {
-  claim result.has(:taxi) == is_sure_to_help(trucks, call, :taxi)
-  claim result.has(:push) == (is_sure_to_help(trucks, call, :push) and is_sure_to_move(call))
-  claim result.has(:both)
-    == (is_sure_to_help(trucks, call, :both)
-      and is_sure_to_move(call)
-      and not result.has(:taxi)
-      and not result.has(:push))
-
-  // Nobody is put to the trouble, only to be left without a truck.
+  // Nobody is put to the trouble for a certain truck, only to be left without one.
   claim every way in result {
-    any truck in trucks { judge(truck, call.arranging(way.workarounds)) == :will_work }
+    if goal == :certain {
+      any truck in trucks { judge(truck, call.arranging(way.workarounds)) == :will_work }
+    }
   }
 
-  is_one_enough = makes_certain(trucks, call, :taxi) or makes_certain(trucks, call, :push)
+  prove every way: WayOut { is_as_certain_as_supposed(trucks, call, way) } by {
+    arranging_keeps_what_was_certain(trucks, call, way)
+  }
+
   WayOut.all.filter(
-    way => makes_certain(trucks, call, way) and not (way == :both and is_one_enough)
+    way => way.workarounds.all(part => call.can_arrange(part))
+      and is_worthwhile(trucks, call, way, goal)
   )
 }
 
-fn makes_certain(trucks: [Truck], call: Call, way: WayOut) -> Bool {
-  claim result == (is_sure_to_help(trucks, call, way) and (way == :taxi or is_sure_to_move(call)))
+// A caller isn't put to both troubles where one might do.
+fn is_worthwhile(trucks: [Truck], call: Call, way: WayOut, goal: Goal) -> Bool {
+  is_more_than_needed = way == :both
+    and (would_help(trucks, call, :taxi, goal) or would_help(trucks, call, :push, goal))
+  not is_more_than_needed and would_help(trucks, call, way, goal)
+}
 
-  if not way.workarounds.all(part => call.can_arrange(part)) { return false }
-  next = call.arranging(way.workarounds)
+// Whether some truck would reach the goal, supposing that the way out could be taken.
+fn would_help(trucks: [Truck], call: Call, way: WayOut, goal: Goal) -> Bool {
+  claim result == any truck in trucks { helps_after(truck, call, way, goal) }
 
-  prove supposes(next, call, way)
+  next = supposed_call(call, way)
+
   prove every truck in trucks {
-    (judge(truck, next) == :will_work) == always_helps_after(truck, call, way)
+    goal.is_met_by(judge(truck, next)) == helps_after(truck, call, way, goal)
   } by {
+    a_supposed_verdict_is_exact(truck, call, way, next)
     a_supposed_certainty_is_exact(truck, call, way, next)
   }
 
-  trucks.any(truck => judge(truck, next) == :will_work)
+  trucks.any(truck => goal.is_met_by(judge(truck, next)))
 }
 
-// What still has to be asked before a push that would help can be offered.
+fn Goal.is_met_by(self, verdict: Verdict) -> Bool {
+  match self {
+    :in_the_running => verdict != :ruled_out
+    :certain => verdict == :will_work
+  }
+}
+
+// This changes the answers, since `call.arranging` would drop a push that isn't yet known to be
+// possible, and `question_before_push` has to know whether such a push would help.
+fn supposed_call(call: Call, way: WayOut) -> Call {
+  claim supposes(result, call, way)
+
+  (taxi, push) = (Answer.known(Workaround.taxi.fact), Answer.known(Workaround.push.fact))
+  match way {
+    :taxi => call.after(taxi)
+    :push => call.after(push)
+    :both => call.after(taxi).after(push)
+  }
+}
+
+// What still has to be asked before a push can be offered, to put a truck back in the running.
 pub fn question_before_push(trucks: [Truck], call: Call) -> Question? {
-  spec push_helps = would_help(trucks, call, :push)
-    or (would_help(trucks, call, :both) and not would_help(trucks, call, :taxi))
+  spec push_helps = would_help(trucks, call, :push, :in_the_running)
+    or (would_help(trucks, call, :both, :in_the_running)
+      and not would_help(trucks, call, :taxi, :in_the_running))
 
   claim if result is some(question) {
     question is :wheels | :vehicle | :ground and call.fact(question) is none
   }
 
-  claim (result is not none) == (push_helps and might_move(call) and not is_sure_to_move(call))
+  claim (result is not none) == (push_helps and might_move(call) and not is_known_to_move(call))
 
   is_hopeless = obstacles(:push).any(fact => call.fact(fact.question()) == fact)
-  is_wanted = is_worthwhile(trucks, call, :push) or is_worthwhile(trucks, call, :both)
+  is_wanted = is_worthwhile(trucks, call, :push, :in_the_running)
+    or is_worthwhile(trucks, call, :both, :in_the_running)
   if is_hopeless or not is_wanted { return none }
   obstacles(:push).first_where(fact => call.allows(fact)).map(fact => fact.question())
 }
@@ -92,7 +116,8 @@ pub fn must_pass_on(trucks: [Truck], call: Call) -> Bool {
     }
   }
 
-  is_hopeless = ways_out(trucks, call).is_empty() and question_before_push(trucks, call) is none
+  is_hopeless = ways_out(trucks, call, :in_the_running).is_empty()
+    and question_before_push(trucks, call) is none
 
   prove every truck in trucks {
     every stranded: Situation {
@@ -105,34 +130,4 @@ pub fn must_pass_on(trucks: [Truck], call: Call) -> Bool {
   }
 
   is_hopeless
-}
-
-// A caller isn't put to both troubles where one might do.
-fn is_worthwhile(trucks: [Truck], call: Call, way: WayOut) -> Bool {
-  if way == :both and (would_help(trucks, call, :taxi) or would_help(trucks, call, :push)) {
-    return false
-  }
-
-  would_help(trucks, call, way)
-}
-
-// Whether some truck would be back in the running, supposing that the way out could be taken.
-fn would_help(trucks: [Truck], call: Call, way: WayOut) -> Bool {
-  claim result == any truck in trucks { might_help_after(truck, call, way) }
-
-  (taxi, push) = (Answer.known(Workaround.taxi.fact), Answer.known(Workaround.push.fact))
-  next = match way {
-    :taxi => call.after(taxi)
-    :push => call.after(push)
-    :both => call.after(taxi).after(push)
-  }
-
-  prove supposes(next, call, way)
-  prove every truck in trucks {
-    (judge(truck, next) != :ruled_out) == might_help_after(truck, call, way)
-  } by {
-    a_supposed_verdict_is_exact(truck, call, way, next)
-  }
-
-  trucks.any(truck => judge(truck, next) != :ruled_out)
 }

@@ -3,7 +3,10 @@ import ./link
 
 // The ways out that are offered, and the question that's asked.
 fn advice(call: Str) -> (List<WayOut>, Question?) {
-  (ways_out(trucks, link.read(call)), question_before_push(trucks, link.read(call)))
+  (
+    ways_out(trucks, link.read(call), :in_the_running),
+    question_before_push(trucks, link.read(call)),
+  )
 }
 
 test "a workaround is offered only if it can be done, and would help" {

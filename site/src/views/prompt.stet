@@ -58,7 +58,7 @@ view Asking(question: Question, lead: Str) {
 }
 
 view Revisiting(question: Question) {
-  live ways = workarounds.sure_ways_out(dispatch.free, desk.current)
+  live ways = workarounds.ways_out(dispatch.free, desk.current, :certain)
 
   <Asking key={question} question={question} lead="They weren't sure. Help them check"/>
   if desk.caller is none and not @ways.is_empty() {
@@ -101,13 +101,16 @@ view Ready(best: Truck) {
 }
 
 view AllBusy() {
+  live ways = workarounds.ways_out(dispatch.free, desk.current, :in_the_running)
+  live unknown = workarounds.question_before_push(dispatch.free, desk.current)
+
   <p class="eyebrow">"Nothing more to ask"</p>
   <h2>"No free truck can do this one."</h2>
-  <WaysOut trucks={dispatch.free}/>
+  <WaysOut ways={@ways} unknown={@unknown}/>
 }
 
 view DeadEnd() {
-  live ways = workarounds.ways_out(fleet.trucks, desk.current)
+  live ways = workarounds.ways_out(fleet.trucks, desk.current, :in_the_running)
   live unknown = workarounds.question_before_push(fleet.trucks, desk.current)
 
   <p class="eyebrow">"A dead end"</p>
@@ -121,22 +124,20 @@ view DeadEnd() {
     <p>"Check the answers with the caller. If they're right, pass the call to another company."</p>
   }
 
-  <WaysOut trucks={fleet.trucks}/>
+  <WaysOut ways={@ways} unknown={@unknown}/>
   if @ways.is_empty() and @unknown is some(question) and desk.current.answer(question) is not none {
     <p>"If they can't find out, pass the call to another company."</p>
   }
 }
 
-// What would put one of these trucks back in the running.
-view WaysOut(trucks: List<Truck>) {
-  live ways = workarounds.ways_out(trucks, desk.current)
-
-  if not @ways.is_empty() {
+// What would put a truck back in the running, and what's still unknown about a push that would.
+view WaysOut(ways: List<WayOut>, unknown: Question?) {
+  if not ways.is_empty() {
     <p>"But the situation could be changed:"</p>
-    <WayButtons ways={@ways}/>
+    <WayButtons ways={ways}/>
   }
 
-  if workarounds.question_before_push(trucks, desk.current) is some(question) {
+  if unknown is some(question) {
     <p>"If it can be pushed into the open, that would help. Ask: "<q>{question.wording}</q></p>
     <Replies key={question} question={question}/>
   }

@@ -2,14 +2,17 @@
 // claims use come first, then two claims that span several functions, and then the lemmas.
 part of workarounds
 
+spec fn helps_after(truck: Truck, call: Call, way: WayOut, goal: Goal) -> Bool {
+  match goal {
+    :in_the_running => might_help_after(truck, call, way)
+    :certain => always_helps_after(truck, call, way)
+  }
+}
+
 spec fn might_help_after(truck: Truck, call: Call, way: WayOut) -> Bool {
   any found: Situation {
     call.could_be(found) and can_help(truck, supposing(way, found))
   }
-}
-
-spec fn is_sure_to_help(trucks: [Truck], call: Call, way: WayOut) -> Bool {
-  any truck in trucks { always_helps_after(truck, call, way) }
 }
 
 spec fn always_helps_after(truck: Truck, call: Call, way: WayOut) -> Bool {
@@ -32,7 +35,7 @@ spec fn might_move(call: Call) -> Bool {
     and call.fact(:ground) != Fact.ground(:mud)
 }
 
-spec fn is_sure_to_move(call: Call) -> Bool {
+spec fn is_known_to_move(call: Call) -> Bool {
   call.fact(:wheels) == Fact.wheels(:rolling)
     and call.fact(:vehicle) is some(:vehicle(vehicle))
     and vehicle != :motorhome
@@ -69,8 +72,13 @@ spec fn supposes(next: Call, call: Call, way: WayOut) -> Bool {
 }
 
 // Taking a way out changes just the facts that were supposed when it was offered.
-pub proof fn a_way_out_does_what_was_supposed(trucks: [Truck], call: Call, way: WayOut) {
-  require ways_out(trucks, call).has(way)
+pub proof fn a_way_out_does_what_was_supposed(
+  trucks: [Truck],
+  call: Call,
+  way: WayOut,
+  goal: Goal,
+) {
+  require ways_out(trucks, call, goal).has(way)
 
   claim supposes(call.arranging(way.workarounds), call, way)
 }
@@ -139,6 +147,28 @@ spec fn undoing(way: WayOut, found: Situation, meant: Situation) -> Situation {
     ..found,
     riders: if way == :push { found.riders } else { meant.riders },
     ceiling: if way == :taxi { found.ceiling } else { meant.ceiling },
+  }
+}
+
+spec fn is_as_certain_as_supposed(trucks: [Truck], call: Call, way: WayOut) -> Bool {
+  every truck in trucks {
+    if (way == :taxi or is_known_to_move(call)) and always_helps_after(truck, call, way) {
+      judge(truck, call.arranging(way.workarounds)) == :will_work
+    }
+  }
+}
+
+proof fn arranging_keeps_what_was_certain(trucks: [Truck], call: Call, way: WayOut) {
+  claim is_as_certain_as_supposed(trucks, call, way)
+
+  if way == :taxi or is_known_to_move(call) {
+    next = call.arranging(way.workarounds)
+    prove supposes(next, call, way)
+    prove every truck in trucks {
+      (judge(truck, next) == :will_work) == always_helps_after(truck, call, way)
+    } by {
+      a_supposed_certainty_is_exact(truck, call, way, next)
+    }
   }
 }
 
