@@ -89,7 +89,7 @@ fn crowded_board() -> Board {
   expect board.send(trucks, "b", named("Dolly"), link.read("car.open_sky.pavement.riders-1"))
   expect board.send(trucks, "c", named("Mother Goose"), family)
   expect board.hold(trucks, "d", "555-0101", family) and board.hold(trucks, "e", "555-0102", tight)
-  expect board.end("a")
+  expect board.take_off_job("a", :is_back)
   board
 }
 

@@ -36,10 +36,10 @@ pub fn send_kept(id: Str, truck: Truck) {
   _ = saved_board.change(it => it.send_kept(fleet.trucks, id, truck))
 }
 
-pub fn end_job(id: Str) { _ = saved_board.change(it => it.end(id)) }
+pub fn end_job(id: Str) { _ = saved_board.change(it => it.take_off_job(id, :is_back)) }
 
 pub fn reopen_job(id: Str, call: Call) {
-  if saved_board.change(it => it.reopen_job(id)) { desk.reopen(call) }
+  if saved_board.change(it => it.take_off_job(id, :reopen)) { desk.reopen(call) }
 }
 
 pub fn reopen_call(id: Str, call: Call) {

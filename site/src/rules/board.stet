@@ -214,22 +214,10 @@ proof fn only_one_has_the_id(held: [Held], place: Int, id: Str) {
   claim identical(held.filter(waiting => waiting.id != id), held.without(place))
 }
 
-pub fn Board.end(edit self, id: Str) -> Bool {
-  spec was = old self
+// The two buttons on a job's card. Each takes the job off, and the line says which was pressed.
+pub type JobButton = is_back | reopen
 
-  claim result == was.jobs.any(job => job.id == id)
-  claim result or identical(self, was)
-  claim identical(@jobs, was.jobs.filter(job => job.id != id)) and identical(@held, was.held)
-  claim every place, job in was.jobs {
-    if job.id == id { identical(@last, some(Last { removal: :ended(job), place })) }
-  }
-
-  place = @jobs.find_where(job => job.id == id) else return false
-  @last = Last { removal: :ended(@jobs.remove(place)), place }
-  true
-}
-
-pub fn Board.reopen_job(edit self, id: Str) -> Bool {
+pub fn Board.take_off_job(edit self, id: Str, button: JobButton) -> Bool {
   spec was = old self
 
   claim result == was.jobs.any(job => job.id == id)
@@ -237,12 +225,16 @@ pub fn Board.reopen_job(edit self, id: Str) -> Bool {
   claim identical(@jobs, was.jobs.filter(job => job.id != id)) and identical(@held, was.held)
   claim every place, job in was.jobs {
     if job.id == id {
-      identical(@last, some(Last { removal: :reopened(job), place }))
+      match button {
+        :is_back => identical(@last, some(Last { removal: :ended(job), place }))
+        :reopen => identical(@last, some(Last { removal: :reopened(job), place }))
+      }
     }
   }
 
   place = @jobs.find_where(job => job.id == id) else return false
-  @last = Last { removal: :reopened(@jobs.remove(place)), place }
+  job = @jobs.remove(place)
+  @last = Last { removal: if button == :is_back { :ended(job) } else { :reopened(job) }, place }
   true
 }
 
@@ -328,14 +320,14 @@ pub fn Board.dismiss(edit self, shown: Removal) -> Bool {
   true
 }
 
-spec fn pressed_and_undone(board: Board, id: Str, is_reopened: Bool) -> Board {
+// Any button that takes a card off the board.
+pub type Press = on_job(JobButton) | on_held
+
+spec fn pressed_and_undone(board: Board, id: Str, press: Press) -> Board {
   var changed = board
-  if not is_reopened {
-    _ = changed.end(id)
-  } else if board.jobs.any(job => job.id == id) {
-    _ = changed.reopen_job(id)
-  } else {
-    _ = changed.reopen_call(id)
+  match press {
+    :on_job(button) => _ = changed.take_off_job(id, button)
+    :on_held => _ = changed.reopen_call(id)
   }
 
   if changed.last is some(last) and last.removal.id() == id { _ = changed.undo(last.removal) }
@@ -343,11 +335,11 @@ spec fn pressed_and_undone(board: Board, id: Str, is_reopened: Bool) -> Board {
 }
 
 // A wrong press that's undone at once costs nothing, whichever card it was on.
-pub proof fn a_wrong_press_is_undone(board: Board, id: Str, is_reopened: Bool) {
+pub proof fn a_wrong_press_is_undone(board: Board, id: Str, press: Press) {
   require board.lists(id)
 
-  claim identical(pressed_and_undone(board, id, is_reopened).jobs, board.jobs)
-  claim identical(pressed_and_undone(board, id, is_reopened).held, board.held)
+  claim identical(pressed_and_undone(board, id, press).jobs, board.jobs)
+  claim identical(pressed_and_undone(board, id, press).held, board.held)
 }
 
 // What a held caller most needs: nobody who rang later, or who's on the desk, gets ahead of them.

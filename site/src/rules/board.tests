@@ -15,7 +15,7 @@ test "only a free truck that will work is sent" {
   for name in ["Zip", "Pancake", "Jimmy"] { expect not board.send(trucks, "b", named(name), call) }
   expect board == with_zip_out() and board.free(trucks) == trucks[1..]
 
-  expect board.end("a") and not board.end("a")
+  expect board.take_off_job("a", :is_back) and not board.take_off_job("a", :is_back)
   expect board.send(trucks, "b", named("Zip"), call)
 }
 
@@ -46,13 +46,13 @@ const saved_with_line = `{"jobs":[],"held":[{"id":"b","number":"555","call":"bat
 
 test "what was last taken off is saved with the board" {
   var board = json.decode<Board>(saved)
-  expect board.end("a")
+  expect board.take_off_job("a", :is_back)
   expect json.encode(board) == saved_with_line and json.try_decode<Board>(saved_with_line) == board
 }
 
 test "a reopened job or held call is saved under the name that it always had" {
   var board = json.decode<Board>(saved)
-  expect board.reopen_job("a")
+  expect board.take_off_job("a", :reopen)
   expect json.encode(board) == saved_with_line.replace("ended", "reopened")
   expect json.try_decode<Board>(saved_with_line.replace("ended", "reopened")) == board
 
@@ -82,7 +82,7 @@ test "a kept truck goes only to its own caller, and a call is held only if it ha
   expect board.hold(trucks, "b", "555", basement) and board.hold(trucks, "c", "555", basement)
   expect board.kept(trucks) == [none, none] and not board.send_kept(trucks, "b", zip)
 
-  expect board.end("a") and board.kept(trucks) == [some(zip), none]
+  expect board.take_off_job("a", :is_back) and board.kept(trucks) == [some(zip), none]
   expect not board.send(trucks, "d", zip, basement) and not board.send_kept(trucks, "c", zip)
   expect board.send_kept(trucks, "b", zip) and not board.send_kept(trucks, "b", zip)
   expect board.jobs == [Job { id: "b", truck: zip, call: basement, number: "555" }]
@@ -94,7 +94,8 @@ test "a held call goes back in its place, whether one ahead of it or behind it h
   (basement, mud) = (link.read("battery.six_feet.pavement"), link.read(Story.in_mud.words))
   expect board.send(trucks, "e", named("Mudlark"), mud) and board.hold(trucks, "b", "1", basement)
   expect board.hold(trucks, "c", "2", basement) and board.hold(trucks, "d", "3", mud)
-  expect board.end("a") and board.end("e") and board.reopen_call("c")
+  expect board.take_off_job("a", :is_back) and board.take_off_job("e", :is_back)
+  expect board.reopen_call("c")
   expect board.send_kept(trucks, sent, named(if sent == "b" { "Zip" } else { "Mudlark" }))
   expect undo_last(edit board) and board.held.map(waiting => waiting.id).join(" ") == line
 }
@@ -199,21 +200,28 @@ fn make_move(edit board: Board, edit model: Model, id: Text, move: Move) {
       expect board.send_kept(trucks, model.waiting[place].0, named(crew[slot])) == goes
       if goes { model.out.push((model.waiting.remove(place).0, crew[slot])) }
     }
-    :end(place) if place < model.out.size => expect board.end(model.take_job(place))
+    :end(place) if place < model.out.size =>
+      expect board.take_off_job(model.take_job(place), :is_back)
     :reopen(place) if place < model.waiting.size => expect board.reopen_call(model.take_call(place))
-    :reopen_job(place) if place < model.out.size => expect board.reopen_job(model.take_job(place))
+    :reopen_job(place) if place < model.out.size =>
+      expect board.take_off_job(model.take_job(place), :reopen)
     :undo => expect undo_last(edit board) == model.undo()
     :dismiss => {
       if board.last?.removal is some(shown) { expect board.dismiss(shown) }
       model.gone = :nothing
     }
-    else => expect not board.end(id) and not board.reopen_job(id) and not board.reopen_call(id)
+    else => expect not press_both_job_buttons(edit board, id) and not board.reopen_call(id)
   }
+}
+
+// Returns whether either took a job off.
+fn press_both_job_buttons(edit board: Board, id: Text) -> Bool {
+  board.take_off_job(id, :is_back) or board.take_off_job(id, :reopen)
 }
 
 fn check_stale_presses(board: Board, model: Model, id: Text) {
   var pressed = copy board
-  if model.out.all(job => job.0 != id) { expect not pressed.end(id) and not pressed.reopen_job(id) }
+  if model.out.all(job => job.0 != id) { expect not press_both_job_buttons(edit pressed, id) }
   if model.waiting.all(waiting => waiting.0 != id) {
     expect not pressed.reopen_call(id)
     for name in crew { expect not pressed.send_kept(trucks, id, named(name)) }
