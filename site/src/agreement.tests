@@ -153,11 +153,11 @@ fn check_page(call: Call, board: Board = Board()) {
 
 fn check_board(tab: BrowserTab, board: Board) {
   expect tab.texts(css(".jobs q")) == board.jobs.map(job => sentence(job.truck, job.call))
-  expect tab.texts(css(".held h3")) == board.held.map(held => "{held.number}")
+  expect tab.texts(css(".held h3")) == board.on_hold.map(held => "{held.number}")
   expect tab.texts(css(".truck:has(.busy-mark) h3")).sorted()
     == trucks.filter(truck => not board.free(trucks).has(truck)).map(truck => truck.name).sorted()
   for place, kept in board.kept(trucks) {
-    words = kept.map(truck => sentence(truck, board.held[place].call))
+    words = kept.map(truck => sentence(truck, board.on_hold[place].call))
     expect tab.texts(css(".held li:nth-child({place + 1}) q")).first() == words
   }
 }

@@ -42,8 +42,8 @@ pub fn reopen_job(id: Str, call: Call) {
   if saved_board.change(it => it.take_off_job(id, :reopen)) { desk.reopen(call) }
 }
 
-pub fn reopen_call(id: Str, call: Call) {
-  if saved_board.change(it => it.reopen_call(id)) { desk.reopen(call) }
+pub fn reopen_held(id: Str, call: Call) {
+  if saved_board.change(it => it.reopen_held(id)) { desk.reopen(call) }
 }
 
 pub fn undo(shown: Removal) { _ = saved_board.change(it => it.undo(shown)) }

@@ -57,7 +57,7 @@ test "a reopened job or held call is saved under the name that it always had" {
   expect json.try_decode<Board>(saved_with_line.replace("ended", "reopened")) == board
 
   only_the_line = `{"jobs":[],"held":[],"last":{"removal":{"reopened_call":{"id":"b","number":"555","call":"battery.six_feet.pavement"}},"place":0}}`
-  expect board.reopen_call("b")
+  expect board.reopen_held("b")
   expect json.encode(board) == only_the_line and json.try_decode<Board>(only_the_line) == board
 }
 
@@ -95,9 +95,9 @@ test "a held call goes back in its place, whether one ahead of it or behind it h
   expect board.send(trucks, "e", named("Mudlark"), mud) and board.hold(trucks, "b", "1", basement)
   expect board.hold(trucks, "c", "2", basement) and board.hold(trucks, "d", "3", mud)
   expect board.take_off_job("a", :is_back) and board.take_off_job("e", :is_back)
-  expect board.reopen_call("c")
+  expect board.reopen_held("c")
   expect board.send_kept(trucks, sent, named(if sent == "b" { "Zip" } else { "Mudlark" }))
-  expect undo_last(edit board) and board.held.map(waiting => waiting.id).join(" ") == line
+  expect undo_last(edit board) and board.on_hold.map(held => held.id).join(" ") == line
 }
 
 // The model knows nothing of verdicts. Each call lists the trucks that will work, the best first.
@@ -115,33 +115,33 @@ type Move =
   | take_call(Story)
   | try_truck(Story, Slot)
   | call_back(Slot, Slot)
-  | end(Slot)
-  | reopen(Slot)
+  | end_job(Slot)
   | reopen_job(Slot)
+  | reopen_held(Slot)
   | undo
   | dismiss
 
 const crew: List<Text> = ["Waffle", "Mudlark", "Mother Goose", "Donut"]
 
 // What was last taken off, and the ids of those that were listed before it.
-type Gone = nothing | job((Text, Text), List<Text>) | call((Text, Story), List<Text>)
+type Gone = nothing | job((Text, Text), List<Text>) | held((Text, Story), List<Text>)
 
 type Model {
   out: List<(Text, Text)> = [],
-  waiting: List<(Text, Story)> = [],
+  on_hold: List<(Text, Story)> = [],
   gone: Gone = :nothing,
 }
 
-fn Model.take_job(edit self, place: Int) -> Text {
+fn Model.take_off_job(edit self, place: Int) -> Text {
   job = @out.remove(place)
   @gone = :job(job, @out[..place].map(other => other.0))
   job.0
 }
 
-fn Model.take_call(edit self, place: Int) -> Text {
-  call = @waiting.remove(place)
-  @gone = :call(call, @waiting[..place].map(other => other.0))
-  call.0
+fn Model.take_off_held(edit self, place: Int) -> Text {
+  held = @on_hold.remove(place)
+  @gone = :held(held, @on_hold[..place].map(other => other.0))
+  held.0
 }
 
 fn put_back<T: Copy>(list: [(Text, T)], entry: (Text, T), before: [Text]) -> List<(Text, T)> {
@@ -153,7 +153,7 @@ fn put_back<T: Copy>(list: [(Text, T)], entry: (Text, T), before: [Text]) -> Lis
 fn Model.undo(edit self) -> Bool {
   match @gone {
     :job(job, before) if @out.all(other => other.1 != job.1) => @out = put_back(@out, job, before)
-    :call(call, before) => @waiting = put_back(@waiting, call, before)
+    :held(held, before) => @on_hold = put_back(@on_hold, held, before)
     else => return false
   }
 
@@ -165,7 +165,7 @@ fn undo_last(edit board: Board) -> Bool { board.undo(board.last?.removal else re
 
 fn Model.kept(self) -> List<Text?> {
   var kept = List<Text?>()
-  for (_, story) in @waiting {
+  for (_, story) in @on_hold {
     kept.push(
       story.able.first_where(name => @out.all(job => job.1 != name) and not kept.has(some(name)))
     )
@@ -184,7 +184,7 @@ fn make_move(edit board: Board, edit model: Model, id: Text, move: Move) {
       free = story.able.first_where(name => model.is_free(name))
       waits = free is none and not story.able.is_empty()
       expect board.hold(trucks, id, "555", link.read(story.words)) == waits
-      if waits { model.waiting.push((id, story)) }
+      if waits { model.on_hold.push((id, story)) }
       if free is some(name) {
         expect board.send(trucks, id, named(name), link.read(story.words))
         model.out.push((id, name))
@@ -195,22 +195,23 @@ fn make_move(edit board: Board, edit model: Model, id: Text, move: Move) {
       expect board.send(trucks, id, named(crew[slot]), link.read(story.words)) == goes
       if goes { model.out.push((id, crew[slot])) }
     }
-    :call_back(place, slot) if place < model.waiting.size => {
+    :call_back(place, slot) if place < model.on_hold.size => {
       goes = model.kept()[place] == crew[slot]
-      expect board.send_kept(trucks, model.waiting[place].0, named(crew[slot])) == goes
-      if goes { model.out.push((model.waiting.remove(place).0, crew[slot])) }
+      expect board.send_kept(trucks, model.on_hold[place].0, named(crew[slot])) == goes
+      if goes { model.out.push((model.on_hold.remove(place).0, crew[slot])) }
     }
-    :end(place) if place < model.out.size =>
-      expect board.take_off_job(model.take_job(place), :is_back)
-    :reopen(place) if place < model.waiting.size => expect board.reopen_call(model.take_call(place))
+    :end_job(place) if place < model.out.size =>
+      expect board.take_off_job(model.take_off_job(place), :is_back)
+    :reopen_held(place) if place < model.on_hold.size =>
+      expect board.reopen_held(model.take_off_held(place))
     :reopen_job(place) if place < model.out.size =>
-      expect board.take_off_job(model.take_job(place), :reopen)
+      expect board.take_off_job(model.take_off_job(place), :reopen)
     :undo => expect undo_last(edit board) == model.undo()
     :dismiss => {
       if board.last?.removal is some(shown) { expect board.dismiss(shown) }
       model.gone = :nothing
     }
-    else => expect not press_both_job_buttons(edit board, id) and not board.reopen_call(id)
+    else => expect not press_both_job_buttons(edit board, id) and not board.reopen_held(id)
   }
 }
 
@@ -222,8 +223,8 @@ fn press_both_job_buttons(edit board: Board, id: Text) -> Bool {
 fn check_stale_presses(board: Board, model: Model, id: Text) {
   var pressed = copy board
   if model.out.all(job => job.0 != id) { expect not press_both_job_buttons(edit pressed, id) }
-  if model.waiting.all(waiting => waiting.0 != id) {
-    expect not pressed.reopen_call(id)
+  if model.on_hold.all(held => held.0 != id) {
+    expect not pressed.reopen_held(id)
     for name in crew { expect not pressed.send_kept(trucks, id, named(name)) }
   }
 
@@ -240,7 +241,7 @@ test "the board agrees with a plain model, and reads back once it's saved" (move
   for turn, move in rush + moves {
     make_move(edit board, edit model, "{turn}", move)
     expect board.jobs.map(job => (job.id, job.truck.name)) == model.out
-    expect board.held.map(waiting => waiting.id) == model.waiting.map(waiting => waiting.0)
+    expect board.on_hold.map(held => held.id) == model.on_hold.map(held => held.0)
     expect board.kept(trucks).map(pick => pick?.name) == model.kept()
     expect board.free(trucks) == trucks.filter(truck => model.is_free(truck.name))
     expect (board.last is none) == (model.gone is :nothing)
@@ -252,7 +253,7 @@ test "the board agrees with a plain model, and reads back once it's saved" (move
     var undone = copy board, expected = copy model
     expect undo_last(edit undone) == expected.undo()
     expect undone.jobs.map(job => (job.id, job.truck.name)) == expected.out
-    expect undone.held.map(waiting => waiting.id) == expected.waiting.map(waiting => waiting.0)
+    expect undone.on_hold.map(held => held.id) == expected.on_hold.map(held => held.0)
   }
 
   expect json.try_decode<Board>(json.encode(board)) == board

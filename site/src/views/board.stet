@@ -12,11 +12,11 @@ import ./details { Script }
 
 pub view Board() {
   if dispatch.board.last is some(last) { <TakenOff removal={last.removal}/> }
-  if not dispatch.board.held.is_empty() {
+  if not dispatch.board.on_hold.is_empty() {
     <section class="board held" aria-label="On hold">
       <h2><Icon name={icons.phone_call}/>"On hold"</h2>
       <ul>
-        for place, held in dispatch.board.held {
+        for place, held in dispatch.board.on_hold {
           <HeldCard held={held} kept={dispatch.kept[place]}/>
         }
       </ul>
@@ -41,21 +41,21 @@ pub view UnsavedWarning() {
 }
 
 view TakenOff(removal: Removal) {
-  obstacle = dispatch.board.obstacle(removal)
+  out_again = dispatch.board.truck_out_again(removal)
 
   <section class="board taken-off" aria-label="Last taken off">
     <p role="status">
       match removal {
-        :ended(job) => "{title(job)} was ended."
-        :reopened(job) => "{title(job)} was reopened."
-        :reopened_call(held) => "The call from {held.number} was reopened."
+        :ended_job(job) => "{title(job)} was ended."
+        :reopened_job(job) => "{title(job)} was reopened."
+        :reopened_held(held) => "The call from {held.number} was reopened."
       }
     </p>
     <footer>
-      <button disabled={obstacle is not none} on.click={dispatch.undo(removal)}>"Undo"</button>
+      <button disabled={out_again is not none} on.click={dispatch.undo(removal)}>"Undo"</button>
       <button on.click={dispatch.dismiss(removal)}>"Dismiss"</button>
     </footer>
-    if obstacle is some(truck) {
+    if out_again is some(truck) {
       <p class="muted">"{truck.name} is out on another job, so this can't be undone."</p>
     }
   </section>
@@ -83,7 +83,7 @@ view HeldCard(held: Held, kept: Truck?) {
           "Send {truck.name} to {held.number}"
         </button>
       }
-      <button on.click={dispatch.reopen_call(held.id, held.call)}>"Reopen"</button>
+      <button on.click={dispatch.reopen_held(held.id, held.call)}>"Reopen"</button>
     </footer>
   </li>
 }

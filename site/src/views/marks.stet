@@ -25,7 +25,7 @@ pub view BusyMark(truck: Truck) {
   if dispatch.board.is_out(truck) {
     <p class="busy-mark">"Out on a job"</p>
   } else if dispatch.kept.find_where(pick => pick == truck) is some(place) {
-    <p class="busy-mark">"Kept for {dispatch.board.held[place].number}"</p>
+    <p class="busy-mark">"Kept for {dispatch.board.on_hold[place].number}"</p>
   }
 }
 
