@@ -136,58 +136,61 @@ pub fn doubts(truck: Truck, call: Call) -> List<Question> {
   proof a_maybe_has_a_doubt(truck, call)
 
   if judge(truck, call) != :might_work { return [] }
-  jobs = possible_jobs(truck, call)
-  Question.all.filter(question => hangs_on(truck, call, jobs, question))
+  scenarios = possible_scenarios(truck, call)
+  Question.all.filter(question => hangs_on(truck, call, scenarios, question))
 }
 
-// Whether a maybe, which could find any of these jobs, hangs on this question.
-fn hangs_on(truck: Truck, call: Call, jobs: [Job], question: Question) -> Bool {
+// Whether a maybe, which could find any of these scenarios, hangs on this question.
+fn hangs_on(truck: Truck, call: Call, scenarios: [Scenario], question: Question) -> Bool {
   if call.fact(question) is not none { return false }
   if stage_of(question) == :reach { return judge_limit(truck, call, question) == :might_work }
-  jobs.any(job => can_do(truck, job) and could_spoil(truck, call, job, question))
+  scenarios.any(
+    scenario => can_handle(truck, scenario) and could_spoil(truck, call, scenario, question)
+  )
 }
 
 // One way that things could be once the truck gets there. Fixing and towing both depend on the
 // vehicle, so they can't be weighed apart. For a flat, the riders don't matter to a wrecker that
 // would change the tire on anything that it could tow.
-data Job { trouble: Trouble, vehicle: Vehicle, rest_allows_tow: Bool }
+data Scenario { trouble: Trouble, vehicle: Vehicle, rest_allows_tow: Bool }
 
-const all_jobs: List<Job> =
-  Trouble.all.flat_map(trouble => Vehicle.all.flat_map(vehicle => jobs_for(trouble, vehicle)))
+const all_scenarios: List<Scenario> =
+  Trouble.all.flat_map(trouble => Vehicle.all.flat_map(vehicle => scenarios_for(trouble, vehicle)))
 
-fn jobs_for(trouble: Trouble, vehicle: Vehicle) -> List<Job> {
-  [true, false].map(rest_allows_tow => Job { trouble, vehicle, rest_allows_tow })
+fn scenarios_for(trouble: Trouble, vehicle: Vehicle) -> List<Scenario> {
+  [true, false].map(rest_allows_tow => Scenario { trouble, vehicle, rest_allows_tow })
 }
 
-fn possible_jobs(truck: Truck, call: Call) -> List<Job> {
-  claim every job: Job { result.has(job) == is_possible(truck, call, job) }
+fn possible_scenarios(truck: Truck, call: Call) -> List<Scenario> {
+  claim every scenario: Scenario { result.has(scenario) == is_possible(truck, call, scenario) }
 
   (troubles, vehicles) = (call.possible_troubles(), call.possible_vehicles())
   rest = judge_rest_of_tow(truck, call)
-  all_jobs.filter(
-    job => troubles.has(job.trouble)
-      and vehicles.has(job.vehicle)
-      and rest != if job.rest_allows_tow { :ruled_out } else { :will_work }
+  all_scenarios.filter(
+    scenario => troubles.has(scenario.trouble)
+      and vehicles.has(scenario.vehicle)
+      and rest != if scenario.rest_allows_tow { :ruled_out } else { :will_work }
   )
 }
 
-spec fn is_possible(truck: Truck, call: Call, job: Job) -> Bool {
-  call.allows(:trouble(job.trouble))
-    and call.allows(:vehicle(job.vehicle))
-    and judge_rest_of_tow(truck, call) != if job.rest_allows_tow { :ruled_out } else { :will_work }
+spec fn is_possible(truck: Truck, call: Call, scenario: Scenario) -> Bool {
+  call.allows(:trouble(scenario.trouble))
+    and call.allows(:vehicle(scenario.vehicle))
+    and judge_rest_of_tow(truck, call)
+      != if scenario.rest_allows_tow { :ruled_out } else { :will_work }
 }
 
-fn can_do(truck: Truck, job: Job) -> Bool {
-  truck.mends(job.trouble, job.vehicle)
-    or (job.rest_allows_tow and truck.accepts(:vehicle(job.vehicle)))
+fn can_handle(truck: Truck, scenario: Scenario) -> Bool {
+  truck.mends(scenario.trouble, scenario.vehicle)
+    or (scenario.rest_allows_tow and truck.accepts(:vehicle(scenario.vehicle)))
 }
 
-// Whether some answer to this open question would put the job beyond the truck.
-fn could_spoil(truck: Truck, call: Call, job: Job, question: Question) -> Bool {
+// Whether some answer to this open question would put the scenario beyond the truck.
+fn could_spoil(truck: Truck, call: Call, scenario: Scenario, question: Question) -> Bool {
   match question {
-    :trouble => Trouble.all.any(trouble => not can_do(truck, Job { ..job, trouble }))
-    :vehicle => Vehicle.all.any(vehicle => not can_do(truck, Job { ..job, vehicle }))
-    else => not can_do(truck, Job { ..job, rest_allows_tow: false })
+    :trouble => Trouble.all.any(trouble => not can_handle(truck, Scenario { ..scenario, trouble }))
+    :vehicle => Vehicle.all.any(vehicle => not can_handle(truck, Scenario { ..scenario, vehicle }))
+    else => not can_handle(truck, Scenario { ..scenario, rest_allows_tow: false })
       and judge_limit(truck, call, question) == :might_work
   }
 }

@@ -2,7 +2,8 @@
 part of reasons
 
 spec fn is_doubt(truck: Truck, call: Call, question: Question) -> Bool {
-  judge(truck, call) == :might_work and hangs_on(truck, call, possible_jobs(truck, call), question)
+  judge(truck, call) == :might_work
+    and hangs_on(truck, call, possible_scenarios(truck, call), question)
 }
 
 proof fn a_doubt_matters(truck: Truck, call: Call, question: Question) {
@@ -14,26 +15,31 @@ proof fn a_doubt_matters(truck: Truck, call: Call, question: Question) {
     certainty.the_extremes_decide(truck, call, true)
     prove makes_the_difference(truck, call, question, good, bad)
   } else if is_doubt(truck, call, question) {
-    job = possible_jobs(truck, call)
-        .first_where(job => can_do(truck, job) and could_spoil(truck, call, job, question))
-      else return
-    a_spoiled_job_matters(truck, call, question, job)
+    scenario = possible_scenarios(truck, call).first_where(
+      scenario => can_handle(truck, scenario) and could_spoil(truck, call, scenario, question)
+    ) else return
+    a_spoiled_scenario_matters(truck, call, question, scenario)
   }
 }
 
-proof fn a_spoiled_job_matters(truck: Truck, call: Call, question: Question, job: Job) {
+proof fn a_spoiled_scenario_matters(
+  truck: Truck,
+  call: Call,
+  question: Question,
+  scenario: Scenario,
+) {
   require call.fact(question) is none and stage_of(question) != :reach
-  require judge_stage(truck, call, :reach) != :ruled_out and is_possible(truck, call, job)
-  require can_do(truck, job) and could_spoil(truck, call, job, question)
+  require judge_stage(truck, call, :reach) != :ruled_out and is_possible(truck, call, scenario)
+  require can_handle(truck, scenario) and could_spoil(truck, call, scenario, question)
 
   claim matters(truck, call, question)
 
-  // The truck gets there and finds this job, and then the one answer changes for the worse.
+  // The truck gets there and finds this scenario, and then the one answer changes for the worse.
   lucky = certainty.extreme(truck, call, true)
   good = Situation {
-    ..certainty.extreme(truck, call, job.rest_allows_tow),
-    trouble: job.trouble,
-    vehicle: job.vehicle,
+    ..certainty.extreme(truck, call, scenario.rest_allows_tow),
+    trouble: scenario.trouble,
+    vehicle: scenario.vehicle,
     ceiling: lucky.ceiling,
     ground: lucky.ground,
   }
@@ -41,7 +47,8 @@ proof fn a_spoiled_job_matters(truck: Truck, call: Call, question: Question, job
   worse = match question {
     :trouble => Fact.trouble(:breakdown)
     :vehicle => Fact.vehicle(
-      Vehicle.all.first_where(vehicle => not can_do(truck, Job { ..job, vehicle })) else job.vehicle
+      Vehicle.all.first_where(vehicle => not can_handle(truck, Scenario { ..scenario, vehicle }))
+        else scenario.vehicle
     )
     else => certainty.extreme(truck, call, false).fact(question)
   }
@@ -55,8 +62,8 @@ proof fn a_spoiled_job_matters(truck: Truck, call: Call, question: Question, job
   prove makes_the_difference(truck, call, question, good, bad)
 }
 
-spec fn job_in(truck: Truck, found: Situation) -> Job {
-  Job {
+spec fn scenario_in(truck: Truck, found: Situation) -> Scenario {
+  Scenario {
     trouble: found.trouble,
     vehicle: found.vehicle,
     rest_allows_tow: truck.accepts(found.fact(:wheels))
@@ -112,12 +119,12 @@ proof fn a_difference_is_a_doubt(
     prove call.fact(question) is none
     prove judge(truck, call) == :might_work
     if stage_of(question) != :reach {
-      a_spoiled_job_is_a_doubt(truck, call, question, job_in(truck, good))
+      a_spoiled_scenario_is_a_doubt(truck, call, question, scenario_in(truck, good))
     }
   }
 }
 
-// Going from a job that can be done to one that can't, a part at a time, some step spoils it.
+// Going a part at a time from a scenario that it handles to one that it can't, some step spoils it.
 proof fn a_maybe_has_a_doubt(truck: Truck, call: Call) {
   claim if judge(truck, call) == :might_work {
     any question: Question { is_doubt(truck, call, question) }
@@ -130,36 +137,41 @@ proof fn a_maybe_has_a_doubt(truck: Truck, call: Call) {
     return
   }
 
-  good = the_decisive_job(truck, call, true)
-  bad = the_decisive_job(truck, call, false)
-  with_trouble = Job { ..good, trouble: bad.trouble }
-  with_vehicle = Job { ..with_trouble, vehicle: bad.vehicle }
-  if not can_do(truck, with_trouble) {
-    a_spoiled_job_is_a_doubt(truck, call, :trouble, good)
-  } else if not can_do(truck, with_vehicle) {
-    a_spoiled_job_is_a_doubt(truck, call, :vehicle, with_trouble)
+  good = the_decisive_scenario(truck, call, true)
+  bad = the_decisive_scenario(truck, call, false)
+  with_trouble = Scenario { ..good, trouble: bad.trouble }
+  with_vehicle = Scenario { ..with_trouble, vehicle: bad.vehicle }
+  if not can_handle(truck, with_trouble) {
+    a_spoiled_scenario_is_a_doubt(truck, call, :trouble, good)
+  } else if not can_handle(truck, with_vehicle) {
+    a_spoiled_scenario_is_a_doubt(truck, call, :vehicle, with_trouble)
   } else if judge_limit(truck, call, :wheels) == :might_work {
-    a_spoiled_job_is_a_doubt(truck, call, :wheels, with_vehicle)
+    a_spoiled_scenario_is_a_doubt(truck, call, :wheels, with_vehicle)
   } else if judge_limit(truck, call, :drive) == :might_work {
-    a_spoiled_job_is_a_doubt(truck, call, :drive, with_vehicle)
+    a_spoiled_scenario_is_a_doubt(truck, call, :drive, with_vehicle)
   } else {
-    a_spoiled_job_is_a_doubt(truck, call, :riders, with_vehicle)
+    a_spoiled_scenario_is_a_doubt(truck, call, :riders, with_vehicle)
   }
 }
 
-spec fn the_decisive_job(truck: Truck, call: Call, is_lucky: Bool) -> Job {
+spec fn the_decisive_scenario(truck: Truck, call: Call, is_lucky: Bool) -> Scenario {
   opaque
 
   claim is_possible(truck, call, result)
-  claim if judge_job(truck, call) == :might_work { can_do(truck, result) == is_lucky }
+  claim if judge_job(truck, call) == :might_work { can_handle(truck, result) == is_lucky }
 
-  job_in(truck, certainty.decisive(truck, call, is_lucky))
+  scenario_in(truck, certainty.decisive(truck, call, is_lucky))
 }
 
-proof fn a_spoiled_job_is_a_doubt(truck: Truck, call: Call, question: Question, job: Job) {
+proof fn a_spoiled_scenario_is_a_doubt(
+  truck: Truck,
+  call: Call,
+  question: Question,
+  scenario: Scenario,
+) {
   require call.fact(question) is none and stage_of(question) != :reach
-  require judge(truck, call) == :might_work and is_possible(truck, call, job)
-  require can_do(truck, job) and could_spoil(truck, call, job, question)
+  require judge(truck, call) == :might_work and is_possible(truck, call, scenario)
+  require can_handle(truck, scenario) and could_spoil(truck, call, scenario, question)
 
   claim is_doubt(truck, call, question)
 }
@@ -176,21 +188,21 @@ proof fn an_objection_was_once_a_doubt(truck: Truck, call: Call, question: Quest
   if stage_of(question) == :reach { return }
 
   if question == :vehicle and refused_tire(truck, call) is not none {
-    a_spoiled_job_is_a_doubt(truck, Call(), question, Job {
+    a_spoiled_scenario_is_a_doubt(truck, Call(), question, Scenario {
       trouble: :flat,
       vehicle: :car,
       rest_allows_tow: false,
     })
   } else if question == :trouble {
     lucky = certainty.decisive(truck, Call(), true)
-    a_spoiled_job_is_a_doubt(truck, Call(), question, Job {
+    a_spoiled_scenario_is_a_doubt(truck, Call(), question, Scenario {
       trouble: lucky.trouble,
       vehicle: lucky.vehicle,
       rest_allows_tow: false,
     })
   } else {
     vehicle = certainty.extreme(truck, Call(), true).vehicle
-    a_spoiled_job_is_a_doubt(truck, Call(), question, Job {
+    a_spoiled_scenario_is_a_doubt(truck, Call(), question, Scenario {
       trouble: :breakdown,
       vehicle,
       rest_allows_tow: true,
