@@ -2,12 +2,13 @@ import icons { Icon }
 import site
 import widgets/toasts
 import ./desk
-import ./views/board { Board, UnsavedWarning }
+import ./views/board { Board }
 import ./views/catalog { Catalog }
 import ./views/details { Details }
 import ./views/facets { Facets }
 import ./views/overview { Overview }
 import ./views/prompt { Prompt }
+import ./views/saving { UnsavedWarning }
 import ./views/training { Banner, Debrief }
 
 // The built site works from any folder.

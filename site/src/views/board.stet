@@ -4,11 +4,9 @@ import ../art/side_view { Portrait }
 import ../dispatch
 import ../rules/board { Held, Job, Removal }
 import ../rules/call { Call }
-import ../rules/callback
 import ../rules/script
 import ../rules/truck { Truck }
-import ../saved_board
-import ./details { Script }
+import ./offer { Script }
 
 pub view Board() {
   if dispatch.board.last is some(last) { <TakenOff removal={last.removal}/> }
@@ -29,14 +27,6 @@ pub view Board() {
         for job in dispatch.board.jobs { <JobCard job={job}/> }
       </ul>
     </section>
-  }
-}
-
-pub view UnsavedWarning() {
-  if saved_board.is_unsaved {
-    <p class="unsaved" role="alert">
-      <Icon name={icons.triangle_alert}/>"The board isn't saved on this device."
-    </p>
   }
 }
 
@@ -111,37 +101,4 @@ view Answers(call: Call) {
     call.given().map(answer => answer.full_label()) + call.arranged().map(way => "{way.status}")
 
   <p class="answers muted">{words.join(" · ")}</p>
-}
-
-pub view HoldForm() {
-  var typed = ""
-  var refusal: callback.Refusal? = none
-
-  fn hold() {
-    number = callback.read(@typed) catch problem {
-      @refusal = problem
-      return Window.focus("callback")
-    }
-
-    dispatch.hold(number)
-  }
-
-  <form class="hold" on.submit={hold()}>
-    <Script sentence={script.on_hold}/>
-    <label>
-      "Number to call back"
-      <input
-        id="callback"
-        autocomplete="off"
-        aria-invalid={@refusal is not none}
-        aria-describedby="callback-refusal"
-        value={edit @typed}
-        on.input={@refusal = none}
-      />
-    </label>
-    <button class="primary">"Put on hold"</button>
-    <p id="callback-refusal" class="danger" role="alert">
-      if @refusal is some(problem) { {problem.reason} }
-    </p>
-  </form>
 }

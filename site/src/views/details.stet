@@ -1,18 +1,16 @@
 // One truck, opened.
 import icons { Icon }
 import widgets/dialog
-import widgets/toasts
 import ../art/scene { Scene }
 import ../desk
-import ../dispatch
 import ../rules/questions { Question }
 import ../rules/reasons { is_equipped }
-import ../rules/script
 import ../rules/truck { Truck }
 import ../rules/verdict { Stage, judge, judge_listed_limit, stage_of }
 import ../rules/wording
 import ./catalog { Reasons }
 import ./marks { BusyMark, VerdictBadge, VerdictIcon }
+import ./offer { Offer }
 
 pub view Details(truck: Truck) {
   live verdict = judge(truck, desk.current)
@@ -49,34 +47,6 @@ pub view Details(truck: Truck) {
       </section>
     </div>
   </dialog.Dialog>
-}
-
-// What to say of a truck, and the button that sends it. A trainee may send any truck.
-pub view Offer(truck: Truck) {
-  is_ready = dispatch.free.has(truck) and judge(truck, desk.current) == :will_work
-
-  <Script sentence={script.offer(truck, dispatch.free, desk.current)}/>
-  if is_ready or desk.caller is not none {
-    <button key={truck.number} class="primary" on.click={dispatch.send(truck)}>
-      "Send {truck.name}"
-    </button>
-  }
-}
-
-pub view Script(sentence: Text) {
-  <div class="script">
-    <p class="eyebrow"><Icon name={icons.headset}/>"Read to the caller"</p>
-    <button type="button" class="small" on.click={await copy_sentence(sentence)}>"Copy"</button>
-    <q>{sentence}</q>
-  </div>
-}
-
-fn copy_sentence(sentence: Text) {
-  if await Clipboard.write(sentence) {
-    toasts.show("Copied.", kind: :success)
-  } else {
-    toasts.show("This browser wouldn't copy it.", kind: :error)
-  }
 }
 
 table heading(stage: Stage) -> Str {

@@ -9,10 +9,9 @@ import ../rules/truck { Truck }
 import ../rules/verdict { Verdict }
 import ../rules/wording
 import ../rules/workarounds { WayOut }
-import ../typed_number
-import ./board { HoldForm }
-import ./details { Offer }
+import ./holding { Hold }
 import ./marks { Counts, CountsKey, GroupSizes, QuestionIcon }
+import ./offer { Offer }
 import ./training { CallerSays }
 
 pub view Prompt() {
@@ -33,8 +32,7 @@ pub view Prompt() {
       :all_busy => <AllBusy/>
       :dead_end => <DeadEnd/>
     }
-    // A new key replaces the form, which drops the number that was typed in it.
-    if dispatch.must_wait { <HoldForm key={typed_number.times_dropped}/> }
+    <Hold/>
   </section>
 }
 
