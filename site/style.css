@@ -6,7 +6,10 @@
 @import "./styles/stage.css";
 @import "./styles/catalog.css";
 @import "./styles/board.css";
+@import "./styles/holding.css";
+@import "./styles/saving.css";
 @import "./styles/details.css";
+@import "./styles/offer.css";
 @import "./styles/training.css";
 @import "./styles/narrow.css";
 

@@ -24,6 +24,7 @@
 }
 
 .truck > :not(.backdrop) { padding-inline: 0.75rem }
+.truck > .busy-mark { margin: 0 0.75rem 0.4rem; padding-inline: 0.5rem }
 .truck h3 { margin-top: 0.55rem; font-size: 1.05rem; font-weight: 800 }
 .truck .role { margin-bottom: 0.4rem; font-size: 0.78rem }
 
@@ -45,7 +46,6 @@
   background: color-mix(in oklab, currentColor 18%, light-dark(white, #b4bfd9));
 }
 
-.is-will_work .truck { border-color: #3fa85a; box-shadow: 0 0 0 1px #3fa85a }
 .is-ruled_out .backdrop { filter: saturate(0.3); opacity: 0.7 }
 
 .reasons { display: grid; gap: 0.25rem; font-size: 0.83rem; line-height: 1.35 }

@@ -9,18 +9,6 @@ dialog.details[open] { display: grid; gap: 0.7rem; grid-auto-rows: max-content }
 .details .scene { border-radius: 12px }
 .details .reasons { font-size: 0.95rem }
 
-.script {
-  display: grid;
-  grid-template-columns: 1fr auto;
-  gap: 0.2rem;
-  padding: 0.6rem 0.9rem 0.8rem;
-  border-radius: 12px;
-  background: var(--highlight);
-}
-
-.script q { grid-column: 1 / -1; font-size: 1.05rem; line-height: 1.4 }
-.prompt .script { margin-top: auto }
-
 .specs { display: flex; flex-wrap: wrap; gap: 1rem 2.5rem; font-size: 0.9rem }
 .specs section { flex: 1 1 14rem }
 .specs section:first-child { flex: 2 1 22rem }

@@ -40,6 +40,20 @@ h2[tabindex] { outline: none }
   white-space: nowrap;
 }
 
+.busy-mark {
+  width: fit-content;
+  padding: 0.1rem 0.5rem;
+  border-radius: 7px;
+  color: white;
+  background: light-dark(var(--navy), #4b587c);
+  font-size: 0.8rem;
+  font-weight: 600;
+  overflow-wrap: anywhere;
+}
+
+/* A truck that will work, or a held call that has one. */
+.is-will_work .truck, .board li.ready { border-color: #3fa85a; box-shadow: 0 0 0 1px #3fa85a }
+
 .counts { display: flex; gap: 2px; margin-inline-start: auto }
 .counts-key { display: flex; flex-wrap: wrap; gap: 0.25rem }
 .counts-key .pill { padding-inline: 0.35rem; font-size: 0.76rem }
