@@ -51,8 +51,10 @@ pub fn open_truck(truck: Truck) {
   router.step(router.with_current_query("?truck={truck.number}"))
 }
 
+fn return_to_call() { router.return_to(address_of(@current)) }
+
 pub fn close_truck() {
-  router.return_to(address_of(@current))
+  return_to_call()
 
   // The router replaces an address at once, so a truck that's still open is waiting for Back.
   typed_number.note_closed_truck(@opened is not none)
@@ -64,7 +66,7 @@ pub fn open_debrief(number: Int, truck: Truck) {
   if @opened is none { router.step(address) } else { router.replace(address) }
 }
 
-pub fn close_debrief() { router.return_to(address_of(@current)) }
+pub fn close_debrief() { return_to_call() }
 
 // After the last practice call comes an ordinary one.
 pub fn next_practice() {

@@ -99,18 +99,12 @@ view Ready(best: Truck) {
 }
 
 view AllBusy() {
-  live ways = workarounds.ways_out(dispatch.free, desk.current, :in_the_running)
-  live unknown = workarounds.question_before_push(dispatch.free, desk.current)
-
   <p class="eyebrow">"Nothing more to ask"</p>
   <h2>"No free truck can do this one."</h2>
-  <WaysOut ways={@ways} unknown={@unknown}/>
+  <WaysOut trucks={dispatch.free} may_pass_on={false}/>
 }
 
 view DeadEnd() {
-  live ways = workarounds.ways_out(fleet.trucks, desk.current, :in_the_running)
-  live unknown = workarounds.question_before_push(fleet.trucks, desk.current)
-
   <p class="eyebrow">"A dead end"</p>
   <h2>"No truck can do this one."</h2>
   if desk.caller is not none {
@@ -122,22 +116,24 @@ view DeadEnd() {
     <p>"Check the answers with the caller. If they're right, pass the call to another company."</p>
   }
 
-  <WaysOut ways={@ways} unknown={@unknown}/>
-  if @ways.is_empty() and @unknown is some(question) and desk.current.answer(question) is not none {
-    <p>"If they can't find out, pass the call to another company."</p>
-  }
+  <WaysOut trucks={fleet.trucks} may_pass_on={true}/>
 }
 
-// What would put a truck back in the running, and what's still unknown about a push that would.
-view WaysOut(ways: List<WayOut>, unknown: Question?) {
-  if not ways.is_empty() {
+// What would put one of these trucks back in the running.
+view WaysOut(trucks: List<Truck>, may_pass_on: Bool) {
+  live ways = workarounds.ways_out(trucks, desk.current, :in_the_running)
+
+  if not @ways.is_empty() {
     <p>"But the situation could be changed:"</p>
-    <WayButtons ways={ways}/>
+    <WayButtons ways={@ways}/>
   }
 
-  if unknown is some(question) {
+  if workarounds.question_before_push(trucks, desk.current) is some(question) {
     <p>"If it can be pushed into the open, that would help. Ask: "<q>{question.wording}</q></p>
     <Replies key={question} question={question}/>
+    if may_pass_on and @ways.is_empty() and desk.current.answer(question) is not none {
+      <p>"If they can't find out, pass the call to another company."</p>
+    }
   }
 }
 
