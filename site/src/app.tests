@@ -1,6 +1,6 @@
 import test_tabs { css, open_tab, wait }
-import ./testing/pressing { pick }
-import ./testing/reading { certain, excluded, group_sizes, maybes, reasons_on }
+import ./testing/pressing { pick, press_slowly }
+import ./testing/reading { certain, excluded, group_sizes, jobs, maybes, reasons_on }
 
 with test_tabs
 
@@ -37,6 +37,30 @@ test "a family in a parking garage leaves one truck, and the rest say why not" {
   tab.click("Car")
   expect certain(tab) == ["Mother Goose"] and group_sizes(tab) == ["1", "0", "13"]
   expect reasons_on(tab, 10) == ["Tows it to a shop."]
+}
+
+test "the example in README.md runs as shown" {
+  set_time_limit(120s)
+  tab = open_tab("/")
+  for (question, answer, sizes) in [
+    ("What is it parked on?", "Pavement", "0 14 0"),
+    ("How low is the ceiling?", "8 ft garage", "0 9 5"),
+    ("What's wrong with it?", "Breakdown or crash", "0 5 9"),
+    ("What are you driving?", "Car", "0 4 10"),
+    ("If we tow, who needs a lift?", "4 riders", "1 0 13"),
+  ] {
+    expect tab.texts(css(".prompt h2")) == ["“{question}”"]
+    press_slowly(tab, ["Answer: {answer}"])
+    expect group_sizes(tab).join(" ") == sizes
+  }
+
+  expect tab.texts(css(".prompt q")) == [
+    "I'm sending Mother Goose, our blue wrecker, which will be there in about 31 minutes to tow it to a shop, with seats for the four of you.",
+  ]
+  press_slowly(tab, ["Send Mother Goose"])
+  expect jobs(tab) == ["Mother Goose"] and tab.address() == "/?call="
+  press_slowly(tab, ["Mother Goose is back"])
+  expect jobs(tab).is_empty()
 }
 
 test "a motorhome with a flat is towed, and not put on a microvan's jack" {
