@@ -1,4 +1,4 @@
-import test_tabs { BrowserTab, css, open_tab }
+import test_tabs { css, open_tab }
 import ../testing/pressing { hold, number_field, press_slowly, reopen_held, send, with_zip_out }
 import ../testing/reading { group_sizes, jobs, on_hold, ready_to_send }
 import ../testing/samples { basement, motorhome, motorhome_without_riders }

@@ -1,4 +1,4 @@
-import test_tabs { BrowserTab, css, open_tab, wait }
+import test_tabs { css, open_tab, wait }
 import ../testing/pressing {
   hold, number_field, press_slowly, reopen_held, send, with_zip_back, with_zip_out,
 }
